@@ -1,0 +1,85 @@
+// Divides time into numbered slots, and counts each slot's releases against its capacity.
+
+pub type SlotLength = Duration where it > 0s
+
+// A single slot may be closed, but the usual one has room, so every renewal gets a slot in the end.
+pub type Capacity = Int where it >= 1
+
+type Usage { capacity: Int, released: Int } where 0 <= released <= capacity
+
+// Slot 0 starts at the Unix epoch. Past slots keep their counts, so a clock that's set back can't
+// spend a slot's capacity twice.
+pub type Calendar {
+  pub readonly slot_length: SlotLength,
+  pub readonly usual_capacity: Capacity,
+  usage: Map<Int, Usage>,
+}
+
+pub fn Calendar.new(slot_length: SlotLength, capacity: Capacity) -> Calendar {
+  claim every slot: Int {
+    result.capacity(slot) == capacity and result.released(slot) == 0
+  }
+
+  Calendar { slot_length, usual_capacity: capacity, usage: Map() }
+}
+
+pub fn Calendar.slot_at(self, time: Moment) -> Int {
+  claim @start_micros(result) <= time.micros() < @start_micros(result + 1)
+
+  time.micros().floor_div(@slot_length.micros())
+}
+
+// Returns the first slot that starts at or after `time`.
+pub fn Calendar.first_slot_from(self, time: Moment) -> Int {
+  claim @start_micros(result - 1) < time.micros() <= @start_micros(result)
+
+  @slot_at(time) + Int(time.micros().floor_mod(@slot_length.micros()) != 0)
+}
+
+// Returns the last slot that ends at or before `time`.
+pub fn Calendar.last_slot_by(self, time: Moment) -> Int {
+  claim @start_micros(result + 1) <= time.micros() < @start_micros(result + 2)
+
+  @slot_at(time) - 1
+}
+
+pub fn Calendar.start(self, slot: Int) -> Moment { Moment.epoch() + @slot_length * slot }
+
+// The exact start of a slot, which may be beyond the range of a Moment.
+pub spec fn Calendar.start_micros(self, slot: Int) -> Int { slot * @slot_length.micros() }
+
+pub fn Calendar.capacity(self, slot: Int) -> Int { @usage.get(slot)?.capacity else @usual_capacity }
+
+pub fn Calendar.released(self, slot: Int) -> Int { @usage.get(slot)?.released else 0 }
+
+// Returns how many more renewals the slot can release.
+pub fn Calendar.room(self, slot: Int) -> Int {
+  claim result >= 0
+
+  @capacity(slot) - @released(slot)
+}
+
+// Returns false if the slot has already released more than `capacity`.
+pub fn Calendar.set_capacity(edit self, slot: Int, capacity: Size) -> Bool {
+  claim result == (capacity >= @released(slot))
+  claim every other: Int {
+    @released(other) == (old self).released(other)
+      and @capacity(other)
+        == if result and other == slot { capacity } else { (old self).capacity(other) }
+  }
+
+  released = @released(slot)
+  if capacity < released { return false }
+  @usage[slot] = Usage { capacity, released }
+  true
+}
+
+pub fn Calendar.count_release(edit self, slot: Int) {
+  require @room(slot) > 0
+  claim every other: Int {
+    @capacity(other) == (old self).capacity(other)
+      and @released(other) == (old self).released(other) + Int(other == slot)
+  }
+
+  @usage[slot] = Usage { capacity: @capacity(slot), released: @released(slot) + 1 }
+}

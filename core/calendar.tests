@@ -1,0 +1,23 @@
+fn minute(n: Int) -> Moment { Moment.epoch() + 1m * n }
+
+test "a slot includes its start and not its end" {
+  hours = Calendar.new(1h, 1)
+  expect [-61, -60, -1, 0, 59, 60].map(n => hours.slot_at(minute(n))) == [-2, -1, -1, 0, 0, 1]
+  expect hours.start(-2) == minute(-120) and hours.start(3) == minute(180)
+}
+
+test "only whole slots lie within a window" {
+  hours = Calendar.new(1h, 1)
+  expect [-1, 0, 1, 60].map(n => hours.first_slot_from(minute(n))) == [0, 0, 1, 1]
+  expect [-1, 0, 59, 60].map(n => hours.last_slot_by(minute(n))) == [-2, -1, -1, 0]
+}
+
+test "a slot's capacity can't go below what it has released" {
+  var hours = Calendar.new(1h, 3)
+  hours.count_release(5)
+  hours.count_release(5)
+  expect hours.room(5) == 1 and hours.room(6) == 3
+  expect not hours.set_capacity(5, 1) and hours.room(5) == 1
+  expect hours.set_capacity(5, 2) and hours.room(5) == 0
+  expect hours.set_capacity(6, 0) and hours.room(6) == 0
+}
