@@ -6,7 +6,10 @@
 
 pub module
 
+part planning
+
 import ./core/calendar { Calendar }
+import ./core/planner { Task }
 
 pub type SlotLength = calendar.SlotLength
 pub type Capacity = calendar.Capacity
@@ -37,13 +40,14 @@ pub data Item {
   retries: Retries? = none,
 }
 
-// Each case holds the id of the item that it's about. A call that's refused changes nothing.
+// A call that's refused changes nothing. A Text here is the id of the item that it's about.
 pub type Refusal =
   | already_registered(Text)
   | earliest_after_expiry(Text)
   | own_parent(Text)
   | unknown_item(Text)
   | has_waiting_child(Text)
+  | below_released(Int)
 
 Refusal is Shown {
   fn text(self) -> Text {
@@ -53,6 +57,8 @@ Refusal is Shown {
       :own_parent(id) => "{id} can't be its own parent"
       :unknown_item(id) => "{id} isn't registered"
       :has_waiting_child(id) => "a child is waiting for {id} to be renewed"
+      :below_released(count) =>
+        "the slot has already released {count.with_noun("attempt", "attempts")}"
     }
   }
 }
@@ -74,6 +80,12 @@ pub type Schedule {
 
 pub fn Schedule.new(policy: Policy) -> Schedule {
   Schedule { policy, calendar: Calendar.new(policy.slot_length, policy.capacity) }
+}
+
+// Sets the capacity of the one slot that contains `time`. A capacity of 0 closes the slot.
+pub fn Schedule.set_capacity(edit self, time: Moment, capacity: Size) fails Refusal {
+  slot = @calendar.slot_at(time)
+  if not @calendar.set_capacity(slot, capacity) { fail :below_released(@calendar.released(slot)) }
 }
 
 // Asks for one renewal of an item. Register a parent before its children, which then wait for the

@@ -1,4 +1,4 @@
-import renewals { Capacity, Item, Policy, Schedule }
+import renewals { Capacity, Item, Plan, Policy, Schedule }
 
 pub fn hour(n: Int) -> Moment { Moment.epoch() + 1h * n }
 
@@ -11,4 +11,14 @@ pub fn item(id: Str, earliest: Int, expires: Int) -> Item {
 
 pub fn child(id: Str, parent: Str, earliest: Int, expires: Int) -> Item {
   Item { ..item(id, earliest, expires), parent }
+}
+
+// Lists a plan's bookings, as in "a@3 b@4".
+pub fn booked(plan: Plan) -> Text {
+  plan.bookings.map(booking => "{booking.id}@{booking.slot}").join(" ")
+}
+
+// Lists a plan's warnings, as in "a:no_capacity b:expired!". A ! marks one that misses its expiry.
+pub fn warned(plan: Plan) -> Text {
+  plan.at_risk.map(w => "{w.id}:{w.risk.name}{if w.misses_expiry { "!" } else { "" }}").join(" ")
 }

@@ -1,0 +1,89 @@
+// Turns the unfinished renewals into a plan, and says which of them are at risk.
+
+part of renewals
+
+pub data Plan {
+  // One for each unfinished renewal, even if it's at risk, from the earliest slot to the latest.
+  bookings: List<Booking>,
+  // From the earliest expiry to the latest.
+  at_risk: List<Warning>,
+}
+
+// Slots are numbered from the Unix epoch.
+pub data Booking { id: Text, slot: Int, starts: Moment }
+
+pub data Warning {
+  id: Text,
+  risk: Risk,
+  expires: Moment,
+  // Whether its slot ends after its expiry, so that even an attempt that succeeds may be too late.
+  misses_expiry: Bool,
+}
+
+// Why an item isn't protected. Where several apply, it's the first of them.
+pub table Risk    | description: Str {
+  expired         | "has expired"
+  too_little_time | "has too little time for its retries"
+  no_capacity     | "has no slot with room that leaves its retry margin"
+}
+
+Warning is Shown {
+  fn text(self) -> Text { "{@id} {@risk.description} (expiry {@expires})" }
+}
+
+// Returns where each unfinished renewal would go from `now` on, and which of them are at risk.
+pub fn Schedule.plan(self, now: Moment) -> Plan {
+  slots = @assign_slots(@calendar.slot_at(now))
+  var bookings = List<Booking>(), at_risk = List<Warning>()
+  for id, renewal in @unfinished {
+    slot = slots[id]
+    bookings.push(Booking { id, slot, starts: @calendar.start(slot) })
+    if @risk(renewal, slot, now) is some(risk) {
+      expires = renewal.item.expires
+      at_risk.push(Warning { id, risk, expires, misses_expiry: slot > @last_chance(renewal) })
+    }
+  }
+
+  bookings.sort_by_int(booking => booking.slot)
+  at_risk.sort_by(warning => warning.expires)
+  Plan { bookings, at_risk }
+}
+
+// Returns the slot of each unfinished renewal by its id, in the order of registration.
+fn Schedule.assign_slots(self, current: Int) -> Map<Text, Int> {
+  var renewals = @unfinished.values()
+  renewals.sort_by_int(renewal => renewal.number)
+  tasks = renewals.map(renewal => Task {
+    ready: @first_slot(renewal, current),
+    deadline: @deadline(renewal),
+    last_chance: @last_chance(renewal),
+  })
+
+  var slots = Map<Text, Int>()
+  for index, slot in planner.assign_slots(tasks, @calendar) {
+    slots[renewals[index].item.id] = slot
+  }
+
+  slots
+}
+
+fn Schedule.risk(self, renewal: Renewal, slot: Int, now: Moment) -> Risk? {
+  if renewal.item.expires <= now { return :expired }
+  deadline = @deadline(renewal)
+  if @first_slot(renewal, @calendar.slot_at(now)) > deadline { return :too_little_time }
+  if slot > deadline { :no_capacity } else { none }
+}
+
+// Returns the first slot, from `current` on, that a renewal could have if it were the only one.
+fn Schedule.first_slot(self, renewal: Renewal, current: Int) -> Int {
+  max(current, @calendar.first_slot_from(renewal.item.earliest))
+}
+
+// Returns the last slot that leaves room for a renewal's retries.
+fn Schedule.deadline(self, renewal: Renewal) -> Int {
+  @last_chance(renewal) - (renewal.item.retries else @policy.retries) * @policy.retry_gap
+}
+
+fn Schedule.last_chance(self, renewal: Renewal) -> Int {
+  @calendar.last_slot_by(renewal.item.expires)
+}

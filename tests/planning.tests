@@ -1,0 +1,53 @@
+import renewals { Item, Policy, Schedule }
+import ./helpers { booked, hour, hourly, item, warned }
+
+test "an empty schedule has an empty plan" {
+  plan = hourly(1).plan(hour(0))
+  expect plan.bookings.is_empty() and plan.at_risk.is_empty()
+}
+
+test "a renewal goes in the last slot that leaves room for its retries" {
+  var schedule = Schedule.new(Policy { slot_length: 1h, capacity: 5, retry_gap: 3 })
+  schedule.register(item("usual", 0, 20))
+  schedule.register(Item { ..item("careful", 0, 20), retries: 5 })
+  schedule.register(Item { ..item("daring", 0, 20), retries: 0 })
+  plan = schedule.plan(hour(0))
+  expect booked(plan) == "careful@4 usual@13 daring@19" and warned(plan) == ""
+  expect plan.bookings[0].starts == hour(4)
+}
+
+test "a slot that's only partly in an item's window doesn't count" {
+  var schedule = hourly(5)
+  schedule.register(Item { id: "fits", earliest: hour(7), expires: hour(10) })
+  schedule.register(Item { id: "starts_late", earliest: hour(7) + 1us, expires: hour(10) })
+  schedule.register(Item { id: "ends_early", earliest: hour(7), expires: hour(10) - 1us })
+  plan = schedule.plan(hour(0))
+  expect booked(plan) == "fits@7 ends_early@7 starts_late@8"
+  expect warned(plan) == "ends_early:too_little_time starts_late:too_little_time"
+}
+
+test "the part of a crowd that doesn't fit is at risk, and still gets slots" {
+  var schedule = hourly(1)
+  for id in ["a", "b", "c", "d", "e"] { schedule.register(item(id, 0, 4)) }
+  plan = schedule.plan(hour(0))
+  expect booked(plan) == "a@0 b@1 c@2 d@3 e@4"
+  expect warned(plan) == "c:no_capacity d:no_capacity e:no_capacity!"
+  expect "{plan.at_risk[0]}"
+    == "c has no slot with room that leaves its retry margin (expiry 1970-01-01T04:00:00.000Z)"
+}
+
+test "an item that's left waiting becomes at risk as time passes" {
+  var schedule = hourly(1)
+  schedule.register(item("a", 0, 10))
+  expect warned(schedule.plan(hour(8) - 1us)) == ""
+  expect warned(schedule.plan(hour(8))) == "a:too_little_time"
+  expect warned(schedule.plan(hour(10))) == "a:expired!"
+}
+
+test "a slot can have a capacity of its own" {
+  var schedule = hourly(1)
+  for id in ["a", "b", "c"] { schedule.register(item(id, 0, 10)) }
+  schedule.set_capacity(hour(7) + 30m, 0)
+  schedule.set_capacity(hour(6), 2)
+  expect booked(schedule.plan(hour(0))) == "a@5 b@6 c@6"
+}
