@@ -9,7 +9,7 @@ pub data Plan {
   at_risk: List<Warning>,
 }
 
-// Slots are numbered from the Unix epoch.
+// Slots are numbered from the Unix epoch. A running attempt has the slot that released it.
 pub data Booking { id: Text, slot: Int, starts: Moment }
 
 pub data Warning {
@@ -23,6 +23,8 @@ pub data Warning {
 // Why an item isn't protected. Where several apply, it's the first of them.
 pub table Risk    | description: Str {
   expired         | "has expired"
+  unreported      | "has an attempt that hasn't been reported"
+  failed          | "has lost some of its retry margin to failed attempts"
   too_little_time | "has too little time for its retries"
   no_capacity     | "has no slot with room that leaves its retry margin"
 }
@@ -55,8 +57,9 @@ fn Schedule.assign_slots(self, current: Int) -> Map<Text, Int> {
   renewals.sort_by_int(renewal => renewal.number)
   tasks = renewals.map(renewal => Task {
     ready: @first_slot(renewal, current),
-    deadline: @deadline(renewal),
+    deadline: @last_chance(renewal) - @margin_left(renewal),
     last_chance: @last_chance(renewal),
+    is_running: renewal.stage is :running(_),
   })
 
   var slots = Map<Text, Int>()
@@ -69,19 +72,32 @@ fn Schedule.assign_slots(self, current: Int) -> Map<Text, Int> {
 
 fn Schedule.risk(self, renewal: Renewal, slot: Int, now: Moment) -> Risk? {
   if renewal.item.expires <= now { return :expired }
-  deadline = @deadline(renewal)
-  if @first_slot(renewal, @calendar.slot_at(now)) > deadline { return :too_little_time }
-  if slot > deadline { :no_capacity } else { none }
+  current = @calendar.slot_at(now)
+  if renewal.stage is :running(_) and current >= slot + @policy.retry_gap { return :unreported }
+
+  // This asks for the whole margin even after a failure, so that the warning comes while there are
+  // still retries left.
+  deadline = @last_chance(renewal) - @retries(renewal) * @policy.retry_gap
+  if slot <= deadline { return none }
+  if renewal.failures > 0 { return :failed }
+  if @first_slot(renewal, current) > deadline { :too_little_time } else { :no_capacity }
 }
 
-// Returns the first slot, from `current` on, that a renewal could have if it were the only one.
+// Returns the first slot that a renewal could have if it were the only one.
 fn Schedule.first_slot(self, renewal: Renewal, current: Int) -> Int {
-  max(current, @calendar.first_slot_from(renewal.item.earliest))
+  first_useful = max(current, @calendar.first_slot_from(renewal.item.earliest))
+  match renewal.stage {
+    :untried => first_useful
+    :running(slot) => slot
+    :failed(slot) => max(first_useful, slot + @policy.retry_gap)
+  }
 }
 
-// Returns the last slot that leaves room for a renewal's retries.
-fn Schedule.deadline(self, renewal: Renewal) -> Int {
-  @last_chance(renewal) - (renewal.item.retries else @policy.retries) * @policy.retry_gap
+fn Schedule.retries(self, renewal: Renewal) -> Retries { renewal.item.retries else @policy.retries }
+
+// Returns how many slots a renewal needs for the retries that it hasn't used.
+fn Schedule.margin_left(self, renewal: Renewal) -> Int {
+  max(@retries(renewal) - renewal.failures, 0) * @policy.retry_gap
 }
 
 fn Schedule.last_chance(self, renewal: Renewal) -> Int {

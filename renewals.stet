@@ -6,7 +6,7 @@
 
 pub module
 
-part planning
+part planning, releasing
 
 import ./core/calendar { Calendar }
 import ./core/planner { Task }
@@ -47,6 +47,8 @@ pub type Refusal =
   | own_parent(Text)
   | unknown_item(Text)
   | has_waiting_child(Text)
+  | still_running(Text)
+  | stale_attempt(Text)
   | below_released(Int)
 
 Refusal is Shown {
@@ -57,16 +59,21 @@ Refusal is Shown {
       :own_parent(id) => "{id} can't be its own parent"
       :unknown_item(id) => "{id} isn't registered"
       :has_waiting_child(id) => "a child is waiting for {id} to be renewed"
+      :still_running(id) => "an attempt to renew {id} hasn't been reported"
+      :stale_attempt(id) => "that attempt to renew {id} isn't running"
       :below_released(count) =>
         "the slot has already released {count.with_noun("attempt", "attempts")}"
     }
   }
 }
 
-pub type Status = waiting | waiting_for_parent | renewed
+pub type Status = waiting | waiting_for_parent | running(Attempt) | renewed
 
 // One unfinished renewal of an item. Renewals are numbered in the order of their registration.
-type Renewal { item: Item, number: Int }
+type Renewal { item: Item, number: Int, stage: Stage = :untried, failures: Int = 0 }
+
+// A case's number is the slot that released the latest attempt.
+type Stage = untried | running(Int) | failed(Int)
 
 pub type Schedule {
   policy: Policy,
@@ -109,7 +116,8 @@ pub fn Schedule.register(edit self, take item: Item) fails Refusal {
 // that wait for it. Each call looks at every item, so remove many at once where you can.
 pub fn Schedule.remove(edit self, ids: [Text]) fails Refusal {
   for id in ids {
-    if @status(id) is none { fail :unknown_item(id) }
+    status = @status(id) else fail :unknown_item(id)
+    if status is :running(_) { fail :still_running(id) }
   }
 
   leaving = Set.of(ids)
@@ -128,6 +136,7 @@ pub fn Schedule.remove(edit self, ids: [Text]) fails Refusal {
 pub fn Schedule.status(self, id: Str) -> Status? {
   if @renewed.has(id) { return :renewed }
   renewal = try @unfinished.get(id)
+  if renewal.stage is :running(_) { return :running(renewal.attempt()) }
   if @awaited_parent(renewal) is none { :waiting } else { :waiting_for_parent }
 }
 

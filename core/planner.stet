@@ -14,6 +14,8 @@ pub data Task {
   deadline: Int,
   // The last slot that ends before it expires.
   last_chance: Int,
+  // A running task stays in its `ready` slot, where the calendar has already counted it.
+  is_running: Bool = false,
 }
 
 // Returns the slot of each task.
@@ -63,9 +65,10 @@ fn urgency(task: Task, slot: Int) -> Int {
 
 // Fills the slots in order, each with the most urgent tasks that are ready for it.
 fn pack_early(tasks: [Task], calendar: Calendar) -> Timetable {
-  var timetable = Timetable { slots: List.filled(tasks.size, 0), load: Map() }
+  var timetable = Timetable { slots: tasks.map(task => task.ready), load: Map() }
   var upcoming = Heap<Queued>(), ready = Heap<Queued>()
   for index, task in tasks {
+    if task.is_running { continue }
     upcoming.push(Queued { key: task.ready, last_chance: task.last_chance, index }, goes_before)
   }
 
@@ -102,6 +105,7 @@ fn pack_early(tasks: [Task], calendar: Calendar) -> Timetable {
 fn Timetable.postpone(edit self, tasks: [Task], calendar: Calendar) {
   var search = SlotSearch { step: -1 }
   for index in @in_order().reversed() {
+    if tasks[index].is_running { continue }
     slot = search.find(tasks[index].deadline, @slots[index], at => @load_of(at) < calendar.room(at))
     @move(index, slot)
   }

@@ -1,4 +1,4 @@
-import renewals { Capacity, Item, Plan, Policy, Schedule }
+import renewals { Attempt, Capacity, Item, Plan, Policy, Schedule }
 
 pub fn hour(n: Int) -> Moment { Moment.epoch() + 1h * n }
 
@@ -21,4 +21,12 @@ pub fn booked(plan: Plan) -> Text {
 // Lists a plan's warnings, as in "a:no_capacity b:expired!". A ! marks one that misses its expiry.
 pub fn warned(plan: Plan) -> Text {
   plan.at_risk.map(w => "{w.id}:{w.risk.name}{if w.misses_expiry { "!" } else { "" }}").join(" ")
+}
+
+pub fn ids(attempts: [Attempt]) -> Text { attempts.map(attempt => attempt.id).join(" ") }
+
+// Releases what's due, which has to be exactly one attempt.
+pub fn release_one(edit schedule: Schedule, at: Int) -> Attempt {
+  [attempt] = schedule.release(hour(at)) else panic("exactly one attempt should be due")
+  attempt
 }

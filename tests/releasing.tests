@@ -1,0 +1,83 @@
+import renewals { Attempt, Policy, Schedule }
+import ./helpers { booked, child, hour, hourly, ids, item, release_one, warned }
+
+test "a renewal is released once, when its slot comes" {
+  var schedule = hourly(5)
+  schedule.register(item("a", 0, 10))
+  expect schedule.release(hour(7) - 1us).is_empty()
+  attempt = release_one(edit schedule, 7)
+  expect attempt.id == "a" and attempt.number == 1 and schedule.status("a") == :running(attempt)
+  expect schedule.release(hour(7)).is_empty() and schedule.release(hour(8)).is_empty()
+  expect schedule.remove(["a"]) fails :still_running("a")
+
+  schedule.report_success(attempt)
+  expect schedule.status("a") == :renewed and booked(schedule.plan(hour(8))) == ""
+  expect schedule.release(hour(9)).is_empty()
+}
+
+test "a slot's capacity is shared by all its calls, even if the clock is set back" {
+  var schedule = hourly(2)
+  schedule.register(item("a", 0, 8))
+  schedule.report_success(release_one(edit schedule, 5))
+  for id in ["b", "c", "d", "e", "f"] { schedule.register(item(id, 0, 8)) }
+  expect ids(schedule.release(hour(5) + 30m)) == "b"
+  expect ids(schedule.release(hour(6))) == "c d"
+  expect schedule.release(hour(5)).is_empty()
+  expect schedule.set_capacity(hour(5), 1) fails :below_released(2)
+}
+
+test "a failed renewal is retried after the gap, and is at risk meanwhile" {
+  var schedule = Schedule.new(Policy { slot_length: 1h, capacity: 5, retry_gap: 2 })
+  schedule.register(item("a", 0, 10))
+  for number, at in [5, 7, 9, 11] {
+    expect schedule.release(hour(at - 1)).is_empty()
+    attempt = release_one(edit schedule, at)
+    expect attempt.number == number + 1
+    schedule.report_failure(attempt)
+    expect warned(schedule.plan(hour(at)))
+      == ["a:failed", "a:failed", "a:failed!", "a:expired!"][number]
+  }
+}
+
+test "an attempt that's never reported is at risk, and isn't repeated" {
+  var schedule = hourly(5)
+  schedule.register(item("a", 0, 10))
+  attempt = release_one(edit schedule, 7)
+  expect warned(schedule.plan(hour(8) - 1us)) == ""
+  expect warned(schedule.plan(hour(8))) == "a:unreported" and schedule.release(hour(8)).is_empty()
+  schedule.report_failure(attempt)
+  expect release_one(edit schedule, 8).number == 2
+}
+
+test "a report only counts for the attempt that's running" {
+  var schedule = hourly(5)
+  schedule.register(item("a", 0, 10))
+  expect schedule.report_success(Attempt { id: "a", renewal: 0, number: 1 }) fails :stale_attempt(
+    "a"
+  )
+  first = release_one(edit schedule, 7)
+  schedule.report_failure(first)
+  expect schedule.report_failure(first) fails :stale_attempt("a")
+  second = release_one(edit schedule, 8)
+  expect schedule.report_success(first) fails :stale_attempt("a")
+  schedule.report_success(second)
+
+  schedule.register(item("a", 10, 20))
+  next = release_one(edit schedule, 17)
+  expect schedule.report_success(first) fails :stale_attempt("a")
+  expect schedule.status("a") == :running(next)
+}
+
+test "a child is held until its parent succeeds, even past its own expiry" {
+  var schedule = hourly(5)
+  schedule.register(item("ca", 7, 10))
+  schedule.register(child("leaf", "ca", 7, 10))
+  for at in 7..12 { schedule.report_failure(release_one(edit schedule, at)) }
+  attempt = release_one(edit schedule, 12)
+  expect attempt.id == "ca" and schedule.release(hour(13)).is_empty()
+  schedule.report_success(attempt)
+
+  // The parent's next renewal isn't the one that the child needed.
+  schedule.register(item("ca", 50, 60))
+  expect release_one(edit schedule, 13).id == "leaf"
+}
