@@ -26,6 +26,7 @@ pub table Risk    | description: Str {
   unreported      | "has an attempt that hasn't been reported"
   failed          | "has lost some of its retry margin to failed attempts"
   too_little_time | "has too little time for its retries"
+  parent          | "has too little time after its parent's renewal and retries"
   no_capacity     | "has no slot with room that leaves its retry margin"
 }
 
@@ -40,7 +41,7 @@ pub fn Schedule.plan(self, now: Moment) -> Plan {
   for id, renewal in @unfinished {
     slot = slots[id]
     bookings.push(Booking { id, slot, starts: @calendar.start(slot) })
-    if @risk(renewal, slot, now) is some(risk) {
+    if @risk(renewal, slots, now) is some(risk) {
       expires = renewal.item.expires
       at_risk.push(Warning { id, risk, expires, misses_expiry: slot > @last_chance(renewal) })
     }
@@ -55,11 +56,17 @@ pub fn Schedule.plan(self, now: Moment) -> Plan {
 fn Schedule.assign_slots(self, current: Int) -> Map<Text, Int> {
   var renewals = @unfinished.values()
   renewals.sort_by_int(renewal => renewal.number)
-  tasks = renewals.map(renewal => Task {
-    ready: @first_slot(renewal, current),
-    deadline: @last_chance(renewal) - @margin_left(renewal),
-    last_chance: @last_chance(renewal),
-    is_running: renewal.stage is :running(_),
+  indexes = Map.of(List.filled_by(renewals.size, i => i), i => (renewals[i].number, i))
+  tasks = renewals.map(renewal => {
+    parent = @awaited_parent(renewal).map(awaited => indexes[awaited.number])
+    Task {
+      // A child can't go in the current slot even if its parent started long ago.
+      ready: @first_slot(renewal, if parent is none { current } else { current + 1 }),
+      deadline: @last_chance(renewal) - @margin_left(renewal),
+      last_chance: @last_chance(renewal),
+      is_running: renewal.stage is :running(_),
+      parent,
+    }
   })
 
   var slots = Map<Text, Int>()
@@ -70,17 +77,23 @@ fn Schedule.assign_slots(self, current: Int) -> Map<Text, Int> {
   slots
 }
 
-fn Schedule.risk(self, renewal: Renewal, slot: Int, now: Moment) -> Risk? {
+fn Schedule.risk(self, renewal: Renewal, slots: Map<Text, Int>, now: Moment) -> Risk? {
   if renewal.item.expires <= now { return :expired }
+  slot = slots[renewal.item.id]
   current = @calendar.slot_at(now)
   if renewal.stage is :running(_) and current >= slot + @policy.retry_gap { return :unreported }
 
   // This asks for the whole margin even after a failure, so that the warning comes while there are
   // still retries left.
   deadline = @last_chance(renewal) - @retries(renewal) * @policy.retry_gap
-  if slot <= deadline { return none }
-  if renewal.failures > 0 { return :failed }
-  if @first_slot(renewal, current) > deadline { :too_little_time } else { :no_capacity }
+  if slot > deadline and renewal.failures > 0 { return :failed }
+  if @first_slot(renewal, current) > deadline { return :too_little_time }
+  if @awaited_parent(renewal) is some(parent) {
+    last_retry = max(slots[parent.item.id] + @margin_left(parent), current)
+    if last_retry >= min(slot, deadline) { return :parent }
+  }
+
+  if slot > deadline { :no_capacity } else { none }
 }
 
 // Returns the first slot that a renewal could have if it were the only one.

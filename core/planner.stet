@@ -16,7 +16,12 @@ pub data Task {
   last_chance: Int,
   // A running task stays in its `ready` slot, where the calendar has already counted it.
   is_running: Bool = false,
+  // The index of the task that it waits for, which is lower than its own.
+  parent: Int? = none,
 }
+
+// Returns how many slots before its children a task should go, so that its retries fit in between.
+fn Task.lead(self) -> Int { @last_chance - @deadline + 1 }
 
 // Returns the slot of each task.
 pub fn assign_slots(tasks: [Task], calendar: Calendar) -> List<Int> {
@@ -56,58 +61,127 @@ fn goes_before(a: Queued, b: Queued) -> Bool {
 
 const no_deadline = Int.max_value()
 
-// Returns the next deadline that a task could still meet from this slot. One that has expired goes
-// last, so that it can't take a slot from one that could still be saved.
-fn urgency(task: Task, slot: Int) -> Int {
-  if slot <= task.deadline { return task.deadline }
-  if slot <= task.last_chance { task.last_chance } else { no_deadline }
+// What a task's descendants need: it should go by slot `due`, and matters to them until `until`.
+type Need { due: Int = no_deadline, until: Int = Int.min_value() }
+
+// Returns the next deadline that a task could still meet from this slot, or its descendants' if
+// that's sooner. One that has expired goes last, so that it can't take a slot from one that could
+// still be saved.
+fn urgency(task: Task, need: Need, slot: Int) -> Int {
+  inherited = if slot <= need.until { need.due } else { no_deadline }
+  if slot <= task.deadline { return min(task.deadline, inherited) }
+  if slot <= task.last_chance { min(task.last_chance, inherited) } else { inherited }
+}
+
+fn needs_of_descendants(tasks: [Task]) -> List<Need> {
+  var needs = List.filled(tasks.size, Need {})
+  for index, task in reverse tasks {
+    parent = task.parent else continue
+    due = urgency(task, needs[index], task.ready)
+    if due == no_deadline { continue }
+    needs[parent] = Need {
+      due: min(needs[parent].due, due - tasks[parent].lead()),
+      until: max(needs[parent].until, max(task.last_chance, needs[index].until) - 1),
+    }
+  }
+
+  needs
+}
+
+// The tasks that have no slot yet. Each is in one of these three places.
+type Backlog {
+  // Under the index of a parent that has no slot yet.
+  children: Map<Int, List<Int>> = Map(),
+  // By the slot from which they're ready.
+  upcoming: Heap<Queued> = Heap(),
+  // By their urgency.
+  ready: Heap<Queued> = Heap(),
+  needs: List<Need>,
+}
+
+fn Backlog.new(tasks: [Task]) -> Backlog {
+  var backlog = Backlog { needs: needs_of_descendants(tasks) }
+  for index, task in tasks {
+    if task.parent is some(parent) {
+      backlog.children.get_or_insert(parent, []).push(index)
+    } else if not task.is_running {
+      backlog.admit(tasks, index, task.ready)
+    }
+  }
+
+  for index, task in tasks {
+    if task.is_running { backlog.admit_children(tasks, index, task.ready) }
+  }
+
+  backlog
+}
+
+fn Backlog.admit(edit self, tasks: [Task], index: Int, from: Int) {
+  @upcoming.push(Queued { key: from, last_chance: tasks[index].last_chance, index }, goes_before)
+}
+
+// A child waits out its parent's margin, unless that would cost it its own.
+fn Backlog.admit_children(edit self, tasks: [Task], parent: Int, parent_slot: Int) {
+  children = @children.swap_remove(parent) else return
+  after_retries = parent_slot + tasks[parent].lead()
+  for index in children {
+    from = if after_retries <= tasks[index].deadline { after_retries } else { parent_slot + 1 }
+    @admit(tasks, index, max(from, tasks[index].ready))
+  }
+}
+
+// Removes the most urgent task that's ready for this slot, and returns its index.
+fn Backlog.pop(edit self, tasks: [Task], slot: Int) -> Int? {
+  while @upcoming.peek() is some(next) and next.key <= slot {
+    key = urgency(tasks[next.index], @needs[next.index], slot)
+    @ready.push(Queued { ..next, key }, goes_before)
+    @upcoming.pop(goes_before)
+  }
+
+  while @ready.pop(goes_before) is some(next) {
+    key = urgency(tasks[next.index], @needs[next.index], slot)
+    if key == next.key { return next.index }
+
+    // It missed a deadline while it was queued, so it goes back in with its next one.
+    @ready.push(Queued { ..next, key }, goes_before)
+  }
+
+  none
+}
+
+// Returns the first slot after this one for which a task is ready, or none if no tasks are left.
+fn Backlog.next_slot(self, slot: Int) -> Int? {
+  if @ready.is_empty() { max(try @upcoming.peek()?.key, slot + 1) } else { slot + 1 }
 }
 
 // Fills the slots in order, each with the most urgent tasks that are ready for it.
 fn pack_early(tasks: [Task], calendar: Calendar) -> Timetable {
   var timetable = Timetable { slots: tasks.map(task => task.ready), load: Map() }
-  var upcoming = Heap<Queued>(), ready = Heap<Queued>()
-  for index, task in tasks {
-    if task.is_running { continue }
-    upcoming.push(Queued { key: task.ready, last_chance: task.last_chance, index }, goes_before)
-  }
-
-  while upcoming.peek()?.key is some(first_slot) {
-    var slot = first_slot
-    loop {
-      while upcoming.peek() is some(next) and next.key <= slot {
-        ready.push(Queued { ..next, key: urgency(tasks[next.index], slot) }, goes_before)
-        upcoming.pop(goes_before)
-      }
-
-      var room = calendar.room(slot)
-      while room > 0 and ready.pop(goes_before) is some(next) {
-        // A task that missed a deadline while it was queued goes back in with its next one.
-        key = urgency(tasks[next.index], slot)
-        if key != next.key {
-          ready.push(Queued { ..next, key }, goes_before)
-          continue
-        }
-
-        timetable.place(next.index, slot)
-        room -= 1
-      }
-
-      if ready.is_empty() { break }
-      slot += 1
+  var backlog = Backlog.new(tasks), slot = Int.min_value()
+  while backlog.next_slot(slot) is some(next) {
+    slot = next
+    for _ in 0..calendar.room(slot) {
+      index = backlog.pop(tasks, slot) else break
+      timetable.place(index, slot)
+      backlog.admit_children(tasks, index, slot)
     }
   }
 
   timetable
 }
 
-// Moves each task to the latest slot that has room and meets its deadline.
+// Moves each task to the latest slot that has room and meets its deadline. Children move before
+// their parent, which then has to leave room for its retries before the first of them.
 fn Timetable.postpone(edit self, tasks: [Task], calendar: Calendar) {
-  var search = SlotSearch { step: -1 }
+  var goals = tasks.map(task => task.deadline), search = SlotSearch { step: -1 }
   for index in @in_order().reversed() {
-    if tasks[index].is_running { continue }
-    slot = search.find(tasks[index].deadline, @slots[index], at => @load_of(at) < calendar.room(at))
+    task = tasks[index]
+    if task.is_running { continue }
+    slot = search.find(goals[index], @slots[index], at => @load_of(at) < calendar.room(at))
     @move(index, slot)
+    if task.parent is some(parent) {
+      goals[parent] = min(goals[parent], min(goals[index], slot) - tasks[parent].lead())
+    }
   }
 }
 

@@ -1,0 +1,63 @@
+import ./helpers { booked, child, hour, hourly, ids, item, release_one, warned }
+
+test "a parent is brought forward, so that its retries fit before its children" {
+  var schedule = hourly(1)
+  schedule.register(item("root", 0, 100))
+  schedule.register(child("ca", "root", 0, 100))
+  schedule.register(child("a", "ca", 0, 20))
+  schedule.register(child("b", "ca", 0, 20))
+  plan = schedule.plan(hour(0))
+  expect booked(plan) == "root@10 ca@13 a@16 b@17" and warned(plan) == ""
+}
+
+test "a parent goes before others when its child is urgent" {
+  var schedule = hourly(1)
+  schedule.register(item("other", 0, 5))
+  schedule.register(item("ca", 0, 100))
+  schedule.register(child("leaf", "ca", 0, 6))
+  plan = schedule.plan(hour(0))
+  expect booked(plan) == "ca@0 other@2 leaf@3" and warned(plan) == ""
+}
+
+test "a child is at risk if its parent can't go early enough" {
+  var schedule = hourly(5)
+  schedule.register(item("ca", 15, 100))
+  schedule.register(child("lost", "ca", 0, 10))
+  schedule.register(child("tight", "ca", 0, 20))
+  schedule.register(child("safe", "ca", 0, 21))
+  expect warned(schedule.plan(hour(0))) == "lost:parent! tight:parent"
+}
+
+test "a parent can use all its retries without putting its child at risk" {
+  var schedule = hourly(1)
+  schedule.register(item("ca", 0, 100))
+  schedule.register(child("leaf", "ca", 0, 20))
+  for at in [14, 15] {
+    schedule.report_failure(release_one(edit schedule, at))
+    expect warned(schedule.plan(hour(at))) == ""
+  }
+
+  attempt = release_one(edit schedule, 16)
+  expect booked(schedule.plan(hour(16))) == "ca@16 leaf@17"
+    and warned(schedule.plan(hour(16))) == ""
+  expect warned(schedule.plan(hour(17))) == "leaf:parent ca:unreported"
+  schedule.report_success(attempt)
+  expect ids(schedule.release(hour(17))) == "leaf"
+}
+
+test "a child of a parent that's already renewed waits for nothing" {
+  var schedule = hourly(1)
+  schedule.register(item("ca", 0, 3))
+  schedule.report_success(release_one(edit schedule, 0))
+  schedule.register(child("leaf", "ca", 0, 4))
+  expect schedule.status("leaf") == :waiting and ids(schedule.release(hour(1))) == "leaf"
+}
+
+test "an item can be renewed after what was once its child" {
+  var schedule = hourly(1)
+  schedule.register(item("a", 0, 3))
+  schedule.register(child("b", "a", 0, 10))
+  schedule.report_success(release_one(edit schedule, 0))
+  schedule.register(child("a", "b", 0, 20))
+  expect booked(schedule.plan(hour(1))) == "b@7 a@17"
+}
