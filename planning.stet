@@ -65,6 +65,7 @@ fn Schedule.assign_slots(self, current: Int) -> Map<Text, Int> {
       deadline: @last_chance(renewal) - @margin_left(renewal),
       last_chance: @last_chance(renewal),
       is_running: renewal.stage is :running(_),
+      has_failed: renewal.failures > 0,
       parent,
     }
   })

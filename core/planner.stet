@@ -1,8 +1,9 @@
 // Chooses a slot for each renewal.
 //
 // It first packs them as early as it can, most urgent first, which settles who gets scarce
-// capacity. Then it works backward, and moves each one as late as is safe. A move only ever goes to
-// a slot that has room, so it can't spoil what the first pass found.
+// capacity. Then it works backward, and moves each one as late as is safe. Last, it gives the
+// room that this has freed to retries, and to those that have lost their margin. A move only ever
+// goes to a slot that has room, so it can't spoil what the first pass found.
 
 import ./calendar { Calendar }
 
@@ -16,6 +17,7 @@ pub data Task {
   last_chance: Int,
   // A running task stays in its `ready` slot, where the calendar has already counted it.
   is_running: Bool = false,
+  has_failed: Bool = false,
   // The index of the task that it waits for, which is lower than its own.
   parent: Int? = none,
 }
@@ -23,10 +25,24 @@ pub data Task {
 // Returns how many slots before its children a task should go, so that its retries fit in between.
 fn Task.lead(self) -> Int { @last_chance - @deadline + 1 }
 
+// Returns the first slot that a child should have after its parent's. It waits out its parent's
+// margin, unless that would cost it its own.
+fn Task.follow(self, parent: Task, parent_slot: Int) -> Int {
+  after_retries = parent_slot + parent.lead()
+  if after_retries <= @deadline { after_retries } else { parent_slot + 1 }
+}
+
+// Returns where a task that was packed into `slot` would go if there were room everywhere.
+fn Task.goal(self, slot: Int) -> Int {
+  if @has_failed or slot > @deadline { @ready } else { @deadline }
+}
+
 // Returns the slot of each task.
 pub fn assign_slots(tasks: [Task], calendar: Calendar) -> List<Int> {
   var timetable = pack_early(tasks, calendar)
-  timetable.postpone(tasks, calendar)
+  var goals = List.filled_by(tasks.size, index => tasks[index].goal(timetable.slots[index]))
+  timetable.postpone(tasks, edit goals, calendar)
+  timetable.advance(tasks, goals, calendar)
   timetable.slots
 }
 
@@ -120,13 +136,11 @@ fn Backlog.admit(edit self, tasks: [Task], index: Int, from: Int) {
   @upcoming.push(Queued { key: from, last_chance: tasks[index].last_chance, index }, goes_before)
 }
 
-// A child waits out its parent's margin, unless that would cost it its own.
 fn Backlog.admit_children(edit self, tasks: [Task], parent: Int, parent_slot: Int) {
   children = @children.swap_remove(parent) else return
-  after_retries = parent_slot + tasks[parent].lead()
   for index in children {
-    from = if after_retries <= tasks[index].deadline { after_retries } else { parent_slot + 1 }
-    @admit(tasks, index, max(from, tasks[index].ready))
+    task = tasks[index]
+    @admit(tasks, index, max(task.ready, task.follow(tasks[parent], parent_slot)))
   }
 }
 
@@ -170,10 +184,10 @@ fn pack_early(tasks: [Task], calendar: Calendar) -> Timetable {
   timetable
 }
 
-// Moves each task to the latest slot that has room and meets its deadline. Children move before
-// their parent, which then has to leave room for its retries before the first of them.
-fn Timetable.postpone(edit self, tasks: [Task], calendar: Calendar) {
-  var goals = tasks.map(task => task.deadline), search = SlotSearch { step: -1 }
+// Moves each task to the latest slot that has room and isn't after its goal. Children move before
+// their parent, whose goal then has to leave room for its retries before the first of them.
+fn Timetable.postpone(edit self, tasks: [Task], edit goals: [Int], calendar: Calendar) {
+  var search = SlotSearch { step: -1 }
   for index in @in_order().reversed() {
     task = tasks[index]
     if task.is_running { continue }
@@ -182,6 +196,18 @@ fn Timetable.postpone(edit self, tasks: [Task], calendar: Calendar) {
     if task.parent is some(parent) {
       goals[parent] = min(goals[parent], min(goals[index], slot) - tasks[parent].lead())
     }
+  }
+}
+
+// Moves each task that's after its goal into the room that postponing has freed.
+fn Timetable.advance(edit self, tasks: [Task], goals: [Int], calendar: Calendar) {
+  var search = SlotSearch { step: 1 }
+  for index in @in_order() {
+    task = tasks[index]
+    if task.is_running { continue }
+    var from = max(goals[index], task.ready)
+    if task.parent is some(parent) { from = max(from, task.follow(tasks[parent], @slots[parent])) }
+    @move(index, search.find(from, @slots[index], at => @load_of(at) < calendar.room(at)))
   }
 }
 

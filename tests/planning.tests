@@ -51,3 +51,12 @@ test "a slot can have a capacity of its own" {
   schedule.set_capacity(hour(6), 2)
   expect booked(schedule.plan(hour(0))) == "a@5 b@6 c@6"
 }
+
+test "an expired item goes at once, unless one that can still be saved needs the slot" {
+  var schedule = hourly(1)
+  for id in ["a", "b"] { schedule.register(item(id, -20, -10)) }
+  schedule.register(item("urgent", 0, 3))
+  for id in ["x", "y"] { schedule.register(item(id, 0, 100)) }
+  plan = schedule.plan(hour(0))
+  expect booked(plan) == "urgent@0 a@1 b@2 x@96 y@97" and warned(plan) == "a:expired! b:expired!"
+}

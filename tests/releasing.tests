@@ -81,3 +81,13 @@ test "a child is held until its parent succeeds, even past its own expiry" {
   schedule.register(item("ca", 50, 60))
   expect release_one(edit schedule, 13).id == "leaf"
 }
+
+test "a retry doesn't wait for its deadline if there's room sooner" {
+  var schedule = hourly(1)
+  schedule.register(item("a", 0, 20))
+  for at in 5..20 { schedule.set_capacity(hour(at), 0) }
+  attempt = release_one(edit schedule, 4)
+  for at in 5..20 { schedule.set_capacity(hour(at), 1) }
+  schedule.report_failure(attempt)
+  expect booked(schedule.plan(hour(4))) == "a@5"
+}
