@@ -71,7 +71,7 @@ fn Schedule.assign_slots(self, current: Int) -> Map<Text, Int> {
   })
 
   var slots = Map<Text, Int>()
-  for index, slot in planner.assign_slots(tasks, @calendar) {
+  for index, slot in planner.assign_slots(tasks, @calendar, @policy.spare_percent) {
     slots[renewals[index].item.id] = slot
   }
 

@@ -13,6 +13,7 @@ import ./core/planner { Task }
 
 pub type SlotLength = calendar.SlotLength
 pub type Capacity = calendar.Capacity
+pub type SparePercent = planner.SparePercent
 
 // These two limits keep a margin, which is their product, far from overflowing.
 pub type Retries = Int where 0 <= it <= 65_535
@@ -27,6 +28,9 @@ pub data Policy {
   retries: Retries = 2,
   // How many slots after a failed attempt its retry may go. With 1, it may go in the next slot.
   retry_gap: RetryGap = 1,
+  // How much of each slot to keep for retries, rounded down. Set it above the share of attempts
+  // that you expect to fail. First attempts use it only if they would otherwise lose their margin.
+  spare_percent: SparePercent = 10,
 }
 
 pub data Item {

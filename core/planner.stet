@@ -7,6 +7,8 @@
 
 import ./calendar { Calendar }
 
+pub type SparePercent = Int where 0 <= it <= 99
+
 // A renewal, with its times as slot numbers.
 pub data Task {
   // The first slot that it may have.
@@ -38,10 +40,10 @@ fn Task.goal(self, slot: Int) -> Int {
 }
 
 // Returns the slot of each task.
-pub fn assign_slots(tasks: [Task], calendar: Calendar) -> List<Int> {
+pub fn assign_slots(tasks: [Task], calendar: Calendar, spare: SparePercent = 0) -> List<Int> {
   var timetable = pack_early(tasks, calendar)
   var goals = List.filled_by(tasks.size, index => tasks[index].goal(timetable.slots[index]))
-  timetable.postpone(tasks, edit goals, calendar)
+  timetable.postpone(tasks, edit goals, calendar, spare)
   timetable.advance(tasks, goals, calendar)
   timetable.slots
 }
@@ -186,17 +188,34 @@ fn pack_early(tasks: [Task], calendar: Calendar) -> Timetable {
 
 // Moves each task to the latest slot that has room and isn't after its goal. Children move before
 // their parent, whose goal then has to leave room for its retries before the first of them.
-fn Timetable.postpone(edit self, tasks: [Task], edit goals: [Int], calendar: Calendar) {
+fn Timetable.postpone(
+  edit self,
+  tasks: [Task],
+  edit goals: [Int],
+  calendar: Calendar,
+  spare: SparePercent,
+) {
   var search = SlotSearch { step: -1 }
   for index in @in_order().reversed() {
     task = tasks[index]
     if task.is_running { continue }
-    slot = search.find(goals[index], @slots[index], at => @load_of(at) < calendar.room(at))
+    slot = search.find(
+      goals[index],
+      @slots[index],
+      at => @load_of(at) < calendar.room(at) - spare_places(calendar.capacity(at), spare),
+    )
     @move(index, slot)
     if task.parent is some(parent) {
       goals[parent] = min(goals[parent], min(goals[index], slot) - tasks[parent].lead())
     }
   }
+}
+
+// Postponing is what packs a crowd tightly against its deadline, so that's where places are kept
+// for retries. A task that finds no other room stays where it is, so they never cost it its margin.
+fn spare_places(capacity: Int, spare: SparePercent) -> Int {
+  // This is `capacity * spare / 100`, which would overflow for a capacity that stands for no limit.
+  capacity / 100 * spare + capacity % 100 * spare / 100
 }
 
 // Moves each task that's after its goal into the room that postponing has freed.

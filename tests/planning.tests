@@ -1,4 +1,4 @@
-import renewals { Item, Policy, Schedule }
+import renewals { Item, Plan, Policy, Schedule }
 import ./helpers { booked, hour, hourly, item, warned }
 
 test "an empty schedule has an empty plan" {
@@ -59,4 +59,22 @@ test "an expired item goes at once, unless one that can still be saved needs the
   for id in ["x", "y"] { schedule.register(item(id, 0, 100)) }
   plan = schedule.plan(hour(0))
   expect booked(plan) == "urgent@0 a@1 b@2 x@96 y@97" and warned(plan) == "a:expired! b:expired!"
+}
+
+fn loads(plan: Plan) -> List<(Int, Int)> {
+  plan.bookings.chunks_by(booking => booking.slot).map(chunk => (chunk[0].slot, chunk.size))
+}
+
+test "part of each slot is left spare, unless that would cost a margin" {
+  var schedule = hourly(10)
+  for n in 0..29 { schedule.register(item("item {n}", 0, 10)) }
+  expect loads(schedule.plan(hour(0))) == [(4, 2), (5, 9), (6, 9), (7, 9)]
+  expect loads(schedule.plan(hour(5))) == [(5, 10), (6, 10), (7, 9)]
+  expect warned(schedule.plan(hour(5))) == ""
+}
+
+test "a capacity can stand for no limit" {
+  var schedule = hourly(Int.max_value())
+  for id in ["a", "b"] { schedule.register(item(id, 0, 10)) }
+  expect booked(schedule.plan(hour(0))) == "a@7 b@7"
 }
