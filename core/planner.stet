@@ -39,13 +39,44 @@ fn Task.goal(self, slot: Int) -> Int {
   if @has_failed or slot > @deadline { @ready } else { @deadline }
 }
 
-// Returns the slot of each task.
+// A way to decide who gets scarce capacity.
+type Priority = margins | expiries
+
+// Returns the task as the first pass should see it.
+fn Task.ranked_by(self, priority: Priority) -> Task {
+  match priority {
+    :margins => self
+    :expiries => Task { ..self, deadline: @last_chance }
+  }
+}
+
+// Returns the slot of each task. It tries each priority until one protects every task, and
+// otherwise takes the one that does the least harm.
 pub fn assign_slots(tasks: [Task], calendar: Calendar, spare: SparePercent = 0) -> List<Int> {
-  var timetable = pack_early(tasks, calendar)
-  var goals = List.filled_by(tasks.size, index => tasks[index].goal(timetable.slots[index]))
-  timetable.postpone(tasks, edit goals, calendar, spare)
-  timetable.advance(tasks, goals, calendar)
-  timetable.slots
+  var candidates = List<List<Int>>()
+  for priority in Priority.all {
+    var timetable = pack_early(tasks.map(task => task.ranked_by(priority)), calendar)
+    var goals = List.filled_by(tasks.size, index => tasks[index].goal(timetable.slots[index]))
+    timetable.postpone(tasks, edit goals, calendar, spare)
+    timetable.advance(tasks, goals, calendar)
+    if harm(tasks, timetable.slots) == (0, 0) { return timetable.slots }
+    candidates.push(timetable.slots)
+  }
+
+  candidates.min_by(slots => harm(tasks, slots)) else panic("there's more than one priority")
+}
+
+// Counts the tasks that would miss their expiry, and then those that would lack a margin.
+fn harm(tasks: [Task], slots: [Int]) -> (Int, Int) {
+  var missed = 0, unprotected = 0
+  for index, task in tasks {
+    slot = slots[index]
+    is_too_close = task.parent is some(parent) and slot < slots[parent] + tasks[parent].lead()
+    missed += Int(slot > task.last_chance)
+    unprotected += Int(slot > task.deadline or is_too_close)
+  }
+
+  (missed, unprotected)
 }
 
 // `slots` has each task's slot, and `load` counts the tasks in each slot.

@@ -31,3 +31,9 @@ test "the distance between tasks costs nothing" {
   far = 1 << 58
   expect slots_for([task(-far, far), task(far, far)], 1) == [far - 1, far]
 }
+
+test "a task gives up its margin so that others don't expire" {
+  late = task(0, -1)
+  careful = Task { ready: 0, deadline: 0, last_chance: 9 }
+  expect slots_for([careful, late, late], 1) == [2, 0, 1]
+}

@@ -1,0 +1,108 @@
+// Compares plans for small worlds with a search of every way to place their items.
+
+import random
+import renewals { Item, Policy, Schedule }
+import ./helpers { hour }
+
+// An item, in hours. A parent is the index of an earlier one.
+pub data Thing { earliest: Int, expires: Int, retries: Int, parent: Int? }
+pub data World { capacity: Int, things: List<Thing> }
+
+pub fn random_world(seed: Int, most: Int, hours: Int, has_parents: Bool) -> World {
+  var rng = random.new(seed)
+  things = List.filled_by(1 + rng.below(most), index => {
+    earliest = rng.below(hours)
+    parent = if has_parents and index > 0 and rng.below(2) == 0 { rng.below(index) } else { none }
+    Thing { earliest, expires: earliest + 1 + rng.below(hours), retries: rng.below(3), parent }
+  })
+
+  World { capacity: 1 + rng.below(2), things }
+}
+
+pub fn World.schedule(self) -> Schedule {
+  var schedule = Schedule.new(Policy { slot_length: 1h, capacity: @capacity, spare_percent: 0 })
+  for index, thing in @things {
+    schedule.register(Item {
+      id: "{index}",
+      earliest: hour(thing.earliest),
+      expires: hour(thing.expires),
+      parent: thing.parent.map(parent => "{parent}"),
+      retries: thing.retries,
+    })
+  }
+
+  schedule
+}
+
+// Whether the things after those in `slots` can be placed too, all with room for their retries.
+pub fn World.can_protect(self, edit slots: List<Int>) -> Bool {
+  thing = @things.get(slots.size) else return true
+  var first = thing.earliest
+  if thing.parent is some(parent) {
+    first = max(first, slots[parent] + @things[parent].retries + 1)
+  }
+
+  for slot in first..thing.expires - thing.retries {
+    if slots.count(other => other == slot) == @capacity { continue }
+    slots.push(slot)
+    if @can_protect(edit slots) { return true }
+    _ = slots.pop()
+  }
+
+  false
+}
+
+// Returns the most things from `index` on that can be renewed in time, beside those in `slots`.
+fn World.most_in_time(self, index: Int, edit slots: List<Int>) -> Int {
+  thing = @things.get(index) else return 0
+  var most = @most_in_time(index + 1, edit slots)
+  for slot in thing.earliest..thing.expires {
+    if slots.count(other => other == slot) == @capacity { continue }
+    slots.push(slot)
+    most = max(most, 1 + @most_in_time(index + 1, edit slots))
+    _ = slots.pop()
+  }
+
+  most
+}
+
+test "without parents, something is at risk only if no plan protects everything" {
+  for seed in 0..2000 {
+    world = random_world(seed, 6, 6, has_parents: false)
+    var slots = List<Int>()
+    expect world.schedule().plan(hour(0)).at_risk.is_empty() == world.can_protect(edit slots)
+  }
+}
+
+test "without parents, no plan renews more items before they expire" {
+  for seed in 0..2000 {
+    world = random_world(seed, 6, 4, has_parents: false)
+    missed = world.schedule().plan(hour(0)).at_risk.count(warning => warning.misses_expiry)
+    var slots = List<Int>()
+    expect world.things.size - missed == world.most_in_time(0, edit slots)
+  }
+}
+
+test "when nothing is at risk, no renewal could move to a later slot and stay safe" {
+  var safe_plans = 0
+  for seed in 0..4000 {
+    world = random_world(seed, 8, 12, has_parents: true)
+    plan = world.schedule().plan(hour(0))
+    if not plan.at_risk.is_empty() { continue }
+    safe_plans += 1
+
+    slots = Map.of(plan.bookings, booking => (booking.id, booking.slot))
+    for index, thing in world.things {
+      var needed_by = thing.expires
+      for other, child in world.things {
+        if child.parent == index { needed_by = min(needed_by, slots["{other}"]) }
+      }
+
+      for later in slots["{index}"] + 1..needed_by - thing.retries {
+        expect plan.bookings.count(booking => booking.slot == later) == world.capacity
+      }
+    }
+  }
+
+  expect safe_plans > 500
+}
