@@ -67,6 +67,7 @@ fn Schedule.assign_slots(self, current: Int) -> Map<Text, Int> {
       is_running: renewal.stage is :running(_),
       has_failed: renewal.failures > 0,
       parent,
+      previous: @last_plan.get(renewal.item.id),
     }
   })
 

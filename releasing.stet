@@ -16,7 +16,8 @@ pub data Attempt {
 pub fn Schedule.release(edit self, now: Moment) -> List<Attempt> {
   current = @calendar.slot_at(now)
   var attempts = List<Attempt>()
-  for id, slot in @assign_slots(current) {
+  slots = @assign_slots(current)
+  for id, slot in slots {
     // The planner only proposes. It's `may_start` that keeps the rules.
     if slot == current and @may_start(@unfinished[id], current) {
       @calendar.count_release(current)
@@ -25,6 +26,7 @@ pub fn Schedule.release(edit self, now: Moment) -> List<Attempt> {
     }
   }
 
+  @last_plan = slots
   attempts
 }
 

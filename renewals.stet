@@ -86,6 +86,8 @@ pub type Schedule {
   // These are remembered so that a parent that's already renewed isn't mistaken for a typo.
   renewed: Set<Text> = Set(),
   next_number: Int = 0,
+  // The slots that the latest release was based on. They're only a hint to the planner.
+  last_plan: Map<Text, Int> = Map(),
 }
   claim every id, renewal in @unfinished { renewal.item.id == id and renewal.number < @next_number }
 
@@ -112,6 +114,7 @@ pub fn Schedule.register(edit self, take item: Item) fails Refusal {
 
   id = copy item.id
   @renewed.swap_remove(id)
+  @last_plan.swap_remove(id)
   @unfinished[id] = Renewal { item, number: @next_number }
   @next_number += 1
 }

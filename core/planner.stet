@@ -22,6 +22,8 @@ pub data Task {
   has_failed: Bool = false,
   // The index of the task that it waits for, which is lower than its own.
   parent: Int? = none,
+  // Its slot in the plan that was last acted on.
+  previous: Int? = none,
 }
 
 // Returns how many slots before its children a task should go, so that its retries fit in between.
@@ -39,14 +41,20 @@ fn Task.goal(self, slot: Int) -> Int {
   if @has_failed or slot > @deadline { @ready } else { @deadline }
 }
 
-// A way to decide who gets scarce capacity.
-type Priority = margins | expiries
+// A way to decide who gets scarce capacity. With parents, no quick way always finds the best plan,
+// so `as_before` keeps a good plan from being lost when it's too late to find another.
+type Priority = margins | expiries | as_before
 
 // Returns the task as the first pass should see it.
 fn Task.ranked_by(self, priority: Priority) -> Task {
   match priority {
     :margins => self
     :expiries => Task { ..self, deadline: @last_chance }
+    :as_before => if @previous is some(slot) and slot >= @ready {
+      Task { ..self, ready: slot, deadline: slot, last_chance: slot }
+    } else {
+      self
+    }
   }
 }
 

@@ -106,3 +106,32 @@ test "when nothing is at risk, no renewal could move to a later slot and stay sa
 
   expect safe_plans > 500
 }
+
+// Follows a plan slot by slot, with every attempt succeeding. Returns false if it began at risk.
+fn follow_safe_plan(world: World) -> Bool {
+  var schedule = world.schedule(), renewed = 0
+  if not schedule.plan(hour(0)).at_risk.is_empty() { return false }
+  for at in 0..24 {
+    for attempt in schedule.release(hour(at)) {
+      expect schedule.plan(hour(at)).at_risk.is_empty()
+      schedule.report_success(attempt)
+      renewed += 1
+    }
+
+    expect schedule.plan(hour(at + 1)).at_risk.is_empty()
+  }
+
+  expect renewed == world.things.size
+  true
+}
+
+test "a safe plan stays safe for as long as its attempts succeed" {
+  // In these worlds, planning afresh in each slot would lose the safe plan.
+  for seed in [2037, 2485, 3076, 13120, 15576] {
+    expect follow_safe_plan(random_world(seed, 8, 12, has_parents: true))
+  }
+
+  for seed in 0..1000 {
+    _ = follow_safe_plan(random_world(seed, 8, 12, has_parents: true))
+  }
+}
