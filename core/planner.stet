@@ -5,7 +5,7 @@
 // room that this has freed to retries, and to those that have lost their margin. A move only ever
 // goes to a slot that has room, so it can't spoil what the first pass found.
 
-import ./calendar { Calendar }
+import ./calendar { Calendar, Capacity }
 
 pub type SparePercent = Int where 0 <= it <= 99
 
@@ -130,16 +130,28 @@ fn urgency(task: Task, need: Need, slot: Int) -> Int {
   if slot <= task.last_chance { min(task.last_chance, inherited) } else { inherited }
 }
 
-fn needs_of_descendants(tasks: [Task]) -> List<Need> {
+fn needs_of_descendants(
+  tasks: [Task],
+  children: Map<Int, List<Int>>,
+  capacity: Capacity,
+) -> List<Need> {
   var needs = List.filled(tasks.size, Need {})
-  for index, task in reverse tasks {
-    parent = task.parent else continue
-    due = urgency(task, needs[index], task.ready)
-    if due == no_deadline { continue }
-    needs[parent] = Need {
-      due: min(needs[parent].due, due - tasks[parent].lead()),
-      until: max(needs[parent].until, max(task.last_chance, needs[index].until) - 1),
+  for parent, task in reverse tasks {
+    family = children.get(parent) else continue
+    var need = Need {}
+    dues = family.map(child => urgency(tasks[child], needs[child], tasks[child].ready))
+    for rank, due in dues.sorted() {
+      if due == no_deadline { break }
+
+      // The more urgent children have to fit in before this one.
+      need.due = min(need.due, due - rank / capacity - task.lead())
     }
+
+    for child in family {
+      need.until = max(need.until, max(tasks[child].last_chance, needs[child].until) - 1)
+    }
+
+    needs[parent] = need
   }
 
   needs
@@ -153,11 +165,11 @@ type Backlog {
   upcoming: Heap<Queued> = Heap(),
   // By their urgency.
   ready: Heap<Queued> = Heap(),
-  needs: List<Need>,
+  needs: List<Need> = [],
 }
 
-fn Backlog.new(tasks: [Task]) -> Backlog {
-  var backlog = Backlog { needs: needs_of_descendants(tasks) }
+fn Backlog.new(tasks: [Task], capacity: Capacity) -> Backlog {
+  var backlog = Backlog {}
   for index, task in tasks {
     if task.parent is some(parent) {
       backlog.children.get_or_insert(parent, []).push(index)
@@ -166,6 +178,7 @@ fn Backlog.new(tasks: [Task]) -> Backlog {
     }
   }
 
+  backlog.needs = needs_of_descendants(tasks, backlog.children, capacity)
   for index, task in tasks {
     if task.is_running { backlog.admit_children(tasks, index, task.ready) }
   }
@@ -212,7 +225,7 @@ fn Backlog.next_slot(self, slot: Int) -> Int? {
 // Fills the slots in order, each with the most urgent tasks that are ready for it.
 fn pack_early(tasks: [Task], calendar: Calendar) -> Timetable {
   var timetable = Timetable { slots: tasks.map(task => task.ready), load: Map() }
-  var backlog = Backlog.new(tasks), slot = Int.min_value()
+  var backlog = Backlog.new(tasks, calendar.usual_capacity), slot = Int.min_value()
   while backlog.next_slot(slot) is some(next) {
     slot = next
     for _ in 0..calendar.room(slot) {

@@ -1,3 +1,4 @@
+import renewals { Item }
 import ./helpers { booked, child, hour, hourly, ids, item, release_one, warned }
 
 test "a parent is brought forward, so that its retries fit before its children" {
@@ -60,4 +61,12 @@ test "an item can be renewed after what was once its child" {
   schedule.report_success(release_one(edit schedule, 0))
   schedule.register(child("a", "b", 0, 20))
   expect booked(schedule.plan(hour(1))) == "b@7 a@17"
+}
+
+test "a parent goes early enough for a whole crowd of children" {
+  var schedule = hourly(1)
+  for n in 0..10 { schedule.register(item("other {n}", 0, 16)) }
+  schedule.register(Item { ..item("ca", 0, 100), retries: 5 })
+  for n in 0..10 { schedule.register(child("leaf {n}", "ca", 0, 23)) }
+  expect warned(schedule.plan(hour(0))) == ""
 }
