@@ -100,7 +100,8 @@ fn Schedule.risk(self, renewal: Renewal, slots: Map<Text, Int>, now: Moment) -> 
 
 // Returns the first slot that a renewal could have if it were the only one.
 fn Schedule.first_slot(self, renewal: Renewal, current: Int) -> Int {
-  first_useful = max(current, @calendar.first_slot_from(renewal.item.earliest))
+  first_open = max(current, @calendar.first_kept)
+  first_useful = max(first_open, @calendar.first_slot_from(renewal.item.earliest))
   match renewal.stage {
     :untried => first_useful
     :running(slot) => slot

@@ -54,6 +54,7 @@ pub type Refusal =
   | still_running(Text)
   | stale_attempt(Text)
   | below_released(Int)
+  | slot_forgotten
 
 Refusal is Shown {
   fn text(self) -> Text {
@@ -65,6 +66,7 @@ Refusal is Shown {
       :has_waiting_child(id) => "a child is waiting for {id} to be renewed"
       :still_running(id) => "an attempt to renew {id} hasn't been reported"
       :stale_attempt(id) => "that attempt to renew {id} isn't running"
+      :slot_forgotten => "the slot has been forgotten"
       :below_released(count) =>
         "the slot has already released {count.with_noun("attempt", "attempts")}"
     }
@@ -98,7 +100,15 @@ pub fn Schedule.new(policy: Policy) -> Schedule {
 // Sets the capacity of the one slot that contains `time`. A capacity of 0 closes the slot.
 pub fn Schedule.set_capacity(edit self, time: Moment, capacity: Size) fails Refusal {
   slot = @calendar.slot_at(time)
-  if not @calendar.set_capacity(slot, capacity) { fail :below_released(@calendar.released(slot)) }
+  if slot < @calendar.first_kept { fail :slot_forgotten }
+  if capacity < @calendar.released(slot) { fail :below_released(@calendar.released(slot)) }
+  @calendar.set_capacity(slot, capacity)
+}
+
+// Frees the few bytes that are kept for each slot that has been used, if it ended by `time`. All
+// the slots up to then are closed for good, even if the clock is set back.
+pub fn Schedule.forget_slots_before(edit self, time: Moment) {
+  @calendar.forget_before(@calendar.slot_at(time))
 }
 
 // Asks for one renewal of an item. Register a parent before its children, which then wait for the

@@ -12,6 +12,8 @@ type Usage { capacity: Int, released: Int } where 0 <= released <= capacity
 pub type Calendar {
   pub readonly slot_length: SlotLength,
   pub readonly usual_capacity: Capacity,
+  // The slots before this one have been forgotten, and so are closed for good.
+  pub readonly first_kept: Int = Int.min_value(),
   usage: Map<Int, Usage>,
 }
 
@@ -48,9 +50,13 @@ pub fn Calendar.start(self, slot: Int) -> Moment { Moment.epoch() + @slot_length
 // The exact start of a slot, which may be beyond the range of a Moment.
 pub spec fn Calendar.start_micros(self, slot: Int) -> Int { slot * @slot_length.micros() }
 
-pub fn Calendar.capacity(self, slot: Int) -> Int { @usage.get(slot)?.capacity else @usual_capacity }
+pub fn Calendar.capacity(self, slot: Int) -> Int {
+  if slot < @first_kept { 0 } else { @usage.get(slot)?.capacity else @usual_capacity }
+}
 
-pub fn Calendar.released(self, slot: Int) -> Int { @usage.get(slot)?.released else 0 }
+pub fn Calendar.released(self, slot: Int) -> Int {
+  if slot < @first_kept { 0 } else { @usage.get(slot)?.released else 0 }
+}
 
 // Returns how many more renewals the slot can release.
 pub fn Calendar.room(self, slot: Int) -> Int {
@@ -59,19 +65,14 @@ pub fn Calendar.room(self, slot: Int) -> Int {
   @capacity(slot) - @released(slot)
 }
 
-// Returns false if the slot has already released more than `capacity`.
-pub fn Calendar.set_capacity(edit self, slot: Int, capacity: Size) -> Bool {
-  claim result == (capacity >= @released(slot))
+pub fn Calendar.set_capacity(edit self, slot: Int, capacity: Size) {
+  require slot >= @first_kept and capacity >= @released(slot)
   claim every other: Int {
     @released(other) == (old self).released(other)
-      and @capacity(other)
-        == if result and other == slot { capacity } else { (old self).capacity(other) }
+      and @capacity(other) == if other == slot { capacity } else { (old self).capacity(other) }
   }
 
-  released = @released(slot)
-  if capacity < released { return false }
-  @usage[slot] = Usage { capacity, released }
-  true
+  @usage[slot] = Usage { capacity, released: @released(slot) }
 }
 
 pub fn Calendar.count_release(edit self, slot: Int) {
@@ -82,4 +83,13 @@ pub fn Calendar.count_release(edit self, slot: Int) {
   }
 
   @usage[slot] = Usage { capacity: @capacity(slot), released: @released(slot) + 1 }
+}
+
+pub fn Calendar.forget_before(edit self, slot: Int) {
+  claim every other: Int {
+    @room(other) == if other < slot { 0 } else { (old self).room(other) }
+  }
+
+  @first_kept = max(@first_kept, slot)
+  @usage.retain((other, _) => other >= slot)
 }

@@ -12,12 +12,20 @@ test "only whole slots lie within a window" {
   expect [-1, 0, 59, 60].map(n => hours.last_slot_by(minute(n))) == [-2, -1, -1, 0]
 }
 
-test "a slot's capacity can't go below what it has released" {
+test "each slot counts its own releases" {
   var hours = Calendar.new(1h, 3)
   hours.count_release(5)
   hours.count_release(5)
   expect hours.room(5) == 1 and hours.room(6) == 3
-  expect not hours.set_capacity(5, 1) and hours.room(5) == 1
-  expect hours.set_capacity(5, 2) and hours.room(5) == 0
-  expect hours.set_capacity(6, 0) and hours.room(6) == 0
+  hours.set_capacity(5, 2)
+  hours.set_capacity(6, 0)
+  expect hours.room(5) == 0 and hours.room(6) == 0
+}
+
+test "a forgotten slot takes no memory, and has no room" {
+  var hours = Calendar.new(1h, 3)
+  for slot in 0..10 { hours.count_release(slot) }
+  hours.forget_before(9)
+  hours.forget_before(2)
+  expect hours.usage.size == 1 and hours.room(8) == 0 and hours.room(9) == 2
 }

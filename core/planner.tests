@@ -15,7 +15,7 @@ test "a task with a wide window makes way for one with a narrow window" {
 
 test "a closed slot is passed over" {
   var calendar = Calendar.new(1h, 1)
-  expect calendar.set_capacity(9, 0)
+  calendar.set_capacity(9, 0)
   expect assign_slots([task(0, 10), task(0, 10)], calendar) == [8, 10]
 }
 

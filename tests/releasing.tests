@@ -91,3 +91,14 @@ test "a retry doesn't wait for its deadline if there's room sooner" {
   schedule.report_failure(attempt)
   expect booked(schedule.plan(hour(4))) == "a@5"
 }
+
+test "a forgotten slot releases nothing more" {
+  var schedule = hourly(1)
+  schedule.register(item("a", 0, 8))
+  schedule.report_success(release_one(edit schedule, 5))
+  schedule.forget_slots_before(hour(6) + 30m)
+  schedule.register(item("b", 0, 8))
+  expect schedule.release(hour(5)).is_empty() and booked(schedule.plan(hour(5))) == "b@6"
+  expect schedule.set_capacity(hour(5), 9) fails :slot_forgotten
+  expect release_one(edit schedule, 6).id == "b"
+}
