@@ -1,0 +1,207 @@
+// Drives a schedule with arbitrary calls, and checks the rules after each against a record that's
+// kept from the caller's side. Many attempts may be out at once, and they end in any order.
+
+import random
+import renewals { Attempt, Item, Plan, Policy, Schedule, Status }
+
+// Times are in minutes, and most of them fall inside a slot.
+const slot_minutes = 10
+
+fn minute(n: Int) -> Moment { Moment.epoch() + 1m * n }
+
+type Outcome = waiting | out(Attempt, Int) | done
+
+// One registration. `awaits` is the index of its parent's, if that was unfinished at the time.
+type Record { item: Item, awaits: Int?, outcome: Outcome = :waiting, not_before_slot: Int? = none }
+
+type Model {
+  policy: Policy,
+  now: Int,
+  records: List<Record> = [],
+  // The index of each registered item's latest record.
+  latest: Map<Text, Int> = Map(),
+  capacities: Map<Int, Int> = Map(),
+  released: Map<Int, Int> = Map(),
+  attempts: List<Attempt> = [],
+}
+
+fn Model.slot(self) -> Int { @now.floor_div(slot_minutes) }
+fn Model.capacity(self, slot: Int) -> Int { @capacities.get(slot) else @policy.capacity }
+
+fn Model.unfinished(self, id: Str) -> Int? {
+  index = try @latest.get(id)
+  if @records[index].outcome is :done { none } else { index }
+}
+
+fn Model.is_held(self, record: Record) -> Bool {
+  record.awaits is some(parent) and @records[parent].outcome is not :done
+}
+
+fn Model.status(self, id: Str) -> Status? {
+  record = @records[try @latest.get(id)]
+  match record.outcome {
+    :done => :renewed
+    :out(attempt, _) => :running(attempt)
+    :waiting => if @is_held(record) { :waiting_for_parent } else { :waiting }
+  }
+}
+
+fn Model.register(edit self, edit schedule: Schedule, item: Item) {
+  is_allowed = @unfinished(item.id) is none
+    and item.earliest <= item.expires
+    and (item.parent is none or (item.parent is some(id) and id != item.id and @latest.has(id)))
+  schedule.register(item) catch _ {
+    expect not is_allowed
+    return
+  }
+
+  expect is_allowed
+  awaits = if item.parent is some(parent) { @unfinished(parent) } else { none }
+  @latest[item.id] = @records.size
+  @records.push(Record { item, awaits })
+}
+
+fn Model.remove(edit self, edit schedule: Schedule, id: Text) {
+  is_allowed = @latest.get(id) is some(index)
+    and @records[index].outcome is not :out(_, _)
+    and not @latest.any((_, other) => @records[other].awaits == index and @is_held(@records[other]))
+  schedule.remove([id]) catch _ {
+    expect not is_allowed
+    return
+  }
+
+  expect is_allowed
+  @latest.swap_remove(id)
+}
+
+fn Model.set_capacity(edit self, edit schedule: Schedule, slot: Int, capacity: Int) {
+  is_allowed = capacity >= (@released.get(slot) else 0)
+  schedule.set_capacity(minute(slot * slot_minutes + 3), capacity) catch _ {
+    expect not is_allowed
+    return
+  }
+
+  expect is_allowed
+  @capacities[slot] = capacity
+}
+
+fn Model.release(edit self, edit schedule: Schedule) {
+  slot = @slot()
+  due = schedule.plan(minute(@now)).bookings.filter(booking => {
+    booking.slot == slot and @status(booking.id) is not some(:running(_))
+  })
+
+  attempts = schedule.release(minute(@now))
+  expect attempts.map(attempt => attempt.id).sorted() == due.map(booking => booking.id).sorted()
+  for attempt in attempts {
+    index = @latest[attempt.id]
+    record = @records[index]
+    expect record.outcome == :waiting and not @is_held(record) and not @attempts.has(attempt)
+    expect record.item.earliest <= minute(@now) and slot >= (record.not_before_slot else slot)
+    @records[index].outcome = :out(attempt, slot)
+    @attempts.push(attempt)
+    @released.increment(slot)
+    expect @released[slot] <= @capacity(slot)
+  }
+}
+
+fn Model.report(edit self, edit schedule: Schedule, attempt: Attempt, has_succeeded: Bool) {
+  is_allowed = @status(attempt.id) == :running(attempt)
+  (if has_succeeded {
+    schedule.report_success(attempt)
+  } else {
+    schedule.report_failure(attempt)
+  }) catch _ {
+    expect not is_allowed
+    return
+  }
+
+  expect is_allowed
+  edit record = @records[@latest[attempt.id]]
+  if record.outcome is :out(_, slot) { record.not_before_slot = slot + @policy.retry_gap }
+  record.outcome = if has_succeeded { :done } else { :waiting }
+}
+
+fn Model.check(self, plan: Plan) {
+  unfinished = @latest.keys().filter(id => @unfinished(id) is not none)
+  expect plan.bookings.map(booking => booking.id).sorted() == unfinished.sorted()
+  expect plan.bookings.map(booking => booking.slot).is_sorted()
+  expect plan.at_risk.map(warning => warning.expires).is_sorted()
+
+  slots = Map.of(plan.bookings, booking => (booking.id, booking.slot))
+  var loads = copy @released
+  for booking in plan.bookings {
+    record = @records[@latest[booking.id]]
+    item = record.item
+    ends = minute((booking.slot + 1) * slot_minutes)
+    expect booking.starts == minute(booking.slot * slot_minutes) and booking.starts >= item.earliest
+    if record.outcome is :out(_, slot) {
+      expect booking.slot == slot
+    } else {
+      loads.increment(booking.slot)
+      expect booking.slot >= @slot() and loads[booking.slot] <= @capacity(booking.slot)
+    }
+
+    if @is_held(record) and item.parent is some(parent) { expect slots[parent] < booking.slot }
+
+    margin = 1m * slot_minutes * (item.retries else @policy.retries) * @policy.retry_gap
+    has_margin = ends + margin <= item.expires and minute(@now) < item.expires
+    if plan.at_risk.first_where(warning => warning.id == item.id) is some(warning) {
+      expect warning.expires == item.expires and warning.misses_expiry == (ends > item.expires)
+      expect not has_margin or warning.risk is :parent | :unreported
+    } else {
+      expect has_margin
+    }
+  }
+}
+
+// Returns how many attempts were released.
+fn run(seed: Int) -> Int {
+  var rng = random.new(seed)
+  policy = Policy {
+    slot_length: 1m * slot_minutes,
+    capacity: 1 + rng.below(3),
+    retries: rng.below(3),
+    retry_gap: 1 + rng.below(2),
+    spare_percent: rng.below(100),
+  }
+
+  var schedule = Schedule.new(policy), model = Model { policy, now: -100 }
+  for _ in 0..120 {
+    id = "{rng.below(10)}"
+    match rng.below(16) {
+      0..=4 => {
+        earliest = model.now - 40 + rng.below(70)
+        model.register(edit schedule, Item {
+          id,
+          earliest: minute(earliest),
+          expires: minute(earliest - 5 + rng.below(120)),
+          parent: if rng.below(2) == 0 { "{rng.below(10)}" } else { none },
+          retries: if rng.below(4) == 0 { rng.below(5) } else { none },
+        })
+      }
+      5..=8 => {
+        model.now += rng.below(22) - 5  // Sometimes the clock goes back.
+        model.release(edit schedule)
+      }
+      9..=13 => if rng.choice(model.attempts.last_items(5)) is some(attempt) {
+        model.report(edit schedule, copy attempt, has_succeeded: rng.below(3) > 0)
+      }
+      14 => model.set_capacity(edit schedule, model.slot() + rng.below(4), rng.below(4))
+      else => model.remove(edit schedule, id)
+    }
+
+    expect every n in 0..10 { schedule.status("{n}") == model.status("{n}") }
+    model.check(schedule.plan(minute(model.now)))
+  }
+
+  model.attempts.size
+}
+
+test "the rules hold whatever a caller does" (seed: Int) { _ = run(seed) }
+
+test "those runs release plenty of attempts" {
+  var released = 0
+  for seed in 0..100 { released += run(seed) }
+  expect released > 1000
+}
