@@ -65,7 +65,7 @@ fn Schedule.assign_slots(self, current: Int) -> Map<Text, Int> {
       deadline: @last_chance(renewal) - @margin_left(renewal),
       last_chance: @last_chance(renewal),
       is_running: renewal.stage is :running(_),
-      has_failed: renewal.failures > 0,
+      has_failed: renewal.failures() > 0,
       parent,
       previous: @last_plan.get(renewal.item.id),
     }
@@ -88,7 +88,7 @@ fn Schedule.risk(self, renewal: Renewal, slots: Map<Text, Int>, now: Moment) -> 
   // This asks for the whole margin even after a failure, so that the warning comes while there are
   // still retries left.
   deadline = @last_chance(renewal) - @retries(renewal) * @policy.retry_gap
-  if slot > deadline and renewal.failures > 0 { return :failed }
+  if slot > deadline and renewal.failures() > 0 { return :failed }
   if @first_slot(renewal, current) > deadline { return :too_little_time }
   if @awaited_parent(renewal) is some(parent) {
     last_retry = max(slots[parent.item.id] + @margin_left(parent), current)
@@ -113,7 +113,7 @@ fn Schedule.retries(self, renewal: Renewal) -> Retries { renewal.item.retries el
 
 // Returns how many slots a renewal needs for the retries that it hasn't used.
 fn Schedule.margin_left(self, renewal: Renewal) -> Int {
-  max(@retries(renewal) - renewal.failures, 0) * @policy.retry_gap
+  max(@retries(renewal) - renewal.failures(), 0) * @policy.retry_gap
 }
 
 fn Schedule.last_chance(self, renewal: Renewal) -> Int {

@@ -14,15 +14,41 @@ pub data Attempt {
 // Returns the attempts to make now, and counts them against the capacity of the current slot. Call
 // it at least once in each slot, near the start. Calling it again never repeats an attempt.
 pub fn Schedule.release(edit self, now: Moment) -> List<Attempt> {
+  claim every slot: Int {
+    @calendar.capacity(slot) == (old @calendar).capacity(slot)
+      and @calendar.released(slot)
+        == (old @calendar).released(slot)
+          + if slot == @calendar.slot_at(now) { result.size } else { 0 }
+  }
+
+  claim every attempt in result { has_started(old self, self, attempt, now) }
+  claim every i in 0..result.size {
+    every j in 0..i { result[i].id != result[j].id }
+  }
+
+  claim every id: Text {
+    result.any(attempt => attempt.id == id) or @status(id) == (old self).status(id)
+  }
+
   current = @calendar.slot_at(now)
   var attempts = List<Attempt>()
   slots = @assign_slots(current)
   for id, slot in slots {
+    invariant @calendar.slot_length == (old @calendar).slot_length
+    invariant every other: Text {
+      attempts.any(attempt => attempt.id == other) or @status(other) == (old self).status(other)
+    }
+
+    invariant every attempt in attempts { has_started(old self, self, attempt, now) }
+    invariant every i in 0..attempts.size {
+      every j in 0..i { attempts[i].id != attempts[j].id }
+    }
+
     // The planner only proposes. It's `may_start` that keeps the rules.
     if slot == current and @may_start(@unfinished[id], current) {
-      @calendar.count_release(current)
-      @unfinished[id].stage = :running(current)
-      attempts.push(@unfinished[id].attempt())
+      prove @status(id) == :waiting and @unfinished[id].item.earliest <= now
+      prove every attempt in attempts { attempt.id != id }
+      attempts.push(@start(id, current))
     }
   }
 
@@ -30,8 +56,26 @@ pub fn Schedule.release(edit self, now: Moment) -> List<Attempt> {
   attempts
 }
 
+// The item wasn't running, renewed or waiting for its parent, and it isn't too early to renew it.
+spec fn has_started(before: Schedule, after: Schedule, attempt: Attempt, now: Moment) -> Bool {
+  before.status(attempt.id) == :waiting
+    and after.status(attempt.id) == :running(attempt)
+    and after.unfinished.get(attempt.id) is some(renewal)
+    and renewal.item.earliest <= now
+}
+
 // Finishes a renewal, which frees the children that were waiting for it.
 pub fn Schedule.report_success(edit self, attempt: Attempt) fails Refusal {
+  claim succeeds == ((old self).status(attempt.id) == :running(attempt))
+  claim if succeeds { @status(attempt.id) == :renewed } else { identical(self, old self) }
+  claim every other: Text {
+    is_freed = succeeds
+      and (old self).status(other) == :waiting_for_parent
+      and (old @unfinished)[other].item.parent == attempt.id
+    other == attempt.id
+      or @status(other) == if is_freed { :waiting } else { (old self).status(other) }
+  }
+
   _ = @slot_of_running(attempt)
   @unfinished.swap_remove(attempt.id)
   @renewed.add(attempt.id)
@@ -39,10 +83,19 @@ pub fn Schedule.report_success(edit self, attempt: Attempt) fails Refusal {
 
 // Puts a renewal back in the plan. It's tried again however often it fails, until it's removed.
 pub fn Schedule.report_failure(edit self, attempt: Attempt) fails Refusal {
+  claim succeeds == ((old self).status(attempt.id) == :running(attempt))
+  claim if succeeds {
+    @unfinished.get(attempt.id)?.stage is some(:failed(_))
+  } else {
+    identical(self, old self)
+  }
+
+  claim every other: Text {
+    other == attempt.id or @status(other) == (old self).status(other)
+  }
+
   slot = @slot_of_running(attempt)
-  edit renewal = @unfinished[attempt.id]
-  renewal.stage = :failed(slot)
-  renewal.failures += 1
+  @unfinished[attempt.id].stage = :failed(slot)
 }
 
 fn Schedule.may_start(self, renewal: Renewal, slot: Int) -> Bool {
@@ -52,15 +105,28 @@ fn Schedule.may_start(self, renewal: Renewal, slot: Int) -> Bool {
     and @awaited_parent(renewal) is none
 }
 
+fn Schedule.start(edit self, id: Str, slot: Int) -> Attempt {
+  claim result.id == id and @status(id) == :running(result)
+  claim every other: Text {
+    @unfinished.get(other)?.item == (old @unfinished).get(other)?.item
+      and (other == id or @status(other) == (old self).status(other))
+  }
+
+  @calendar.count_release(slot)
+  edit renewal = @unfinished[id]
+  renewal.stage = :running(slot)
+  renewal.attempts += 1
+  renewal.latest_attempt()
+}
+
 fn Schedule.slot_of_running(self, attempt: Attempt) -> Int fails Refusal {
   if @unfinished.get(attempt.id) is some(renewal) and renewal.stage is :running(slot) {
-    if renewal.attempt() == attempt { return slot }
+    if renewal.latest_attempt() == attempt { return slot }
   }
 
   fail :stale_attempt(attempt.id)
 }
 
-// Returns the attempt that's running, or else the one that comes next.
-fn Renewal.attempt(self) -> Attempt {
-  Attempt { id: @item.id, renewal: @number, number: @failures + 1 }
+fn Renewal.latest_attempt(self) -> Attempt {
+  Attempt { id: @item.id, renewal: @number, number: @attempts }
 }

@@ -76,7 +76,9 @@ Refusal is Shown {
 pub type Status = waiting | waiting_for_parent | running(Attempt) | renewed
 
 // One unfinished renewal of an item. Renewals are numbered in the order of their registration.
-type Renewal { item: Item, number: Int, stage: Stage = :untried, failures: Int = 0 }
+type Renewal { item: Item, number: Int, stage: Stage = :untried, attempts: Size = 0 }
+
+fn Renewal.failures(self) -> Int { @attempts - Int(@stage is :running(_)) }
 
 // A case's number is the slot that released the latest attempt.
 type Stage = untried | running(Int) | failed(Int)
@@ -92,13 +94,29 @@ pub type Schedule {
   last_plan: Map<Text, Int> = Map(),
 }
   claim every id, renewal in @unfinished { renewal.item.id == id and renewal.number < @next_number }
+  claim every id, _ in @unfinished { not @renewed.has(id) }
+  claim every pub method except [release, set_capacity, forget_slots_before] {
+    identical(@calendar, old @calendar)
+  }
+  claim every pub method except [register, remove, release, report_success, report_failure] {
+    every id: Text { @status(id) == (old self).status(id) }
+  }
 
 pub fn Schedule.new(policy: Policy) -> Schedule {
+  claim every slot: Int { result.calendar.room(slot) == policy.capacity }
+  claim every id: Text { result.status(id) is none }
+
   Schedule { policy, calendar: Calendar.new(policy.slot_length, policy.capacity) }
 }
 
 // Sets the capacity of the one slot that contains `time`. A capacity of 0 closes the slot.
 pub fn Schedule.set_capacity(edit self, time: Moment, capacity: Size) fails Refusal {
+  claim every slot: Int {
+    is_set = succeeds and slot == @calendar.slot_at(time)
+    @calendar.released(slot) == (old @calendar).released(slot)
+      and @calendar.capacity(slot) == if is_set { capacity } else { (old @calendar).capacity(slot) }
+  }
+
   slot = @calendar.slot_at(time)
   if slot < @calendar.first_kept { fail :slot_forgotten }
   if capacity < @calendar.released(slot) { fail :below_released(@calendar.released(slot)) }
@@ -108,6 +126,11 @@ pub fn Schedule.set_capacity(edit self, time: Moment, capacity: Size) fails Refu
 // Frees the few bytes that are kept for each slot that has been used, if it ended by `time`. All
 // the slots up to then are closed for good, even if the clock is set back.
 pub fn Schedule.forget_slots_before(edit self, time: Moment) {
+  claim every slot: Int {
+    @calendar.room(slot)
+      == if slot < @calendar.slot_at(time) { 0 } else { (old @calendar).room(slot) }
+  }
+
   @calendar.forget_before(@calendar.slot_at(time))
 }
 
@@ -115,6 +138,20 @@ pub fn Schedule.forget_slots_before(edit self, time: Moment) {
 // renewal that it has unfinished, if any. Once an item is renewed, register it again with its new
 // expiry.
 pub fn Schedule.register(edit self, take item: Item) fails Refusal {
+  spec given = old item
+  spec has_unfinished_parent =
+    given.parent is some(parent) and (old self).status(parent) != :renewed
+
+  claim if fails { identical(self, old self) }
+  claim if succeeds {
+    @unfinished.get(given.id)?.item == given
+      and @status(given.id) == if has_unfinished_parent { :waiting_for_parent } else { :waiting }
+  }
+
+  claim every other: Text {
+    other == given.id or @status(other) == (old self).status(other)
+  }
+
   if @unfinished.has(item.id) { fail :already_registered(item.id) }
   if item.earliest > item.expires { fail :earliest_after_expiry(item.id) }
   if item.parent is some(parent) {
@@ -132,6 +169,13 @@ pub fn Schedule.register(edit self, take item: Item) fails Refusal {
 // Forgets items, whether or not they're renewed. A parent can only go together with the children
 // that wait for it. Each call looks at every item, so remove many at once where you can.
 pub fn Schedule.remove(edit self, ids: [Text]) fails Refusal {
+  claim if fails { identical(self, old self) }
+  claim if succeeds {
+    every id: Text {
+      @status(id) == if ids.has(id) { none } else { (old self).status(id) }
+    }
+  }
+
   for id in ids {
     status = @status(id) else fail :unknown_item(id)
     if status is :running(_) { fail :still_running(id) }
@@ -153,7 +197,7 @@ pub fn Schedule.remove(edit self, ids: [Text]) fails Refusal {
 pub fn Schedule.status(self, id: Str) -> Status? {
   if @renewed.has(id) { return :renewed }
   renewal = try @unfinished.get(id)
-  if renewal.stage is :running(_) { return :running(renewal.attempt()) }
+  if renewal.stage is :running(_) { return :running(renewal.latest_attempt()) }
   if @awaited_parent(renewal) is none { :waiting } else { :waiting_for_parent }
 }
 
