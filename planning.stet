@@ -36,6 +36,14 @@ Warning is Shown {
 
 // Returns where each unfinished renewal would go from `now` on, and which of them are at risk.
 pub fn Schedule.plan(self, now: Moment) -> Plan {
+  claim result.bookings.size == @unfinished.size
+  claim every id, renewal in @unfinished {
+    result.at_risk.any(warning => warning.id == id)
+      or result.bookings.any(
+        booking => booking.id == id and @leaves_margin(renewal.item, booking.slot)
+      )
+  }
+
   slots = @assign_slots(@calendar.slot_at(now))
   var bookings = List<Booking>(), at_risk = List<Warning>()
   for id, renewal in @unfinished {
@@ -50,6 +58,12 @@ pub fn Schedule.plan(self, now: Moment) -> Plan {
   bookings.sort_by_int(booking => booking.slot)
   at_risk.sort_by(warning => warning.expires)
   Plan { bookings, at_risk }
+}
+
+// After this slot, there's time before the expiry for each retry to have a whole slot.
+spec fn Schedule.leaves_margin(self, item: Item, slot: Int) -> Bool {
+  last_retry = slot + (item.retries else @policy.retries) * @policy.retry_gap
+  @calendar.start_micros(last_retry + 1) <= item.expires.micros()
 }
 
 // Returns the slot of each unfinished renewal by its id, in the order of registration.
@@ -71,15 +85,25 @@ fn Schedule.assign_slots(self, current: Int) -> Map<Text, Int> {
     }
   })
 
-  var slots = Map<Text, Int>()
+  var slots = Map<Text, Int>(), loads = Map<Int, Int>()
   for index, slot in planner.assign_slots(tasks, @calendar, @policy.spare_percent) {
     slots[renewals[index].item.id] = slot
+    if tasks[index].is_running { continue }
+
+    // The planner isn't proved, so its answer is checked.
+    loads.increment(slot)
+    if loads[slot] > @calendar.room(slot) { panic("the planner overfilled a slot") }
+    if slot < tasks[index].ready { panic("the planner chose a slot that's too early") }
   }
 
   slots
 }
 
 fn Schedule.risk(self, renewal: Renewal, slots: Map<Text, Int>, now: Moment) -> Risk? {
+  claim if result is none {
+    slots.get(renewal.item.id) is some(slot) and @leaves_margin(renewal.item, slot)
+  }
+
   if renewal.item.expires <= now { return :expired }
   slot = slots[renewal.item.id]
   current = @calendar.slot_at(now)

@@ -85,7 +85,7 @@ type Stage = untried | running(Int) | failed(Int)
 
 pub type Schedule {
   policy: Policy,
-  calendar: Calendar,
+  internal readonly calendar: Calendar,
   unfinished: Map<Text, Renewal> = Map(),
   // These are remembered so that a parent that's already renewed isn't mistaken for a typo.
   renewed: Set<Text> = Set(),
@@ -95,6 +95,13 @@ pub type Schedule {
 }
   claim every id, renewal in @unfinished { renewal.item.id == id and renewal.number < @next_number }
   claim every id, _ in @unfinished { not @renewed.has(id) }
+  claim every pub method {
+    every id: Text {
+      if @unfinished.has(id) and (old @unfinished).has(id) {
+        @unfinished[id].item == (old @unfinished)[id].item
+      }
+    }
+  }
   claim every pub method except [release, set_capacity, forget_slots_before] {
     identical(@calendar, old @calendar)
   }
@@ -206,4 +213,9 @@ pub fn Schedule.status(self, id: Str) -> Status? {
 fn Schedule.awaited_parent(self, child: Renewal) -> read Renewal? {
   parent = try @unfinished.get(try child.item.parent)
   if parent.number < child.number { parent } else { none }
+}
+
+// For proved.stet.
+internal spec fn Schedule.is_held_by(self, id: Text, parent: Text) -> Bool {
+  @status(id) == :waiting_for_parent and @unfinished.get(id)?.item.parent == parent
 }

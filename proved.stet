@@ -1,0 +1,65 @@
+// The rules that span many calls. This file is only here for its proofs.
+
+import ./renewals { Attempt, Item, Schedule }
+
+// Everything that can change a schedule.
+pub type Call =
+  | register(Item)
+  | remove(List<Text>)
+  | set_capacity(Moment, Size)
+  | forget_slots_before(Moment)
+  | release(Moment)
+  | report_success(Attempt)
+  | report_failure(Attempt)
+
+// Makes a call, which may be refused, and returns the attempts that it released.
+fn make(edit schedule: Schedule, call: Call) -> List<Attempt> {
+  match call {
+    :release(now) => return schedule.release(now)
+    :register(item) => schedule.register(item) catch _ {}
+    :remove(ids) => schedule.remove(ids) catch _ {}
+    :set_capacity(time, capacity) => schedule.set_capacity(time, capacity) catch _ {}
+    :forget_slots_before(time) => schedule.forget_slots_before(time)
+    :report_success(attempt) => schedule.report_success(attempt) catch _ {}
+    :report_failure(attempt) => schedule.report_failure(attempt) catch _ {}
+  }
+
+  []
+}
+
+// Registers a child whose parent isn't renewed, and then makes any calls at all, up to one that
+// reports the parent's success or removes the child. Returns whether the child was released.
+pub fn is_child_released_early(edit schedule: Schedule, child: Item, calls: [Call]) -> Bool {
+  claim not result
+
+  parent = child.parent else return false
+  if schedule.status(parent) == :renewed { return false }
+  schedule.register(child) catch _ { return false }
+  for call in calls {
+    invariant schedule.is_held_by(child.id, parent)
+
+    if call is :report_success(attempt) and attempt.id == parent { break }
+    if call is :remove(ids) and ids.has(child.id) { break }
+    if make(edit schedule, call).any(attempt => attempt.id == child.id) { return true }
+  }
+
+  false
+}
+
+// Makes any calls at all, up to one that changes this slot's capacity, and returns how many
+// attempts were released at times in the slot. The times may come in any order.
+pub fn count_released(edit schedule: Schedule, slot: Int, calls: [Call]) -> Int {
+  claim result <= (old schedule).calendar.room(slot)
+
+  var count = 0
+  for call in calls {
+    invariant count + schedule.calendar.room(slot) <= (old schedule).calendar.room(slot)
+
+    if call is :set_capacity(time, _) and schedule.calendar.slot_at(time) == slot { break }
+    is_in_slot = call is :release(now) and schedule.calendar.slot_at(now) == slot
+    attempts = make(edit schedule, call)
+    if is_in_slot { count += attempts.size }
+  }
+
+  count
+}
