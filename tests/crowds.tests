@@ -27,3 +27,46 @@ test "spare places save a crowd in which every tenth attempt fails" {
   // Without them, 100 retries have only the margin's two slots of 20.
   expect renewed_in_time(0) == 940
 }
+
+test "any one member of a crowd gets all its retries in time, even with every slot full" {
+  unlucky = "item {each(0..12)}"
+
+  // Two crowds, whose slots run on without a break.
+  var schedule = Schedule.new(Policy { slot_length: 1h, capacity: 2, spare_percent: 0 })
+  for n in 0..12 {
+    schedule.register(item("item {n}", 0, if n < 6 { 5 } else { 8 }))
+  }
+
+  expect schedule.plan(hour(0)).at_risk.is_empty()
+
+  var renewed = 0
+  for at in 0..8 {
+    for attempt in schedule.release(hour(at)) {
+      expect at < if attempt.renewal < 6 { 5 } else { 8 }
+      if attempt.id == unlucky and attempt.number <= 2 {
+        schedule.report_failure(attempt)
+      } else {
+        schedule.report_success(attempt)
+        renewed += 1
+      }
+    }
+  }
+
+  expect renewed == 12
+}
+
+test "a crowd is still renewed in time after its caller misses two slots" {
+  var schedule = Schedule.new(Policy { slot_length: 1h, capacity: 2, spare_percent: 0 })
+  for n in 0..12 {
+    schedule.register(item("item {n}", 0, if n < 6 { 5 } else { 8 }))
+  }
+
+  for at in 2..8 {
+    for attempt in schedule.release(hour(at)) {
+      expect at < if attempt.renewal < 6 { 5 } else { 8 }
+      schedule.report_success(attempt)
+    }
+  }
+
+  expect schedule.plan(hour(8)).bookings.is_empty()
+}

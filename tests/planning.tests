@@ -78,3 +78,24 @@ test "a capacity can stand for no limit" {
   for id in ["a", "b"] { schedule.register(item(id, 0, 10)) }
   expect booked(schedule.plan(hour(0))) == "a@7 b@7"
 }
+
+test "the most extreme times and settings can be planned and released" {
+  first = Moment.epoch() - 1h * Int.max_value()
+  last = Moment.epoch() + 1h * Int.max_value()
+  retries = each(0, 65_535)
+  var schedule = Schedule.new(Policy {
+    slot_length: each(1us, 1h, last - first),
+    capacity: 1,
+    retries,
+    retry_gap: max(retries, 1),
+  })
+
+  schedule.register(Item { id: "always", earliest: first, expires: last })
+  schedule.register(Item { id: "past", earliest: first, expires: first, parent: "always" })
+  schedule.register(Item { id: "future", earliest: last, expires: last, parent: "past" })
+  now = each(first, hour(0), last)
+  for attempt in schedule.release(now) { schedule.report_failure(attempt) }
+  plan = schedule.plan(now)
+  expect plan.bookings.map(booking => booking.id) == ["always", "past", "future"]
+  expect ["past", "future"].all(id => plan.at_risk.any(warning => warning.id == id))
+}
