@@ -29,7 +29,7 @@ pub data Policy {
   // How many slots after a failed attempt its retry may go. With 1, it may go in the next slot.
   retry_gap: RetryGap = 1,
   // How much of each slot to keep for retries, rounded down. Set it above the share of attempts
-  // that you expect to fail. First attempts use it only if they would otherwise lose their margin.
+  // that you expect to fail. First attempts use it only when they find no other room in time.
   spare_percent: SparePercent = 10,
 }
 
@@ -118,8 +118,11 @@ pub fn Schedule.new(policy: Policy) -> Schedule {
 
 // Sets the capacity of the one slot that contains `time`. A capacity of 0 closes the slot.
 pub fn Schedule.set_capacity(edit self, time: Moment, capacity: Size) fails Refusal {
+  spec wanted = (old @calendar).slot_at(time)
+
+  claim succeeds == (wanted >= @calendar.first_kept and capacity >= @calendar.released(wanted))
   claim every slot: Int {
-    is_set = succeeds and slot == @calendar.slot_at(time)
+    is_set = succeeds and slot == wanted
     @calendar.released(slot) == (old @calendar).released(slot)
       and @calendar.capacity(slot) == if is_set { capacity } else { (old @calendar).capacity(slot) }
   }
@@ -149,6 +152,11 @@ pub fn Schedule.register(edit self, take item: Item) fails Refusal {
   spec has_unfinished_parent =
     given.parent is some(parent) and (old self).status(parent) != :renewed
 
+  spec has_bad_parent =
+    given.parent is some(parent) and (parent == given.id or (old self).status(parent) is none)
+
+  claim fails
+    == ((old @unfinished).has(given.id) or given.earliest > given.expires or has_bad_parent)
   claim if fails { identical(self, old self) }
   claim if succeeds {
     @unfinished.get(given.id)?.item == given
