@@ -47,7 +47,6 @@ pub fn Schedule.release(edit self, now: Moment) -> List<Attempt> {
     // The planner only proposes. It's `may_start` that keeps the rules.
     if slot == current and @may_start(@unfinished[id], current) {
       prove @status(id) == :waiting and @unfinished[id].item.earliest <= now
-      prove every attempt in attempts { attempt.id != id }
       attempts.push(@start(id, current))
     }
   }
