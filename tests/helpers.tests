@@ -30,3 +30,8 @@ pub fn release_one(edit schedule: Schedule, at: Int) -> Attempt {
   [attempt] = schedule.release(hour(at)) else panic("exactly one attempt should be due")
   attempt
 }
+
+// Closes the slots from `first` to `last`.
+pub fn close(edit schedule: Schedule, first: Int, last: Int) {
+  for at in first..=last { schedule.set_capacity(hour(at), 0) }
+}

@@ -1,0 +1,71 @@
+// A closed slot is no room for a retry.
+
+import renewals { Item, Policy, Schedule }
+import ./helpers { booked, child, close, hour, hourly, item, release_one, warned }
+
+// Returns the bookings and the warnings of a plan at hour 0.
+fn outlook(schedule: Schedule) -> (Text, Text) {
+  plan = schedule.plan(hour(0))
+  (booked(plan), warned(plan))
+}
+
+test "a renewal goes early enough for its retries to come before a closed evening" {
+  var schedule = hourly(10)
+  schedule.register(item("web", 0, 24))
+  close(edit schedule, 18, 23)
+  expect outlook(schedule) == ("web@15", "")
+  for at in [15, 16] { schedule.report_failure(release_one(edit schedule, at)) }
+  expect release_one(edit schedule, 17).number == 3
+}
+
+test "reopened slots count from the next plan" {
+  var schedule = hourly(10)
+  schedule.register(item("web", 0, 24))
+  close(edit schedule, 18, 23)
+  expect schedule.release(hour(0)).is_empty() and outlook(schedule) == ("web@15", "")
+  for at in 18..=23 { schedule.set_capacity(hour(at), 10) }
+  expect outlook(schedule) == ("web@21", "")
+}
+
+test "retries may go on both sides of a closed slot" {
+  var schedule = hourly(10)
+  schedule.register(item("web", 0, 24))
+  close(edit schedule, 22, 22)
+  expect outlook(schedule) == ("web@20", "")
+}
+
+test "closed slots count toward the gap" {
+  var schedule = Schedule.new(Policy { slot_length: 1h, capacity: 10, retry_gap: 2 })
+  schedule.register(item("web", 0, 24))
+  close(edit schedule, 22, 22)
+  expect outlook(schedule) == ("web@19", "")
+  close(edit schedule, 21, 21)
+  expect outlook(schedule) == ("web@18", "")
+}
+
+test "an item whose retries have no open slots is at risk, unless it has no retries" {
+  var schedule = hourly(10)
+  schedule.register(item("web", 17, 24))
+  close(edit schedule, 18, 23)
+  expect outlook(schedule) == ("web@17", "web:no_capacity")
+  schedule.remove(["web"])
+  schedule.register(Item { ..item("web", 17, 24), retries: 0 })
+  expect outlook(schedule) == ("web@17", "")
+}
+
+test "a parent's retries have open slots before its child" {
+  var schedule = hourly(10)
+  schedule.register(item("ca", 0, 100))
+  schedule.register(child("web", "ca", 0, 24))
+  close(edit schedule, 19, 20)
+  expect outlook(schedule) == ("ca@16 web@21", "")
+}
+
+test "a running attempt is at risk once its retries' slots are closed" {
+  var schedule = hourly(10)
+  schedule.register(item("web", 0, 24))
+  _ = release_one(edit schedule, 21)
+  close(edit schedule, 22, 23)
+  plan = schedule.plan(hour(21))
+  expect booked(plan) == "web@21" and warned(plan) == "web:no_capacity"
+}
