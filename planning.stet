@@ -60,10 +60,11 @@ pub fn Schedule.plan(self, now: Moment) -> Plan {
   Plan { bookings, at_risk }
 }
 
-// After this slot, there's time before the expiry for each retry to have a whole slot.
+// This slot ends by the expiry, and so does an open slot for each retry.
 spec fn Schedule.leaves_margin(self, item: Item, slot: Int) -> Bool {
-  last_retry = slot + (item.retries else @policy.retries) * @policy.retry_gap
-  @calendar.start_micros(last_retry + 1) <= item.expires.micros()
+  last = @calendar.last_slot_by(item.expires)
+  gap = @policy.retry_gap
+  slot <= last and @calendar.attempts_fit(item.retries else @policy.retries, gap, slot + gap, last)
 }
 
 // Returns the slot of each unfinished renewal by its id, in the order of registration.

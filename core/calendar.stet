@@ -5,6 +5,9 @@ pub type SlotLength = Duration where it > 0s
 // A single slot may be closed, but the usual one has room, so every renewal gets a slot in the end.
 pub type Capacity = Int where it >= 1
 
+// The fewest slots from one attempt to the next.
+pub type Gap = Int where it >= 1
+
 type Usage { capacity: Int, released: Int } where 0 <= released <= capacity
 
 // Slot 0 starts at the Unix epoch. Past slots keep their counts, so a clock that's set back can't
@@ -63,6 +66,21 @@ pub fn Calendar.room(self, slot: Int) -> Int {
   claim result >= 0
 
   @capacity(slot) - @released(slot)
+}
+
+pub spec fn Calendar.is_closed(self, slot: Int) -> Bool {
+  Int.min_value() <= slot <= Int.max_value() and @capacity(slot) == 0
+}
+
+// Whether `count` attempts fit in the slots from `first` to `last`, if each takes the first open
+// slot that's at least `gap` after the one before it.
+pub spec fn Calendar.attempts_fit(self, count: Int, gap: Gap, first: Int, last: Int) -> Bool {
+  decreases last - first + 1
+
+  if count <= 0 { return true }
+  if first > last { return false }
+  if @is_closed(first) { return @attempts_fit(count, gap, first + 1, last) }
+  @attempts_fit(count - 1, gap, first + gap, last)
 }
 
 pub fn Calendar.set_capacity(edit self, slot: Int, capacity: Size) {

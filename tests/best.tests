@@ -6,7 +6,7 @@ import ./helpers { hour }
 
 // An item, in hours. A parent is the index of an earlier one.
 pub data Thing { earliest: Int, expires: Int, retries: Int, parent: Int? }
-pub data World { capacity: Int, things: List<Thing> }
+pub data World { capacity: Int, things: List<Thing>, gap: Int = 1, closed: List<Int> = [] }
 
 pub fn random_world(seed: Int, most: Int, hours: Int, has_parents: Bool) -> World {
   var rng = random.new(seed)
@@ -19,8 +19,37 @@ pub fn random_world(seed: Int, most: Int, hours: Int, has_parents: Bool) -> Worl
   World { capacity: 1 + rng.below(2), things }
 }
 
+// Returns a random world as it is, and again with some slots closed and perhaps a longer gap.
+fn open_and_closed(seed: Int, most: Int, hours: Int, has_parents: Bool) -> List<World> {
+  world = random_world(seed, most, hours, has_parents)
+  var rng = random.new(-1 - seed), closed = List<Int>()
+  for slot in 0..2 * hours {
+    if rng.below(4) == 0 { closed.push(slot) }
+  }
+
+  [world, World { ..world, gap: 1 + rng.below(2), closed }]
+}
+
+fn World.capacity_of(self, slot: Int) -> Int {
+  if @closed.has(slot) { 0 } else { @capacity }
+}
+
+// Returns the slot of a thing's last retry, if its first attempt is in `slot`.
+fn World.last_retry(self, thing: Thing, slot: Int) -> Int {
+  var at = slot
+  for _ in 0..thing.retries {
+    at += @gap
+    while @closed.has(at) { at += 1 }
+  }
+
+  at
+}
+
 pub fn World.schedule(self) -> Schedule {
-  var schedule = Schedule.new(Policy { slot_length: 1h, capacity: @capacity, spare_percent: 0 })
+  var schedule =
+    Schedule.new(Policy { slot_length: 1h, capacity: @capacity, retry_gap: @gap, spare_percent: 0 })
+
+  for slot in @closed { schedule.set_capacity(hour(slot), 0) }
   for index, thing in @things {
     schedule.register(Item {
       id: "{index}",
@@ -39,11 +68,12 @@ pub fn World.can_protect(self, edit slots: List<Int>) -> Bool {
   thing = @things.get(slots.size) else return true
   var first = thing.earliest
   if thing.parent is some(parent) {
-    first = max(first, slots[parent] + @things[parent].retries + 1)
+    first = max(first, @last_retry(@things[parent], slots[parent]) + 1)
   }
 
-  for slot in first..thing.expires - thing.retries {
-    if slots.count(other => other == slot) == @capacity { continue }
+  for slot in first..thing.expires {
+    if @last_retry(thing, slot) >= thing.expires { break }
+    if slots.count(other => other == slot) == @capacity_of(slot) { continue }
     slots.push(slot)
     if @can_protect(edit slots) { return true }
     _ = slots.pop()
@@ -57,7 +87,7 @@ fn World.most_in_time(self, index: Int, edit slots: List<Int>) -> Int {
   thing = @things.get(index) else return 0
   var most = @most_in_time(index + 1, edit slots)
   for slot in thing.earliest..thing.expires {
-    if slots.count(other => other == slot) == @capacity { continue }
+    if slots.count(other => other == slot) == @capacity_of(slot) { continue }
     slots.push(slot)
     most = max(most, 1 + @most_in_time(index + 1, edit slots))
     _ = slots.pop()
@@ -68,43 +98,54 @@ fn World.most_in_time(self, index: Int, edit slots: List<Int>) -> Int {
 
 test "without parents, something is at risk only if no plan protects everything" {
   for seed in 0..2000 {
-    world = random_world(seed, 6, 6, has_parents: false)
-    var slots = List<Int>()
-    expect world.schedule().plan(hour(0)).at_risk.is_empty() == world.can_protect(edit slots)
+    for world in open_and_closed(seed, 6, 6, has_parents: false) {
+      var slots = List<Int>()
+      expect world.schedule().plan(hour(0)).at_risk.is_empty() == world.can_protect(edit slots)
+    }
   }
 }
 
 test "without parents, no plan renews more items before they expire" {
   for seed in 0..2000 {
-    world = random_world(seed, 6, 4, has_parents: false)
-    missed = world.schedule().plan(hour(0)).at_risk.count(warning => warning.misses_expiry)
-    var slots = List<Int>()
-    expect world.things.size - missed == world.most_in_time(0, edit slots)
+    for world in open_and_closed(seed, 6, 4, has_parents: false) {
+      missed = world.schedule().plan(hour(0)).at_risk.count(warning => warning.misses_expiry)
+      var slots = List<Int>()
+      expect world.things.size - missed == world.most_in_time(0, edit slots)
+    }
   }
 }
 
-test "when nothing is at risk, no renewal could move to a later slot and stay safe" {
-  var safe_plans = 0
-  for seed in 0..4000 {
-    world = random_world(seed, 8, 12, has_parents: true)
-    plan = world.schedule().plan(hour(0))
-    if not plan.at_risk.is_empty() { continue }
-    safe_plans += 1
+// Checks that no renewal could move to a later slot. Returns false if the plan has any at risk.
+fn check_lateness(world: World) -> Bool {
+  plan = world.schedule().plan(hour(0))
+  if not plan.at_risk.is_empty() { return false }
 
-    slots = Map.of(plan.bookings, booking => (booking.id, booking.slot))
-    for index, thing in world.things {
-      var needed_by = thing.expires
-      for other, child in world.things {
-        if child.parent == index { needed_by = min(needed_by, slots["{other}"]) }
-      }
+  slots = Map.of(plan.bookings, booking => (booking.id, booking.slot))
+  for index, thing in world.things {
+    var needed_by = thing.expires
+    for other, child in world.things {
+      if child.parent == index { needed_by = min(needed_by, slots["{other}"]) }
+    }
 
-      for later in slots["{index}"] + 1..needed_by - thing.retries {
-        expect plan.bookings.count(booking => booking.slot == later) == world.capacity
-      }
+    expect world.last_retry(thing, slots["{index}"]) < needed_by
+    for later in slots["{index}"] + 1..needed_by {
+      if world.last_retry(thing, later) >= needed_by { break }
+      expect plan.bookings.count(booking => booking.slot == later) == world.capacity_of(later)
     }
   }
 
-  expect safe_plans > 500
+  true
+}
+
+test "when nothing is at risk, no renewal could move to a later slot and stay safe" {
+  var safe_plans = [0, 0]
+  for seed in 0..4000 {
+    for kind, world in open_and_closed(seed, 8, 12, has_parents: true) {
+      safe_plans[kind] += Int(check_lateness(world))
+    }
+  }
+
+  expect safe_plans.all(count => count > 500)
 }
 
 // Follows a plan slot by slot, with every attempt succeeding. Returns false if it began at risk.
@@ -132,6 +173,6 @@ test "a safe plan stays safe for as long as its attempts succeed" {
   }
 
   for seed in 0..1000 {
-    _ = follow_safe_plan(random_world(seed, 8, 12, has_parents: true))
+    for world in open_and_closed(seed, 8, 12, has_parents: true) { _ = follow_safe_plan(world) }
   }
 }

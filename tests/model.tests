@@ -12,7 +12,13 @@ fn minute(n: Int) -> Moment { Moment.epoch() + 1m * n }
 type Outcome = waiting | out(Attempt, Int) | done
 
 // One registration. `awaits` is the index of its parent's, if that was unfinished at the time.
-type Record { item: Item, awaits: Int?, outcome: Outcome = :waiting, not_before_slot: Int? = none }
+type Record {
+  item: Item,
+  awaits: Int?,
+  outcome: Outcome = :waiting,
+  not_before_slot: Int? = none,
+  failures: Int = 0,
+}
 
 type Model {
   policy: Policy,
@@ -27,6 +33,19 @@ type Model {
 
 fn Model.slot(self) -> Int { @now.floor_div(slot_minutes) }
 fn Model.capacity(self, slot: Int) -> Int { @capacities.get(slot) else @policy.capacity }
+
+fn Model.retries(self, record: Record) -> Int { record.item.retries else @policy.retries }
+
+// Returns the slot of the last attempt, if the one in `slot` and all but the last retry fail.
+fn Model.last_attempt(self, slot: Int, retries: Int) -> Int {
+  var at = slot
+  for _ in 0..retries {
+    at += @policy.retry_gap
+    while @capacity(at) == 0 { at += 1 }
+  }
+
+  at
+}
 
 fn Model.unfinished(self, id: Str) -> Int? {
   index = try @latest.get(id)
@@ -119,6 +138,7 @@ fn Model.report(edit self, edit schedule: Schedule, attempt: Attempt, has_succee
   expect is_allowed
   edit record = @records[@latest[attempt.id]]
   if record.outcome is :out(_, slot) { record.not_before_slot = slot + @policy.retry_gap }
+  record.failures += Int(not has_succeeded)
   record.outcome = if has_succeeded { :done } else { :waiting }
 }
 
@@ -142,17 +162,36 @@ fn Model.check(self, plan: Plan) {
       expect booking.slot >= @slot() and loads[booking.slot] <= @capacity(booking.slot)
     }
 
-    if @is_held(record) and item.parent is some(parent) { expect slots[parent] < booking.slot }
+    var is_after_parent = true
+    if @is_held(record) and record.awaits is some(index) {
+      parent = @records[index]
+      slot = slots[parent.item.id]
+      expect slot < booking.slot
+      last_retry = @last_attempt(slot, @retries(parent) - parent.failures)
+      is_after_parent = max(last_retry, @slot()) < booking.slot
+    }
 
-    margin = 1m * slot_minutes * (item.retries else @policy.retries) * @policy.retry_gap
-    has_margin = ends + margin <= item.expires and minute(@now) < item.expires
+    margin_ends = minute((@last_attempt(booking.slot, @retries(record)) + 1) * slot_minutes)
+    has_margin = margin_ends <= item.expires and minute(@now) < item.expires
     if plan.at_risk.first_where(warning => warning.id == item.id) is some(warning) {
       expect warning.expires == item.expires and warning.misses_expiry == (ends > item.expires)
+      expect not (has_margin and is_after_parent) or warning.risk == :unreported
       expect not has_margin or warning.risk is :parent | :unreported
+      if warning.risk is :too_little_time | :parent | :no_capacity {
+        expect (warning.risk == :too_little_time) == @lacks_time(record)
+      }
     } else {
-      expect has_margin
+      expect has_margin and is_after_parent
     }
   }
+}
+
+// Whether it would lack its margin even if it were the only item, and every slot were open.
+fn Model.lacks_time(self, record: Record) -> Bool {
+  var slot = max(@slot(), record.not_before_slot else @slot())
+  while minute(slot * slot_minutes) < record.item.earliest { slot += 1 }
+  if record.outcome is :out(_, released_in) { slot = released_in }
+  minute((slot + @retries(record) * @policy.retry_gap + 1) * slot_minutes) > record.item.expires
 }
 
 // Returns how many attempts were released.
@@ -169,7 +208,7 @@ fn run(seed: Int) -> Int {
   var schedule = Schedule.new(policy), model = Model { policy, now: -100 }
   for _ in 0..120 {
     id = "{rng.below(10)}"
-    match rng.below(16) {
+    match rng.below(17) {
       0..=4 => {
         earliest = model.now - 40 + rng.below(70)
         model.register(edit schedule, Item {
@@ -188,6 +227,10 @@ fn run(seed: Int) -> Int {
         model.report(edit schedule, copy attempt, has_succeeded: rng.below(3) > 0)
       }
       14 => model.set_capacity(edit schedule, model.slot() + rng.below(4), rng.below(4))
+      15 => {
+        first = model.slot() + rng.below(10)
+        for slot in first..=first + rng.below(4) { model.set_capacity(edit schedule, slot, 0) }
+      }
       else => model.remove(edit schedule, id)
     }
 
