@@ -1,5 +1,7 @@
 // Divides time into numbered slots, and counts each slot's releases against its capacity.
 
+import ./slot_set { SlotSet }
+
 pub type SlotLength = Duration where it > 0s
 
 // A single slot may be closed, but the usual one has room, so every renewal gets a slot in the end.
@@ -18,6 +20,8 @@ pub type Calendar {
   // The slots before this one have been forgotten, and so are closed for good.
   pub readonly first_kept: Int = Int.min_value(),
   usage: Map<Int, Usage>,
+  // From `first_kept` on, these are the slots whose capacity is 0.
+  closed: SlotSet,
 }
 
 pub fn Calendar.new(slot_length: SlotLength, capacity: Capacity) -> Calendar {
@@ -25,7 +29,7 @@ pub fn Calendar.new(slot_length: SlotLength, capacity: Capacity) -> Calendar {
     result.capacity(slot) == capacity and result.released(slot) == 0
   }
 
-  Calendar { slot_length, usual_capacity: capacity, usage: Map() }
+  Calendar { slot_length, usual_capacity: capacity, usage: Map(), closed: SlotSet.new() }
 }
 
 pub fn Calendar.slot_at(self, time: Moment) -> Int {
@@ -83,6 +87,37 @@ pub spec fn Calendar.attempts_fit(self, count: Int, gap: Gap, first: Int, last: 
   @attempts_fit(count - 1, gap, first + gap, last)
 }
 
+// Returns the slot of the last retry of an attempt in `slot`, or `slot` itself if it has none. Each
+// takes the first open slot that's at least `gap` after the attempt before it.
+pub fn Calendar.last_retry(self, slot: Int, retries: Size, gap: Gap) -> Int {
+  if retries == 0 { return slot }
+
+  // `at` is where some retry would go if it were open, and `left` counts those after that one.
+  var at = max(slot + gap, @first_kept), left = retries - 1
+  for run in @closed.runs[@closed.index_from(at)..] {
+    if run.first > at + left * gap { break }
+    passed = max(run.first - at, 0).ceil_div(gap)
+    at = max(at + passed * gap, run.last + 1)
+    left -= passed
+  }
+
+  at + left * gap
+}
+
+// Returns the last open slot from which an attempt's retries all fit by the slot `last`. If there's
+// none, it returns some slot that's been forgotten. This is `last_retry` run backward.
+pub fn Calendar.latest_start(self, last: Int, retries: Size, gap: Gap) -> Int {
+  var at = last, left = retries
+  for run in reverse @closed.runs[..@closed.count_by(at)] {
+    if run.last < at - left * gap { break }
+    passed = max(at - run.last, 0).ceil_div(gap)
+    at = min(at - passed * gap, run.first - 1)
+    left -= passed
+  }
+
+  at - left * gap
+}
+
 pub fn Calendar.set_capacity(edit self, slot: Int, capacity: Size) {
   require slot >= @first_kept and capacity >= @released(slot)
   claim every other: Int {
@@ -91,6 +126,7 @@ pub fn Calendar.set_capacity(edit self, slot: Int, capacity: Size) {
   }
 
   @usage[slot] = Usage { capacity, released: @released(slot) }
+  if capacity == 0 { @closed.add(slot) } else { @closed.remove(slot) }
 }
 
 pub fn Calendar.count_release(edit self, slot: Int) {
@@ -110,4 +146,5 @@ pub fn Calendar.forget_before(edit self, slot: Int) {
 
   @first_kept = max(@first_kept, slot)
   @usage.retain((other, _) => other >= slot)
+  @closed.forget_before(slot)
 }

@@ -29,3 +29,38 @@ test "a forgotten slot takes no memory, and has no room" {
   hours.forget_before(2)
   expect hours.usage.size == 1 and hours.room(8) == 0 and hours.room(9) == 2
 }
+
+fn Calendar.walk_retries(self, slot: Int, retries: Int, gap: Int) -> Int {
+  var at = slot
+  for _ in 0..retries {
+    at += gap
+    while @capacity(at) == 0 { at += 1 }
+  }
+
+  at
+}
+
+test "retries are placed as a walk through every slot would place them" {
+  // Each bit of the pattern closes one of the slots from 0 to 9.
+  for pattern in 0..1024 {
+    var hours = Calendar.new(1h, 1)
+    for slot in 0..10 { hours.set_capacity(slot, 1 - (pattern >> slot) % 2) }
+    hours.forget_before([-99, 0, 3][pattern % 3])
+    for gap in 1..=3 {
+      for retries in 0..=4 { hours.compare_with_walk(retries, gap) }
+    }
+  }
+}
+
+fn Calendar.compare_with_walk(self, retries: Size, gap: Gap) {
+  for slot in -3..13 {
+    expect @last_retry(slot, retries, gap) == @walk_retries(slot, retries, gap)
+
+    start = @latest_start(slot, retries, gap)
+    expect start < @first_kept
+      or (@capacity(start) > 0 and @walk_retries(start, retries, gap) <= slot)
+    expect every later in start + 1..=slot {
+      @capacity(later) == 0 or @walk_retries(later, retries, gap) > slot
+    }
+  }
+}
