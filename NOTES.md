@@ -1,14 +1,12 @@
 # Notes
 
 ## Open questions
-- **Which renewal of a parent is "required"?** The one that was unfinished when the child was registered. So a parent's next renewal doesn't hold up children that waited for its last one, and a child whose parent is already renewed waits for nothing.
-- **Is the retry margin time, or capacity?** Time: enough slots for each retry before the expiry. Booking every retry in advance would divide the capacity by the number of attempts. A share of each slot is left spare for retries instead.
-- **Who gives way when there's too little capacity?** An item loses its margin before another is left to expire. One that can no longer be renewed in time goes after those that can, unless a child that can is waiting for it.
-- **Is an item at risk after one failure?** Yes, if its next slot doesn't leave its whole margin, so that the warning comes while it still has retries.
+- **Is a parent the reason when closed slots would take its child's margin anyway?** No, that's "no capacity", since only opening slots would help. The reason is still "parent" if the parent's retries don't fit before the child's slot, or would leave it too little time with every slot open.
+- **Is a forgotten slot closed, for a margin?** Yes, since no retry can go there. That only shows when an attempt is still running after its next retry's slot has been forgotten.
 
 ## Rules that must always hold
 1. No slot is given more renewals than its capacity, counting retries.
-2. Every item either has a slot that leaves its retry margin, or appears in the at-risk list.
+2. Every item either has a slot that leaves an open slot for each of its retries before it expires, or appears in the at-risk list.
 3. A child is never released while its parent's required renewal is unfinished.
 4. Nothing is released before its earliest useful time.
 5. Nothing is released again while an attempt at it is running, or once it's renewed.
@@ -16,7 +14,12 @@
 7. Renewals go as late as is safe.
 
 ## Other rules
-- An attempt that's never reported is never repeated, since it may have succeeded. It's listed as at risk once its retry would have been due, and `status` returns it so that it can be reported.
+- A child waits for the renewal that its parent had unfinished when the child was registered. So a parent's next renewal doesn't hold up children that waited for its last one, and a child whose parent is already renewed waits for nothing.
+- With too little capacity, an item loses its margin before another is left to expire. One that can no longer be renewed in time goes after those that can, unless a child that can is waiting for it.
+- After a failure, an item is at risk if its next slot doesn't leave its whole margin, so that the warning comes while it still has retries.
+- An item that lacks its margin is at risk even while its attempt is running.
+- "Too little time" means that an item would lack its margin with every slot open. A margin that's lost to closed slots is "no capacity", unless an earlier reason applies.
+- An attempt that's never reported is never repeated, since it may have succeeded. It's listed as at risk once the retry gap has passed, whether or not those slots are open, and `status` returns it so that it can be reported.
 - A renewal that has used up its retries, or has expired, is still retried until it succeeds or is removed.
 - A registration is refused if the item has an unfinished renewal, its `earliest` is after its expiry, or its parent is itself or isn't registered. To change an item, remove it and register it again.
 - An item can't be removed while an attempt at it is running, or without the children that wait for it.

@@ -41,14 +41,14 @@ demo/main.stet plays through the last day of 2,000 certificates, with failures a
 | `report_success(attempt)`, `report_failure(attempt)` | Ends an attempt. A late or repeated report is refused. |
 | `status(id)` | Says whether an item is waiting, waiting for its parent, running or renewed. |
 | `remove(ids)` | Forgets items, including renewed ones, whose ids are kept until then. |
-| `set_capacity(time, n)` | Gives one slot its own capacity, which may be 0. |
+| `set_capacity(time, n)` | Gives one slot its own capacity, from the next `plan` or `release`. A capacity of 0 closes it. |
 | `forget_slots_before(time)` | Frees the counts of past slots, for a program that runs for long with short slots. |
 
 A call that's refused fails with a `Refusal`, and changes nothing. A Schedule reads no clock and saves nothing. After a restart, register the unfinished items again, and use `set_capacity` to take what was already released off the current slot.
 
 ## How it plans
-- **The margin** is `retries` (2 by default, and an item can have its own) times `retry_gap` slots (1 by default). Only slots that lie wholly between an item's `earliest` and its expiry count as in time, so choose slots that are short beside that window, and long enough for an attempt.
-- **A parent** goes early enough for its own retries to fit before its children.
+- **The margin** is an open slot for each of `retries` (2 by default, and an item can have its own). Each retry takes the first open slot that's at least `retry_gap` slots (1 by default) after the attempt before it. A closed slot counts toward that gap, and a slot that's full of other renewals still counts as open. Only slots that lie wholly between an item's `earliest` and its expiry count as in time, so choose slots that are short beside that window, and long enough for an attempt.
+- **A parent** goes early enough for its remaining retries to fit in the same way before its children.
 - **Retries** go in the first slot with room, and count against its capacity. A crowd leaves `spare_percent` of each slot free for them (10 by default). Set it above the share of attempts that you expect to fail.
 - **An item at risk still gets a slot,** the first with room. Its warning says why (`expired`, `unreported`, `failed`, `too_little_time`, `parent` or `no_capacity`), and `misses_expiry` says whether even that slot is too late.
 

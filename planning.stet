@@ -74,11 +74,14 @@ fn Schedule.assign_slots(self, current: Int) -> Map<Text, Int> {
   indexes = Map.of(List.filled_by(renewals.size, i => i), i => (renewals[i].number, i))
   tasks = renewals.map(renewal => {
     parent = @awaited_parent(renewal).map(awaited => indexes[awaited.number])
+    retries = @retries_left(renewal)
     Task {
       // A child can't go in the current slot even if its parent started long ago.
       ready: @first_slot(renewal, if parent is none { current } else { current + 1 }),
-      deadline: @last_chance(renewal) - @margin_left(renewal),
+      deadline: @calendar.latest_start(@last_chance(renewal), retries, @policy.retry_gap),
       last_chance: @last_chance(renewal),
+      retries,
+      gap: @policy.retry_gap,
       is_running: renewal.stage is :running(_),
       has_failed: renewal.failures() > 0,
       parent,
@@ -112,15 +115,30 @@ fn Schedule.risk(self, renewal: Renewal, slots: Map<Text, Int>, now: Moment) -> 
 
   // This asks for the whole margin even after a failure, so that the warning comes while there are
   // still retries left.
-  deadline = @last_chance(renewal) - @retries(renewal) * @policy.retry_gap
-  if slot > deadline and renewal.failures() > 0 { return :failed }
-  if @first_slot(renewal, current) > deadline { return :too_little_time }
+  has_margin = @has_margin(renewal, slot)
+  if not has_margin and renewal.failures() > 0 { return :failed }
+  first = @first_slot(renewal, current)
+  deadline_if_open = @last_chance(renewal) - @retries(renewal) * @policy.retry_gap
+  if first > deadline_if_open { return :too_little_time }
   if @awaited_parent(renewal) is some(parent) {
-    last_retry = max(slots[parent.item.id] + @margin_left(parent), current)
-    if last_retry >= min(slot, deadline) { return :parent }
+    last_retry = max(@last_retry(slots[parent.item.id], @retries_left(parent)), current)
+    if last_retry >= min(slot, deadline_if_open) { return :parent }
+
+    // A parent isn't blamed for a margin that closed slots would take anyway.
+    if not has_margin and @has_margin(renewal, first) and not @has_margin(renewal, last_retry + 1) {
+      return :parent
+    }
   }
 
-  if slot > deadline { :no_capacity } else { none }
+  if has_margin { none } else { :no_capacity }
+}
+
+fn Schedule.has_margin(self, renewal: Renewal, slot: Int) -> Bool {
+  @last_retry(slot, @retries(renewal)) <= @last_chance(renewal)
+}
+
+fn Schedule.last_retry(self, slot: Int, retries: Size) -> Int {
+  @calendar.last_retry(slot, retries, @policy.retry_gap)
 }
 
 // Returns the first slot that a renewal could have if it were the only one.
@@ -136,9 +154,8 @@ fn Schedule.first_slot(self, renewal: Renewal, current: Int) -> Int {
 
 fn Schedule.retries(self, renewal: Renewal) -> Retries { renewal.item.retries else @policy.retries }
 
-// Returns how many slots a renewal needs for the retries that it hasn't used.
-fn Schedule.margin_left(self, renewal: Renewal) -> Int {
-  max(@retries(renewal) - renewal.failures(), 0) * @policy.retry_gap
+fn Schedule.retries_left(self, renewal: Renewal) -> Size {
+  max(@retries(renewal) - renewal.failures(), 0)
 }
 
 fn Schedule.last_chance(self, renewal: Renewal) -> Int {

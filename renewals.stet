@@ -116,7 +116,8 @@ pub fn Schedule.new(policy: Policy) -> Schedule {
   Schedule { policy, calendar: Calendar.new(policy.slot_length, policy.capacity) }
 }
 
-// Sets the capacity of the one slot that contains `time`. A capacity of 0 closes the slot.
+// Sets the capacity of the one slot that contains `time`. A capacity of 0 closes the slot, which
+// then isn't counted as room for a retry.
 pub fn Schedule.set_capacity(edit self, time: Moment, capacity: Size) fails Refusal {
   spec wanted = (old @calendar).slot_at(time)
 

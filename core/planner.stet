@@ -5,7 +5,7 @@
 // room that this has freed to retries, and to those that have lost their margin. A move only ever
 // goes to a slot that has room, so it can't spoil what the first pass found.
 
-import ./calendar { Calendar, Capacity }
+import ./calendar { Calendar, Gap }
 
 pub type SparePercent = Int where 0 <= it <= 99
 
@@ -13,10 +13,13 @@ pub type SparePercent = Int where 0 <= it <= 99
 pub data Task {
   // The first slot that it may have.
   ready: Int,
-  // The last slot that leaves room for the retries that it has left.
+  // The last open slot that leaves open slots for the retries that it has left.
   deadline: Int,
   // The last slot that ends before it expires.
   last_chance: Int,
+  // How many retries it has left.
+  retries: Size = 0,
+  gap: Gap = 1,
   // A running task stays in its `ready` slot, where the calendar has already counted it.
   is_running: Bool = false,
   has_failed: Bool = false,
@@ -26,13 +29,19 @@ pub data Task {
   previous: Int? = none,
 }
 
-// Returns how many slots before its children a task should go, so that its retries fit in between.
-fn Task.lead(self) -> Int { @last_chance - @deadline + 1 }
+fn Task.last_retry(self, slot: Int, calendar: Calendar) -> Int {
+  calendar.last_retry(slot, @retries, @gap)
+}
+
+// Returns the last slot that a task can have if its retries are to fit before its child's slot.
+fn Task.precede(self, child_slot: Int, calendar: Calendar) -> Int {
+  calendar.latest_start(child_slot - 1, @retries, @gap)
+}
 
 // Returns the first slot that a child should have after its parent's. It waits out its parent's
 // margin, unless that would cost it its own.
-fn Task.follow(self, parent: Task, parent_slot: Int) -> Int {
-  after_retries = parent_slot + parent.lead()
+fn Task.follow(self, parent: Task, parent_slot: Int, calendar: Calendar) -> Int {
+  after_retries = parent.last_retry(parent_slot, calendar) + 1
   if after_retries <= @deadline { after_retries } else { parent_slot + 1 }
 }
 
@@ -49,9 +58,9 @@ type Priority = margins | expiries | as_before
 fn Task.ranked_by(self, priority: Priority) -> Task {
   match priority {
     :margins => self
-    :expiries => Task { ..self, deadline: @last_chance }
+    :expiries => Task { ..self, deadline: @last_chance, retries: 0 }
     :as_before => if @previous is some(slot) and slot >= @ready {
-      Task { ..self, ready: slot, deadline: slot, last_chance: slot }
+      Task { ..self, ready: slot, deadline: slot, last_chance: slot, retries: 0 }
     } else {
       self
     }
@@ -67,19 +76,21 @@ pub fn assign_slots(tasks: [Task], calendar: Calendar, spare: SparePercent = 0) 
     var goals = List.filled_by(tasks.size, index => tasks[index].goal(timetable.slots[index]))
     timetable.postpone(tasks, edit goals, calendar, spare)
     timetable.advance(tasks, goals, calendar)
-    if harm(tasks, timetable.slots) == (0, 0) { return timetable.slots }
+    if harm(tasks, timetable.slots, calendar) == (0, 0) { return timetable.slots }
     candidates.push(timetable.slots)
   }
 
-  candidates.min_by(slots => harm(tasks, slots)) else panic("there's more than one priority")
+  candidates.min_by(slots => harm(tasks, slots, calendar))
+    else panic("there's more than one priority")
 }
 
 // Counts the tasks that would miss their expiry, and then those that would lack a margin.
-fn harm(tasks: [Task], slots: [Int]) -> (Int, Int) {
+fn harm(tasks: [Task], slots: [Int], calendar: Calendar) -> (Int, Int) {
   var missed = 0, unprotected = 0
   for index, task in tasks {
     slot = slots[index]
-    is_too_close = task.parent is some(parent) and slot < slots[parent] + tasks[parent].lead()
+    is_too_close =
+      task.parent is some(parent) and slot <= tasks[parent].last_retry(slots[parent], calendar)
     missed += Int(slot > task.last_chance)
     unprotected += Int(slot > task.deadline or is_too_close)
   }
@@ -133,7 +144,7 @@ fn urgency(task: Task, need: Need, slot: Int) -> Int {
 fn needs_of_descendants(
   tasks: [Task],
   children: Map<Int, List<Int>>,
-  capacity: Capacity,
+  calendar: Calendar,
 ) -> List<Need> {
   var needs = List.filled(tasks.size, Need {})
   for parent, task in reverse tasks {
@@ -144,7 +155,7 @@ fn needs_of_descendants(
       if due == no_deadline { break }
 
       // The more urgent children have to fit in before this one.
-      need.due = min(need.due, due - rank / capacity - task.lead())
+      need.due = min(need.due, task.precede(due - rank / calendar.usual_capacity, calendar))
     }
 
     for child in family {
@@ -168,7 +179,7 @@ type Backlog {
   needs: List<Need> = [],
 }
 
-fn Backlog.new(tasks: [Task], capacity: Capacity) -> Backlog {
+fn Backlog.new(tasks: [Task], calendar: Calendar) -> Backlog {
   var backlog = Backlog {}
   for index, task in tasks {
     if task.parent is some(parent) {
@@ -178,9 +189,9 @@ fn Backlog.new(tasks: [Task], capacity: Capacity) -> Backlog {
     }
   }
 
-  backlog.needs = needs_of_descendants(tasks, backlog.children, capacity)
+  backlog.needs = needs_of_descendants(tasks, backlog.children, calendar)
   for index, task in tasks {
-    if task.is_running { backlog.admit_children(tasks, index, task.ready) }
+    if task.is_running { backlog.admit_children(tasks, index, task.ready, calendar) }
   }
 
   backlog
@@ -190,11 +201,17 @@ fn Backlog.admit(edit self, tasks: [Task], index: Int, from: Int) {
   @upcoming.push(Queued { key: from, last_chance: tasks[index].last_chance, index }, goes_before)
 }
 
-fn Backlog.admit_children(edit self, tasks: [Task], parent: Int, parent_slot: Int) {
+fn Backlog.admit_children(
+  edit self,
+  tasks: [Task],
+  parent: Int,
+  parent_slot: Int,
+  calendar: Calendar,
+) {
   children = @children.swap_remove(parent) else return
   for index in children {
     task = tasks[index]
-    @admit(tasks, index, max(task.ready, task.follow(tasks[parent], parent_slot)))
+    @admit(tasks, index, max(task.ready, task.follow(tasks[parent], parent_slot, calendar)))
   }
 }
 
@@ -225,13 +242,13 @@ fn Backlog.next_slot(self, slot: Int) -> Int? {
 // Fills the slots in order, each with the most urgent tasks that are ready for it.
 fn pack_early(tasks: [Task], calendar: Calendar) -> Timetable {
   var timetable = Timetable { slots: tasks.map(task => task.ready), load: Map() }
-  var backlog = Backlog.new(tasks, calendar.usual_capacity), slot = Int.min_value()
+  var backlog = Backlog.new(tasks, calendar), slot = Int.min_value()
   while backlog.next_slot(slot) is some(next) {
     slot = next
     for _ in 0..calendar.room(slot) {
       index = backlog.pop(tasks, slot) else break
       timetable.place(index, slot)
-      backlog.admit_children(tasks, index, slot)
+      backlog.admit_children(tasks, index, slot, calendar)
     }
   }
 
@@ -258,7 +275,7 @@ fn Timetable.postpone(
     )
     @move(index, slot)
     if task.parent is some(parent) {
-      goals[parent] = min(goals[parent], min(goals[index], slot) - tasks[parent].lead())
+      goals[parent] = min(goals[parent], tasks[parent].precede(min(goals[index], slot), calendar))
     }
   }
 }
@@ -277,7 +294,10 @@ fn Timetable.advance(edit self, tasks: [Task], goals: [Int], calendar: Calendar)
     task = tasks[index]
     if task.is_running { continue }
     var from = max(goals[index], task.ready)
-    if task.parent is some(parent) { from = max(from, task.follow(tasks[parent], @slots[parent])) }
+    if task.parent is some(parent) {
+      from = max(from, task.follow(tasks[parent], @slots[parent], calendar))
+    }
+
     @move(index, search.find(from, @slots[index], at => @load_of(at) < calendar.room(at)))
   }
 }

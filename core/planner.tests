@@ -1,5 +1,7 @@
 // A task with a margin of two slots.
-fn task(ready: Int, deadline: Int) -> Task { Task { ready, deadline, last_chance: deadline + 2 } }
+fn task(ready: Int, deadline: Int) -> Task {
+  Task { ready, deadline, last_chance: deadline + 2, retries: 2 }
+}
 
 fn slots_for(tasks: [Task], capacity: Int) -> List<Int> {
   assign_slots(tasks, Calendar.new(1h, capacity))
@@ -34,6 +36,6 @@ test "the distance between tasks costs nothing" {
 
 test "a task gives up its margin so that others don't expire" {
   late = task(0, -1)
-  careful = Task { ready: 0, deadline: 0, last_chance: 9 }
+  careful = Task { ready: 0, deadline: 0, last_chance: 9, retries: 9 }
   expect slots_for([careful, late, late], 1) == [2, 0, 1]
 }

@@ -195,7 +195,7 @@ fn Model.lacks_time(self, record: Record) -> Bool {
 }
 
 // Returns how many attempts were released.
-fn run(seed: Int) -> Int {
+fn run(seed: Int, closes_runs: Bool) -> Int {
   var rng = random.new(seed)
   policy = Policy {
     slot_length: 1m * slot_minutes,
@@ -208,7 +208,7 @@ fn run(seed: Int) -> Int {
   var schedule = Schedule.new(policy), model = Model { policy, now: -100 }
   for _ in 0..120 {
     id = "{rng.below(10)}"
-    match rng.below(17) {
+    match rng.below(16 + Int(closes_runs)) {
       0..=4 => {
         earliest = model.now - 40 + rng.below(70)
         model.register(edit schedule, Item {
@@ -227,7 +227,7 @@ fn run(seed: Int) -> Int {
         model.report(edit schedule, copy attempt, has_succeeded: rng.below(3) > 0)
       }
       14 => model.set_capacity(edit schedule, model.slot() + rng.below(4), rng.below(4))
-      15 => {
+      16 => {
         first = model.slot() + rng.below(10)
         for slot in first..=first + rng.below(4) { model.set_capacity(edit schedule, slot, 0) }
       }
@@ -241,10 +241,11 @@ fn run(seed: Int) -> Int {
   model.attempts.size
 }
 
-test "the rules hold whatever a caller does" (seed: Int) { _ = run(seed) }
+test "the rules hold whatever a caller does" (seed: Int) { _ = run(seed, each(false, true)) }
 
 test "those runs release plenty of attempts" {
-  var released = 0
-  for seed in 0..100 { released += run(seed) }
-  expect released > 1000
+  var released = 0, released_with_closures = 0
+  for seed in 0..100 { released += run(seed, closes_runs: false) }
+  for seed in 0..150 { released_with_closures += run(seed, closes_runs: true) }
+  expect released > 1000 and released_with_closures > 1000
 }
