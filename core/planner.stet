@@ -151,11 +151,8 @@ fn needs_of_descendants(
     family = children.get(parent) else continue
     var need = Need {}
     dues = family.map(child => urgency(tasks[child], needs[child], tasks[child].ready))
-    for rank, due in dues.sorted() {
-      if due == no_deadline { break }
-
-      // The more urgent children have to fit in before this one.
-      need.due = min(need.due, task.precede(due - rank / calendar.usual_capacity, calendar))
+    if crowd_start(dues.filter(due => due != no_deadline), calendar) is some(first_child) {
+      need.due = task.precede(first_child, calendar)
     }
 
     for child in family {
@@ -166,6 +163,18 @@ fn needs_of_descendants(
   }
 
   needs
+}
+
+// Returns the last slot in which a crowd could start, and still meet all of these deadlines in open
+// slots of the usual capacity. Returns none if the crowd is empty.
+fn crowd_start(dues: [Int], calendar: Calendar) -> Int? {
+  if dues.is_empty() { return none }
+  var start = no_deadline
+  for due in reverse dues.sorted().chunks(calendar.usual_capacity).map(chunk => chunk[0]) {
+    start = calendar.latest_start(min(due, start - 1), retries: 0, gap: 1)
+  }
+
+  start
 }
 
 // The tasks that have no slot yet. Each is in one of these three places.

@@ -1,5 +1,5 @@
 import renewals { Item }
-import ./helpers { booked, child, hour, hourly, ids, item, release_one, warned }
+import ./helpers { booked, child, close, hour, hourly, ids, item, release_one, warned }
 
 test "a parent is brought forward, so that its retries fit before its children" {
   var schedule = hourly(1)
@@ -68,5 +68,14 @@ test "a parent goes early enough for a whole crowd of children" {
   for n in 0..10 { schedule.register(item("other {n}", 0, 16)) }
   schedule.register(Item { ..item("ca", 0, 100), retries: 5 })
   for n in 0..10 { schedule.register(child("leaf {n}", "ca", 0, 23)) }
+  expect warned(schedule.plan(hour(0))) == ""
+}
+
+test "closed slots are no room for a crowd of children" {
+  var schedule = hourly(1)
+  for n in 0..11 { schedule.register(item("other {n}", 0, 14)) }
+  schedule.register(Item { ..item("ca", 0, 100), retries: 5 })
+  for n in 0..9 { schedule.register(child("leaf {n}", "ca", 0, 43)) }
+  close(edit schedule, 18, 37)
   expect warned(schedule.plan(hour(0))) == ""
 }
