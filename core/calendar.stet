@@ -96,7 +96,7 @@ pub fn Calendar.last_retry(self, slot: Int, retries: Size, gap: Gap) -> Int {
   var at = max(slot + gap, @first_kept), left = retries - 1
   for run in @closed.runs[@closed.index_from(at)..] {
     if run.first > at + left * gap { break }
-    passed = max(run.first - at, 0).ceil_div(gap)
+    passed = gaps_to_cover(run.first - at, gap)
     at = max(at + passed * gap, run.last + 1)
     left -= passed
   }
@@ -110,12 +110,17 @@ pub fn Calendar.latest_start(self, last: Int, retries: Size, gap: Gap) -> Int {
   var at = last, left = retries
   for run in reverse @closed.runs[..@closed.count_by(at)] {
     if run.last < at - left * gap { break }
-    passed = max(at - run.last, 0).ceil_div(gap)
+    passed = gaps_to_cover(at - run.last, gap)
     at = min(at - passed * gap, run.first - 1)
     left -= passed
   }
 
   at - left * gap
+}
+
+// The first two cases spare a division, which would take most of the time that a long margin costs.
+fn gaps_to_cover(distance: Int, gap: Gap) -> Int {
+  if distance <= 0 { 0 } else if gap == 1 { distance } else { distance.ceil_div(gap) }
 }
 
 pub fn Calendar.set_capacity(edit self, slot: Int, capacity: Size) {

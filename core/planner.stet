@@ -40,9 +40,8 @@ fn Task.precede(self, child_slot: Int, calendar: Calendar) -> Int {
 
 // Returns the first slot that a child should have after its parent's. It waits out its parent's
 // margin, unless that would cost it its own.
-fn Task.follow(self, parent: Task, parent_slot: Int, calendar: Calendar) -> Int {
-  after_retries = parent.last_retry(parent_slot, calendar) + 1
-  if after_retries <= @deadline { after_retries } else { parent_slot + 1 }
+fn Task.follow(self, parent_slot: Int, last_retry: Int) -> Int {
+  if last_retry < @deadline { last_retry + 1 } else { parent_slot + 1 }
 }
 
 // Returns where a task that was packed into `slot` would go if there were room everywhere.
@@ -70,27 +69,27 @@ fn Task.ranked_by(self, priority: Priority) -> Task {
 // Returns the slot of each task. It tries each priority until one protects every task, and
 // otherwise takes the one that does the least harm.
 pub fn assign_slots(tasks: [Task], calendar: Calendar, spare: SparePercent = 0) -> List<Int> {
-  var candidates = List<List<Int>>()
+  var candidates = List<((Int, Int), List<Int>)>()
   for priority in Priority.all {
     var timetable = pack_early(tasks.map(task => task.ranked_by(priority)), calendar)
     var goals = List.filled_by(tasks.size, index => tasks[index].goal(timetable.slots[index]))
     timetable.postpone(tasks, edit goals, calendar, spare)
     timetable.advance(tasks, goals, calendar)
-    if harm(tasks, timetable.slots, calendar) == (0, 0) { return timetable.slots }
-    candidates.push(timetable.slots)
+    harm = timetable.harm(tasks, calendar)
+    if harm == (0, 0) { return timetable.slots }
+    candidates.push((harm, timetable.slots))
   }
 
-  candidates.min_by(slots => harm(tasks, slots, calendar))
-    else panic("there's more than one priority")
+  (_, slots) = candidates.min_by(((harm, _)) => harm) else panic("there's more than one priority")
+  slots
 }
 
 // Counts the tasks that would miss their expiry, and then those that would lack a margin.
-fn harm(tasks: [Task], slots: [Int], calendar: Calendar) -> (Int, Int) {
+fn Timetable.harm(edit self, tasks: [Task], calendar: Calendar) -> (Int, Int) {
   var missed = 0, unprotected = 0
   for index, task in tasks {
-    slot = slots[index]
-    is_too_close =
-      task.parent is some(parent) and slot <= tasks[parent].last_retry(slots[parent], calendar)
+    slot = @slots[index]
+    is_too_close = task.parent is some(parent) and slot <= @last_retry(tasks, parent, calendar)
     missed += Int(slot > task.last_chance)
     unprotected += Int(slot > task.deadline or is_too_close)
   }
@@ -98,13 +97,21 @@ fn harm(tasks: [Task], slots: [Int], calendar: Calendar) -> (Int, Int) {
   (missed, unprotected)
 }
 
-// `slots` has each task's slot, and `load` counts the tasks in each slot.
-type Timetable { slots: List<Int>, load: Map<Int, Int> }
+// `slots` has each task's slot, and `load` counts the tasks in each slot. `last_retries` remembers
+// where a task's retries end from that slot, since each of its children asks.
+type Timetable { slots: List<Int>, load: Map<Int, Int>, last_retries: List<Int?> }
+
+fn Timetable.last_retry(edit self, tasks: [Task], index: Int, calendar: Calendar) -> Int {
+  last_retry = @last_retries[index] else tasks[index].last_retry(@slots[index], calendar)
+  @last_retries[index] = last_retry
+  last_retry
+}
 
 fn Timetable.load_of(self, slot: Int) -> Int { @load.get(slot) else 0 }
 
 fn Timetable.place(edit self, index: Int, slot: Int) {
   @slots[index] = slot
+  @last_retries[index] = none
   @load.increment(slot)
 }
 
@@ -218,9 +225,10 @@ fn Backlog.admit_children(
   calendar: Calendar,
 ) {
   children = @children.swap_remove(parent) else return
+  last_retry = tasks[parent].last_retry(parent_slot, calendar)
   for index in children {
     task = tasks[index]
-    @admit(tasks, index, max(task.ready, task.follow(tasks[parent], parent_slot, calendar)))
+    @admit(tasks, index, max(task.ready, task.follow(parent_slot, last_retry)))
   }
 }
 
@@ -250,7 +258,12 @@ fn Backlog.next_slot(self, slot: Int) -> Int? {
 
 // Fills the slots in order, each with the most urgent tasks that are ready for it.
 fn pack_early(tasks: [Task], calendar: Calendar) -> Timetable {
-  var timetable = Timetable { slots: tasks.map(task => task.ready), load: Map() }
+  var timetable = Timetable {
+    slots: tasks.map(task => task.ready),
+    load: Map(),
+    last_retries: List.filled(tasks.size, none),
+  }
+
   var backlog = Backlog.new(tasks, calendar), slot = Int.min_value()
   while backlog.next_slot(slot) is some(next) {
     slot = next
@@ -273,10 +286,14 @@ fn Timetable.postpone(
   calendar: Calendar,
   spare: SparePercent,
 ) {
-  var search = SlotSearch { step: -1 }
+  var search = SlotSearch { step: -1 }, first_children = List.filled(tasks.size, no_deadline)
   for index in @in_order().reversed() {
     task = tasks[index]
     if task.is_running { continue }
+    if first_children[index] != no_deadline {
+      goals[index] = min(goals[index], task.precede(first_children[index], calendar))
+    }
+
     slot = search.find(
       goals[index],
       @slots[index],
@@ -284,7 +301,7 @@ fn Timetable.postpone(
     )
     @move(index, slot)
     if task.parent is some(parent) {
-      goals[parent] = min(goals[parent], tasks[parent].precede(min(goals[index], slot), calendar))
+      first_children[parent] = min(first_children[parent], min(goals[index], slot))
     }
   }
 }
@@ -304,7 +321,8 @@ fn Timetable.advance(edit self, tasks: [Task], goals: [Int], calendar: Calendar)
     if task.is_running { continue }
     var from = max(goals[index], task.ready)
     if task.parent is some(parent) {
-      from = max(from, task.follow(tasks[parent], @slots[parent], calendar))
+      last_retry = @last_retry(tasks, parent, calendar)
+      from = max(from, task.follow(@slots[parent], last_retry))
     }
 
     @move(index, search.find(from, @slots[index], at => @load_of(at) < calendar.room(at)))

@@ -1,5 +1,6 @@
-// Plans and releases large schedules of several shapes, and prints how long each took. The number
-// of items is the first argument, and is 100,000 by default.
+// Plans and releases large schedules of several shapes, and prints how long each took, with every
+// slot open and with a year of closed nights and weekends. The number of items is the first
+// argument, and is 100,000 by default.
 
 import renewals { Item, Policy, Schedule }
 
@@ -7,7 +8,7 @@ type Shape = crowd | scattered | overloaded | one_parent | chain
 
 fn hour(n: Int) -> Moment { Moment.epoch() + 1h * n }
 
-fn item(shape: Shape, n: Int, count: Int) -> Item {
+fn item(shape: Shape, n: Int, count: Int, closed_hours: Int) -> Item {
   plain = Item { id: "item {n}", earliest: hour(0), expires: hour(count) }
   match shape {
     :crowd => plain
@@ -21,9 +22,40 @@ fn item(shape: Shape, n: Int, count: Int) -> Item {
     :chain => if n == 0 {
       plain
     } else {
-      Item { ..plain, parent: "item {n - 1}", expires: hour(3 * count) }
+      Item { ..plain, parent: "item {n - 1}", expires: hour(3 * count + closed_hours) }
     }
   }
+}
+
+// Returns the hours of the year before `end`, apart from eight on each of five days a week.
+fn nights_and_weekends(end: Int) -> List<Int> {
+  hours = List.filled_by(8760, i => end - 8760 + i)
+  hours.filter(at => at.floor_mod(24) >= 8 or at.floor_mod(168) >= 120)
+}
+
+fn time_schedule(shape: Shape, count: Int, has_office_hours: Bool) {
+  var schedule = Schedule.new(Policy { slot_length: 1h, capacity: 10 })
+  year_end = if shape is :crowd | :one_parent { count } else { 8760 }
+  closed = if has_office_hours { nights_and_weekends(year_end) } else { [] }
+  for at in closed { schedule.set_capacity(hour(at), 0) }
+  for n in 0..count { schedule.register(item(shape, n, count, closed.size)) }
+
+  started = Clock.monotonic()
+  plan = schedule.plan(hour(0))
+  planned = Clock.monotonic()
+  attempts = schedule.release(plan.bookings[0].starts)
+  released = Clock.monotonic()
+
+  // Ten slots of ten leave the overloaded crowd its margin, or six if it closes at hour 8.
+  protected = if shape != :overloaded { count } else if has_office_hours { 60 } else { 100 }
+  if plan.bookings.size != count or plan.at_risk.size != count - protected or attempts.is_empty() {
+    panic("{shape} has the wrong plan")
+  }
+
+  name = if has_office_hours { "{shape} in office hours" } else { "{shape}" }
+  Console.print(
+    "{name}: plan {(planned - started).ms()} ms, release {(released - planned).ms()} ms"
+  )
 }
 
 fn main() {
@@ -34,23 +66,6 @@ fn main() {
   }
 
   for shape in Shape.all {
-    var schedule = Schedule.new(Policy { slot_length: 1h, capacity: 10 })
-    for n in 0..count { schedule.register(item(shape, n, count)) }
-
-    started = Clock.monotonic()
-    plan = schedule.plan(hour(0))
-    planned = Clock.monotonic()
-    attempts = schedule.release(plan.bookings[0].starts)
-    released = Clock.monotonic()
-
-    // Ten slots of ten leave the overloaded crowd its margin.
-    at_risk = if shape == :overloaded { count - 100 } else { 0 }
-    if plan.bookings.size != count or plan.at_risk.size != at_risk or attempts.is_empty() {
-      panic("{shape} has the wrong plan")
-    }
-
-    Console.print(
-      "{shape}: plan {(planned - started).ms()} ms, release {(released - planned).ms()} ms"
-    )
+    for has_office_hours in [false, true] { time_schedule(shape, count, has_office_hours) }
   }
 }

@@ -1,5 +1,5 @@
 import renewals { Policy, Schedule, SparePercent }
-import ./helpers { hour, item }
+import ./helpers { close, hour, item }
 
 // Renews a crowd that expires at hour 100, and returns how many of them were renewed in time.
 fn renewed_in_time(spare_percent: SparePercent) -> Int {
@@ -69,4 +69,28 @@ test "a crowd is still renewed in time after its caller misses two slots" {
   }
 
   expect schedule.plan(hour(8)).bookings.is_empty()
+}
+
+test "with nights and weekends closed, every item can use all its retries in time" {
+  // No slot fills up, so only a closed one can hold a retry back.
+  var schedule = Schedule.new(Policy { slot_length: 1h, capacity: 1000 })
+  for at in 0..1000 {
+    if at % 24 >= 8 or at % 168 >= 120 { close(edit schedule, at, at) }
+  }
+
+  for n in 0..1000 { schedule.register(item("item {n}", 0, 500 + n / 2)) }
+  expect schedule.plan(hour(0)).at_risk.is_empty()
+
+  for at in 0..1000 {
+    for attempt in schedule.release(hour(at)) {
+      expect at < 500 + attempt.renewal / 2
+      if attempt.number <= 2 {
+        schedule.report_failure(attempt)
+      } else {
+        schedule.report_success(attempt)
+      }
+    }
+  }
+
+  expect schedule.plan(hour(1000)).bookings.is_empty()
 }
