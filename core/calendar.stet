@@ -20,9 +20,11 @@ pub type Calendar {
   // The slots before this one have been forgotten, and so are closed for good.
   pub readonly first_kept: Int = Int.min_value(),
   usage: Map<Int, Usage>,
-  // From `first_kept` on, these are the slots whose capacity is 0.
   closed: SlotSet,
 }
+  claim every slot: Int {
+    slot < @first_kept or @closed.has(slot) == (@capacity(slot) == 0)
+  }
 
 pub fn Calendar.new(slot_length: SlotLength, capacity: Capacity) -> Calendar {
   claim every slot: Int {
@@ -90,17 +92,41 @@ pub spec fn Calendar.attempts_fit(self, count: Int, gap: Gap, first: Int, last: 
 // Returns the slot of the last retry of an attempt in `slot`, or `slot` itself if it has none. Each
 // takes the first open slot that's at least `gap` after the attempt before it.
 pub fn Calendar.last_retry(self, slot: Int, retries: Size, gap: Gap) -> Int {
+  claim every last: Int {
+    (result <= last) == (slot <= last and @attempts_fit(retries, gap, slot + gap, last))
+  }
+
   if retries == 0 { return slot }
 
   // `at` is where some retry would go if it were open, and `left` counts those after that one.
   var at = max(slot + gap, @first_kept), left = retries - 1
-  for run in @closed.runs[@closed.index_from(at)..] {
+  proof skip_closed(self, retries, gap, slot + gap, at)
+  for index in @closed.index_from(at)..@closed.runs.size {
+    invariant left >= 0 and at > slot and at >= @first_kept
+    invariant every i in 0..@closed.runs.size {
+      if i < index { @closed.runs[i].last < at }
+    }
+
+    invariant every last: Int {
+      @attempts_fit(retries, gap, slot + gap, last) == @attempts_fit(left + 1, gap, at, last)
+    }
+
+    run = @closed.runs[index]
     if run.first > at + left * gap { break }
     passed = gaps_to_cover(run.first - at, gap)
-    at = max(at + passed * gap, run.last + 1)
+    prove 0 <= passed <= left
+    proof pass_open(self, left + 1, gap, at, passed)
+    at += passed * gap
     left -= passed
+    proof skip_closed(self, left + 1, gap, at, max(at, run.last + 1))
+    at = max(at, run.last + 1)
   }
 
+  prove every other: Int {
+    if at <= other <= at + left * gap { not @is_closed(other) }
+  }
+
+  proof pass_open(self, left + 1, gap, at, left)
   at + left * gap
 }
 
@@ -152,4 +178,30 @@ pub fn Calendar.forget_before(edit self, slot: Int) {
   @first_kept = max(@first_kept, slot)
   @usage.retain((other, _) => other >= slot)
   @closed.forget_before(slot)
+}
+
+// An attempt passes over closed slots.
+proof fn skip_closed(calendar: Calendar, count: Int, gap: Gap, from: Int, to: Int) {
+  require from <= to, every slot in from..to { calendar.is_closed(slot) }
+  claim every last: Int {
+    calendar.attempts_fit(count, gap, from, last) == calendar.attempts_fit(count, gap, to, last)
+  }
+
+  decreases to - from
+
+  if from < to { skip_closed(calendar, count, gap, from + 1, to) }
+}
+
+// Attempts in open slots are exactly a gap apart.
+proof fn pass_open(calendar: Calendar, count: Int, gap: Gap, from: Int, passed: Int) {
+  require 0 <= passed < count
+  require every slot in from..=from + (passed - 1) * gap { not calendar.is_closed(slot) }
+  claim every last: Int {
+    calendar.attempts_fit(count, gap, from, last)
+      == calendar.attempts_fit(count - passed, gap, from + passed * gap, last)
+  }
+
+  decreases passed
+
+  if passed > 0 { pass_open(calendar, count - 1, gap, from + gap, passed - 1) }
 }
