@@ -44,9 +44,33 @@ pub fn Schedule.plan(self, now: Moment) -> Plan {
       )
   }
 
+  claim every id, renewal in @unfinished {
+    if @awaited_parent(renewal) is some(parent) {
+      result.at_risk.any(warning => warning.id == id) or any booking in result.bookings {
+        booking.id == id and any before in result.bookings {
+          before.id == parent.item.id and @leaves_retries(parent, before.slot, booking.slot)
+        }
+      }
+    }
+  }
+
   slots = @assign_slots(@calendar.slot_at(now))
   var bookings = List<Booking>(), at_risk = List<Warning>()
   for id, renewal in @unfinished {
+    invariant every other, _ in @unfinished {
+      _rest.has(other)
+        or bookings.any(booking => booking.id == other and slots.get(other) == booking.slot)
+    }
+
+    invariant every other, child in @unfinished {
+      if not _rest.has(other) and @awaited_parent(child) is some(parent) {
+        at_risk.any(warning => warning.id == other)
+          or (slots.get(other) is some(child_slot)
+            and slots.get(parent.item.id) is some(parent_slot)
+            and @leaves_retries(parent, parent_slot, child_slot))
+      }
+    }
+
     slot = slots[id]
     bookings.push(Booking { id, slot, starts: @calendar.start(slot) })
     if @risk(renewal, slots, now) is some(risk) {
@@ -57,6 +81,10 @@ pub fn Schedule.plan(self, now: Moment) -> Plan {
 
   bookings.sort_by_int(booking => booking.slot)
   at_risk.sort_by(warning => warning.expires)
+  prove every id, _ in @unfinished {
+    bookings.any(booking => booking.id == id and slots.get(id) == booking.slot)
+  }
+
   Plan { bookings, at_risk }
 }
 
@@ -65,6 +93,13 @@ spec fn Schedule.leaves_margin(self, item: Item, slot: Int) -> Bool {
   last = @calendar.last_slot_by(item.expires)
   gap = @policy.retry_gap
   slot <= last and @calendar.attempts_fit(item.retries else @policy.retries, gap, slot + gap, last)
+}
+
+// A parent's slot is before its child's, and so is an open slot for each retry that it has left.
+spec fn Schedule.leaves_retries(self, parent: Renewal, slot: Int, child_slot: Int) -> Bool {
+  left = (parent.item.retries else @policy.retries) - parent.failures()
+  gap = @policy.retry_gap
+  slot < child_slot and @calendar.attempts_fit(left, gap, slot + gap, child_slot - 1)
 }
 
 // Returns the slot of each unfinished renewal by its id, in the order of registration.
@@ -106,6 +141,12 @@ fn Schedule.assign_slots(self, current: Int) -> Map<Text, Int> {
 fn Schedule.risk(self, renewal: Renewal, slots: Map<Text, Int>, now: Moment) -> Risk? {
   claim if result is none {
     slots.get(renewal.item.id) is some(slot) and @leaves_margin(renewal.item, slot)
+  }
+
+  claim if result is none and @awaited_parent(renewal) is some(parent) {
+    slots.get(renewal.item.id) is some(slot)
+      and slots.get(parent.item.id) is some(parent_slot)
+      and @leaves_retries(parent, parent_slot, slot)
   }
 
   if renewal.item.expires <= now { return :expired }
