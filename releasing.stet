@@ -40,6 +40,8 @@ pub fn Schedule.release(edit self, now: Moment) -> List<Attempt> {
     }
 
     invariant every attempt in attempts { has_started(old self, self, attempt, now) }
+
+    // An item that has started is running, so it can't start a second time.
     invariant every i in 0..attempts.size {
       every j in 0..i { attempts[i].id != attempts[j].id }
     }

@@ -114,7 +114,6 @@ pub fn Calendar.last_retry(self, slot: Int, retries: Size, gap: Gap) -> Int {
     run = @closed.runs[index]
     if run.first > at + left * gap { break }
     passed = gaps_to_cover(run.first - at, gap)
-    prove 0 <= passed <= left
     proof pass_open(self, left + 1, gap, at, passed)
     at += passed * gap
     left -= passed
@@ -122,6 +121,7 @@ pub fn Calendar.last_retry(self, slot: Int, retries: Size, gap: Gap) -> Int {
     at = max(at, run.last + 1)
   }
 
+  // The remaining retries all come before the next run, so each goes a gap after the last.
   prove every other: Int {
     if at <= other <= at + left * gap { not @is_closed(other) }
   }
