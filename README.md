@@ -52,19 +52,20 @@ A call that's refused fails with a `Refusal`, and changes nothing. A Schedule re
 - **Retries** go in the first slot with room, and count against its capacity. A crowd leaves `spare_percent` of each slot free for them (10 by default). Set it above the share of attempts that you expect to fail.
 - **An item at risk still gets a slot,** the first with room. Its warning says why (`expired`, `unreported`, `failed`, `too_little_time`, `parent` or `no_capacity`), and `misses_expiry` says whether even that slot is too late.
 
-`plan` and `release` each plan afresh, which takes 0.1 to 0.3 s for 100,000 items (test/scale.stet). So call them a few times in a slot, and not once for each item.
+`plan` and `release` each plan afresh, which takes 0.1 to 0.3 s for 100,000 items (test/scale.stet). So call them a few times in a slot, and not once for each item. A year of closed nights and weekends adds little to that. The cost is a step for each closure that an item's retries cross, so margins that span months, such as 1,000 retries, take up to 0.7 s.
 
 ## What's proved
 These hold for any run of calls, with times in any order:
 - No slot releases more attempts than its capacity, counting retries.
-- In a plan, every unfinished renewal either has a slot that leaves its whole retry margin, or is in the at-risk list.
+- In a plan, every unfinished renewal either has a slot that leaves an open slot for each of its retries before it expires, or is in the at-risk list.
+- In a plan, a waiting child is either booked after an open slot for each retry that its parent has left, or is in the at-risk list.
 - A child is never released until the renewal that its parent had unfinished, when the child was registered, is reported as a success.
 - Nothing is released before its `earliest`, while an attempt at it is running, or once it's renewed.
 - A renewal stays unfinished until its running attempt is reported as a success, or it's removed.
 
 **Checked on every call:** a plan's bookings fit the capacity that each slot has left, and none that's still to be released is in the past or too early.
 
-**Only tested:** the choice of slots, that `release` does return all that's due, and that an item is listed as at risk only for a true reason. The tests use a model and, for small cases, a search of every plan. They find that:
+**Only tested:** the choice of slots, that `release` does return all that's due, and that an item is listed as at risk only for a true reason. The tests use a model and, for small cases, a search of every plan, both with and without closed slots. They find that:
 - Without parents, nothing is at risk if any plan protects everything, and no plan renews more items before they expire.
 - In a new plan with nothing at risk and no places kept spare, no renewal could move to a later slot and stay safe.
 - A plan with nothing at risk stays that way, as long as each slot's attempts are released and succeed.
