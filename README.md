@@ -65,7 +65,7 @@ These hold for any run of calls, with times in any order:
 
 **Checked on every call:** a plan's bookings fit the capacity that each slot has left, and none that's still to be released is in the past or too early.
 
-**Only tested:** the choice of slots, that `release` does return all that's due, and that an item is listed as at risk only for a true reason. The tests use a model and, for small cases, a search of every plan, both with and without closed slots. They find that:
+**Only tested:** the choice of slots, the count of a parent's failed attempts, that `release` does return all that's due, and that an item is listed as at risk only for a true reason. The tests use a model and, for small cases, a search of every plan, both with and without closed slots. They find that:
 - Without parents, nothing is at risk if any plan protects everything, and no plan renews more items before they expire.
 - In a new plan with nothing at risk and no places kept spare, no renewal could move to a later slot and stay safe.
 - A plan with nothing at risk stays that way, as long as each slot's attempts are released and succeed.
