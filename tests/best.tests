@@ -6,7 +6,14 @@ import ./helpers { hour }
 
 // An item, in hours. A parent is the index of an earlier one.
 pub data Thing { earliest: Int, expires: Int, retries: Int, parent: Int? }
-pub data World { capacity: Int, things: List<Thing>, gap: Int = 1, closed: List<Int> = [] }
+
+pub data World {
+  capacity: Int,
+  things: List<Thing>,
+  gap: Int = 1,
+  closed: List<Int> = [],
+  spare_percent: Int = 0,
+}
 
 pub fn random_world(seed: Int, most: Int, hours: Int, has_parents: Bool) -> World {
   var rng = random.new(seed)
@@ -19,19 +26,40 @@ pub fn random_world(seed: Int, most: Int, hours: Int, has_parents: Bool) -> Worl
   World { capacity: 1 + rng.below(2), things }
 }
 
-// Returns a random world as it is, and again with some slots closed and perhaps a longer gap.
-fn open_and_closed(seed: Int, most: Int, hours: Int, has_parents: Bool) -> List<World> {
+// Returns a random world as it is, and again with some slots closed and perhaps a longer gap. Then
+// it returns both with one or two places kept spare in each slot.
+fn variants(seed: Int, most: Int, hours: Int, has_parents: Bool) -> List<World> {
   world = random_world(seed, most, hours, has_parents)
   var rng = random.new(-1 - seed), closed = List<Int>()
   for slot in 0..2 * hours {
     if rng.below(4) == 0 { closed.push(slot) }
   }
 
-  [world, World { ..world, gap: 1 + rng.below(2), closed }]
+  plain: List<World> = [world, World { ..world, gap: 1 + rng.below(2), closed }]
+  capacity = 2 + rng.below(2)
+  spare_percent = 50 + rng.below(50)
+  plain + plain.map(other => World { ..other, capacity, spare_percent })
+}
+
+// Returns dozens of things without parents, in slots large enough for the default of 10% to keep
+// places spare.
+fn crowded_world(seed: Int) -> World {
+  var rng = random.new(seed)
+  things = List.filled_by(30 + rng.below(70), _ => {
+    earliest = rng.below(4)
+    Thing { earliest, expires: earliest + 3 + rng.below(5), retries: rng.below(3), parent: none }
+  })
+
+  spare_percent = Policy { slot_length: 1h, capacity: 1 }.spare_percent
+  World { capacity: 10 + rng.below(12), things, closed: [rng.below(30)], spare_percent }
 }
 
 fn World.capacity_of(self, slot: Int) -> Int {
   if @closed.has(slot) { 0 } else { @capacity }
+}
+
+fn World.unspared_capacity_of(self, slot: Int) -> Int {
+  @capacity_of(slot) - @capacity_of(slot) * @spare_percent / 100
 }
 
 // Returns the slot of a thing's last retry, if its first attempt is in `slot`.
@@ -46,8 +74,12 @@ fn World.last_retry(self, thing: Thing, slot: Int) -> Int {
 }
 
 pub fn World.schedule(self) -> Schedule {
-  var schedule =
-    Schedule.new(Policy { slot_length: 1h, capacity: @capacity, retry_gap: @gap, spare_percent: 0 })
+  var schedule = Schedule.new(Policy {
+    slot_length: 1h,
+    capacity: @capacity,
+    retry_gap: @gap,
+    spare_percent: @spare_percent,
+  })
 
   for slot in @closed { schedule.set_capacity(hour(slot), 0) }
   for index, thing in @things {
@@ -98,16 +130,49 @@ fn World.most_in_time(self, index: Int, edit slots: List<Int>) -> Int {
 
 test "without parents, something is at risk only if no plan protects everything" {
   for seed in 0..2000 {
-    for world in open_and_closed(seed, 6, 6, has_parents: false) {
+    for world in variants(seed, 6, 6, has_parents: false) {
       var slots = List<Int>()
       expect world.schedule().plan(hour(0)).at_risk.is_empty() == world.can_protect(edit slots)
     }
   }
 }
 
+// A crowd is too large to search. Without parents, it fits unless some range of slots has fewer
+// places than there are things that are only safe inside it.
+fn World.has_places_for_all(self) -> Bool {
+  for first in 0..12 {
+    for end in first..12 {
+      confined = @things.count(
+        thing => thing.earliest >= first and not @is_safe_from(thing, max(end, thing.earliest))
+      )
+      if confined > List.filled_by(end - first, i => @capacity_of(first + i)).sum() { return false }
+    }
+  }
+
+  true
+}
+
+fn World.is_safe_from(self, thing: Thing, first: Int) -> Bool {
+  var slot = first
+  while @closed.has(slot) { slot += 1 }
+  @last_retry(thing, slot) < thing.expires
+}
+
+test "the default spare places never put a crowd at risk" {
+  var safe_plans = 0
+  for seed in 0..300 {
+    world = crowded_world(seed)
+    is_safe = world.schedule().plan(hour(0)).at_risk.is_empty()
+    expect is_safe == world.has_places_for_all()
+    safe_plans += Int(is_safe)
+  }
+
+  expect 50 < safe_plans < 250
+}
+
 test "without parents, no plan renews more items before they expire" {
   for seed in 0..2000 {
-    for world in open_and_closed(seed, 6, 4, has_parents: false) {
+    for world in variants(seed, 6, 4, has_parents: false) {
       missed = world.schedule().plan(hour(0)).at_risk.count(warning => warning.misses_expiry)
       var slots = List<Int>()
       expect world.things.size - missed == world.most_in_time(0, edit slots)
@@ -115,7 +180,8 @@ test "without parents, no plan renews more items before they expire" {
   }
 }
 
-// Checks that no renewal could move to a later slot. Returns false if the plan has any at risk.
+// Checks that no renewal could move to a later slot without taking a spare place. Returns false if
+// the plan has any at risk.
 fn check_lateness(world: World) -> Bool {
   plan = world.schedule().plan(hour(0))
   if not plan.at_risk.is_empty() { return false }
@@ -130,7 +196,8 @@ fn check_lateness(world: World) -> Bool {
     expect world.last_retry(thing, slots["{index}"]) < needed_by
     for later in slots["{index}"] + 1..needed_by {
       if world.last_retry(thing, later) >= needed_by { break }
-      expect plan.bookings.count(booking => booking.slot == later) == world.capacity_of(later)
+      load = plan.bookings.count(booking => booking.slot == later)
+      expect world.unspared_capacity_of(later) <= load <= world.capacity_of(later)
     }
   }
 
@@ -138,14 +205,48 @@ fn check_lateness(world: World) -> Bool {
 }
 
 test "when nothing is at risk, no renewal could move to a later slot and stay safe" {
-  var safe_plans = [0, 0]
+  var safe_plans = [0, 0, 0, 0]
   for seed in 0..4000 {
-    for kind, world in open_and_closed(seed, 8, 12, has_parents: true) {
+    for kind, world in variants(seed, 8, 12, has_parents: true) {
       safe_plans[kind] += Int(check_lateness(world))
     }
   }
 
   expect safe_plans.all(count => count > 500)
+  for seed in 0..300 { _ = check_lateness(crowded_world(seed)) }
+}
+
+// Returns how many bookings are in slots that have lost a spare place.
+fn check_spare_places(world: World) -> Int {
+  plan = world.schedule().plan(hour(0))
+  if not plan.at_risk.is_empty() { return 0 }
+
+  var loads = Map<Int, Int>(), squeezed = 0
+  for booking in plan.bookings { loads.increment(booking.slot) }
+  slots = Map.of(plan.bookings, booking => (booking.id, booking.slot))
+  for index, thing in world.things {
+    slot = slots["{index}"]
+    if loads[slot] <= world.unspared_capacity_of(slot) { continue }
+    squeezed += 1
+    for other in thing.earliest..thing.expires {
+      if world.last_retry(thing, other) >= thing.expires { break }
+      expect (loads.get(other) else 0) >= world.unspared_capacity_of(other)
+    }
+  }
+
+  squeezed
+}
+
+test "without parents, a spare place is only taken for want of other room in time" {
+  var in_small_worlds = 0, in_crowds = 0
+  for seed in 0..2000 {
+    for world in variants(seed, 8, 6, has_parents: false) {
+      in_small_worlds += check_spare_places(world)
+    }
+  }
+
+  for seed in 0..300 { in_crowds += check_spare_places(crowded_world(seed)) }
+  expect in_small_worlds > 100 and in_crowds > 100
 }
 
 // Follows a plan slot by slot, with every attempt succeeding. Returns false if it began at risk.
@@ -173,6 +274,8 @@ test "a safe plan stays safe for as long as its attempts succeed" {
   }
 
   for seed in 0..1000 {
-    for world in open_and_closed(seed, 8, 12, has_parents: true) { _ = follow_safe_plan(world) }
+    for world in variants(seed, 8, 12, has_parents: true) { _ = follow_safe_plan(world) }
   }
+
+  for seed in 0..30 { _ = follow_safe_plan(crowded_world(seed)) }
 }
