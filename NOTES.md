@@ -3,6 +3,7 @@
 ## Open questions
 - **Is a parent the reason when closed slots would take its child's margin anyway?** No, that's "no capacity", since only opening slots would help. The reason is still "parent" if the parent's retries don't fit before the child's slot, or would leave it too little time with every slot open.
 - **Is a forgotten slot closed, for a margin?** Yes, since no retry can go there. That only shows when an attempt is still running after its next retry's slot has been forgotten.
+- **What's the reason if a waiting item needed slots that were forgotten before their time, as when a clock is set back?** "Too little time", and not "no capacity", since those slots can't be opened again. For a first slot, they count as time that has passed.
 
 ## Rules that must always hold
 1. No slot is given more renewals than its capacity, counting retries.

@@ -29,10 +29,14 @@ type Model {
   capacities: Map<Int, Int> = Map(),
   released: Map<Int, Int> = Map(),
   attempts: List<Attempt> = [],
+  first_kept: Int = Int.min_value(),
 }
 
 fn Model.slot(self) -> Int { @now.floor_div(slot_minutes) }
-fn Model.capacity(self, slot: Int) -> Int { @capacities.get(slot) else @policy.capacity }
+
+fn Model.capacity(self, slot: Int) -> Int {
+  if slot < @first_kept { 0 } else { @capacities.get(slot) else @policy.capacity }
+}
 
 fn Model.retries(self, record: Record) -> Int { record.item.retries else @policy.retries }
 
@@ -94,7 +98,7 @@ fn Model.remove(edit self, edit schedule: Schedule, id: Text) {
 }
 
 fn Model.set_capacity(edit self, edit schedule: Schedule, slot: Int, capacity: Int) {
-  is_allowed = capacity >= (@released.get(slot) else 0)
+  is_allowed = slot >= @first_kept and capacity >= (@released.get(slot) else 0)
   schedule.set_capacity(minute(slot * slot_minutes + 3), capacity) catch _ {
     expect not is_allowed
     return
@@ -102,6 +106,11 @@ fn Model.set_capacity(edit self, edit schedule: Schedule, slot: Int, capacity: I
 
   expect is_allowed
   @capacities[slot] = capacity
+}
+
+fn Model.forget_slots_before(edit self, edit schedule: Schedule, time: Int) {
+  schedule.forget_slots_before(minute(time))
+  @first_kept = max(@first_kept, time.floor_div(slot_minutes))
 }
 
 fn Model.release(edit self, edit schedule: Schedule) {
@@ -186,16 +195,17 @@ fn Model.check(self, plan: Plan) {
   }
 }
 
-// Whether it would lack its margin even if it were the only item, and every slot were open.
+// Whether it would lack its margin even if it were the only item, and every slot were open. A
+// forgotten slot is time that has passed.
 fn Model.lacks_time(self, record: Record) -> Bool {
-  var slot = max(@slot(), record.not_before_slot else @slot())
+  var slot = max(max(@slot(), @first_kept), record.not_before_slot else @slot())
   while minute(slot * slot_minutes) < record.item.earliest { slot += 1 }
   if record.outcome is :out(_, released_in) { slot = released_in }
   minute((slot + @retries(record) * @policy.retry_gap + 1) * slot_minutes) > record.item.expires
 }
 
 // Returns how many attempts were released.
-fn run(seed: Int, closes_runs: Bool) -> Int {
+fn run(seed: Int, closes_runs: Bool, forgets: Bool = false) -> Int {
   var rng = random.new(seed)
   policy = Policy {
     slot_length: 1m * slot_minutes,
@@ -208,7 +218,7 @@ fn run(seed: Int, closes_runs: Bool) -> Int {
   var schedule = Schedule.new(policy), model = Model { policy, now: -100 }
   for _ in 0..120 {
     id = "{rng.below(10)}"
-    match rng.below(16 + Int(closes_runs)) {
+    match rng.below(16 + Int(closes_runs) + Int(forgets)) {
       0..=4 => {
         earliest = model.now - 40 + rng.below(70)
         model.register(edit schedule, Item {
@@ -227,11 +237,13 @@ fn run(seed: Int, closes_runs: Bool) -> Int {
         model.report(edit schedule, copy attempt, has_succeeded: rng.below(3) > 0)
       }
       14 => model.set_capacity(edit schedule, model.slot() + rng.below(4), rng.below(4))
-      16 => {
+      15 => model.remove(edit schedule, id)
+      16 if closes_runs => {
         first = model.slot() + rng.below(10)
         for slot in first..=first + rng.below(4) { model.set_capacity(edit schedule, slot, 0) }
       }
-      else => model.remove(edit schedule, id)
+      // This sometimes forgets slots that haven't ended, as it would before a clock is set back.
+      else => model.forget_slots_before(edit schedule, model.now - 20 + rng.below(50))
     }
 
     expect every n in 0..10 { schedule.status("{n}") == model.status("{n}") }
@@ -241,11 +253,22 @@ fn run(seed: Int, closes_runs: Bool) -> Int {
   model.attempts.size
 }
 
-test "the rules hold whatever a caller does" (seed: Int) { _ = run(seed, each(false, true)) }
+test "the rules hold whatever a caller does" (seed: Int) {
+  _ = run(seed, each(false, true), forgets: each(false, true))
+}
 
 test "those runs release plenty of attempts" {
   var released = 0, released_with_closures = 0
   for seed in 0..100 { released += run(seed, closes_runs: false) }
   for seed in 0..150 { released_with_closures += run(seed, closes_runs: true) }
   expect released > 1000 and released_with_closures > 1000
+}
+
+test "the rules hold in runs that forget slots" {
+  var released = 0
+  for seed in 0..200 {
+    released += run(seed, closes_runs: seed % 2 == 0, forgets: true)
+  }
+
+  expect released > 1000
 }

@@ -102,3 +102,11 @@ test "a forgotten slot releases nothing more" {
   expect schedule.set_capacity(hour(5), 9) fails :slot_forgotten
   expect release_one(edit schedule, 6).id == "b"
 }
+
+test "a waiting item that needed a forgotten slot has too little time" {
+  var schedule = hourly(1)
+  schedule.register(item("a", 0, 8))
+  schedule.forget_slots_before(hour(6))
+  plan = schedule.plan(hour(0))
+  expect booked(plan) == "a@6" and warned(plan) == "a:too_little_time"
+}
