@@ -1,5 +1,7 @@
 // Divides time into numbered slots, and counts each slot's releases against its capacity.
 
+part proofs/calendar
+
 import ./slot_set { SlotSet }
 
 pub type SlotLength = Duration where it > 0s
@@ -133,14 +135,41 @@ pub fn Calendar.last_retry(self, slot: Int, retries: Size, gap: Gap) -> Int {
 // Returns the last open slot from which an attempt's retries all fit by the slot `last`. If there's
 // none, it returns some slot that's been forgotten. This is `last_retry` run backward.
 pub fn Calendar.latest_start(self, last: Int, retries: Size, gap: Gap) -> Int {
-  var at = last, left = retries
-  for run in reverse @closed.runs[..@closed.count_by(at)] {
-    if run.last < at - left * gap { break }
-    passed = gaps_to_cover(at - run.last, gap)
-    at = min(at - passed * gap, run.first - 1)
-    left -= passed
+  claim result <= last and (result < @first_kept or not @is_closed(result))
+  claim every slot: Int {
+    if not @is_closed(slot) {
+      (slot <= result) == (slot <= last and @attempts_fit(retries, gap, slot + gap, last))
+    }
   }
 
+  // `at` is where some attempt would go if it were open, and `left` counts those before that one.
+  var at = last, left: Int = retries
+  for index in reverse 0..@closed.count_by(at) {
+    invariant left >= 0 and at <= last
+    invariant every i in 0..@closed.runs.size {
+      if i >= index { at < @closed.runs[i].first }
+    }
+
+    invariant every first: Int {
+      @attempts_fit(retries + 1, gap, first, last) == @attempts_fit(left + 1, gap, first, at)
+    }
+
+    run = @closed.runs[index]
+    if run.last < at - left * gap { break }
+    passed = gaps_to_cover(at - run.last, gap)
+    proof pass_open_backward(self, left + 1, gap, at, passed)
+    at -= passed * gap
+    left -= passed
+    proof skip_closed_backward(self, left + 1, gap, at, min(at, run.first - 1))
+    at = min(at, run.first - 1)
+  }
+
+  // The remaining attempts all come after the next run, so each goes a gap before the last.
+  prove every other: Int {
+    if at - left * gap <= other <= at { other < @first_kept or not @is_closed(other) }
+  }
+
+  proof pass_open_backward(self, left + 1, gap, at, left)
   at - left * gap
 }
 
@@ -178,30 +207,4 @@ pub fn Calendar.forget_before(edit self, slot: Int) {
   @first_kept = max(@first_kept, slot)
   @usage.retain((other, _) => other >= slot)
   @closed.forget_before(slot)
-}
-
-// An attempt passes over closed slots.
-proof fn skip_closed(calendar: Calendar, count: Int, gap: Gap, from: Int, to: Int) {
-  require from <= to, every slot in from..to { calendar.is_closed(slot) }
-  claim every last: Int {
-    calendar.attempts_fit(count, gap, from, last) == calendar.attempts_fit(count, gap, to, last)
-  }
-
-  decreases to - from
-
-  if from < to { skip_closed(calendar, count, gap, from + 1, to) }
-}
-
-// Attempts in open slots are exactly a gap apart.
-proof fn pass_open(calendar: Calendar, count: Int, gap: Gap, from: Int, passed: Int) {
-  require 0 <= passed < count
-  require every slot in from..=from + (passed - 1) * gap { not calendar.is_closed(slot) }
-  claim every last: Int {
-    calendar.attempts_fit(count, gap, from, last)
-      == calendar.attempts_fit(count - passed, gap, from + passed * gap, last)
-  }
-
-  decreases passed
-
-  if passed > 0 { pass_open(calendar, count - 1, gap, from + gap, passed - 1) }
 }

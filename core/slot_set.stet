@@ -27,7 +27,12 @@ pub fn SlotSet.index_from(self, slot: Int) -> Int {
 }
 
 // Returns how many runs start at or before this slot.
-pub fn SlotSet.count_by(self, slot: Int) -> Int { @runs.partition_point(run => run.first <= slot) }
+pub fn SlotSet.count_by(self, slot: Int) -> Int {
+  claim 0 <= result <= @runs.size
+  claim every i in 0..@runs.size { (i < result) == (@runs[i].first <= slot) }
+
+  @runs.partition_point(run => run.first <= slot)
+}
 
 pub fn SlotSet.add(edit self, slot: Int) {
   claim every other: Int { @has(other) == (other == slot or (old self).has(other)) }
