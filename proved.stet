@@ -63,3 +63,25 @@ pub fn count_released(edit schedule: Schedule, slot: Int, calls: [Call]) -> Int 
 
   count
 }
+
+// Registers an item, and then makes any calls at all, up to one that reports its success or removes
+// it. Returns how many reports of its failure were accepted, which is the count that plans use.
+pub fn count_failures(edit schedule: Schedule, item: Item, calls: [Call]) -> Int? {
+  claim if result is some(count) { schedule.has_failed_times(item.id, count) }
+
+  schedule.register(item) catch _ { return none }
+  var count = 0
+  for call in calls {
+    invariant schedule.has_failed_times(item.id, count)
+
+    if call is :report_success(attempt) and attempt.id == item.id { break }
+    if call is :remove(ids) and ids.has(item.id) { break }
+    if call is :report_failure(attempt) and schedule.status(item.id) == :running(attempt) {
+      count += 1
+    }
+
+    _ = make(edit schedule, call)
+  }
+
+  count
+}

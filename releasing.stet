@@ -27,7 +27,7 @@ pub fn Schedule.release(edit self, now: Moment) -> List<Attempt> {
   }
 
   claim every id: Text {
-    result.any(attempt => attempt.id == id) or @status(id) == (old self).status(id)
+    result.any(attempt => attempt.id == id) or is_untouched(old self, self, id)
   }
 
   current = @calendar.slot_at(now)
@@ -36,7 +36,7 @@ pub fn Schedule.release(edit self, now: Moment) -> List<Attempt> {
   for id, slot in slots {
     invariant @calendar.slot_length == (old @calendar).slot_length
     invariant every other: Text {
-      attempts.any(attempt => attempt.id == other) or @status(other) == (old self).status(other)
+      attempts.any(attempt => attempt.id == other) or is_untouched(old self, self, other)
     }
 
     invariant every attempt in attempts { has_started(old self, self, attempt, now) }
@@ -63,6 +63,19 @@ spec fn has_started(before: Schedule, after: Schedule, attempt: Attempt, now: Mo
     and after.status(attempt.id) == :running(attempt)
     and after.unfinished.get(attempt.id) is some(renewal)
     and renewal.item.earliest <= now
+    and before.unfinished.get(attempt.id) is some(waiting)
+    and is_next_attempt(waiting, renewal, before.calendar.slot_at(now), before.policy.retry_gap)
+}
+
+// A new attempt isn't a failure yet, and a retry waits for the gap after the attempt before it.
+spec fn is_next_attempt(before: Renewal, after: Renewal, slot: Int, gap: Int) -> Bool {
+  after.stage == :running(slot)
+    and after.failures() == before.failures()
+    and if before.stage is :failed(failed_in) { slot >= failed_in + gap } else { true }
+}
+
+spec fn is_untouched(before: Schedule, after: Schedule, id: Text) -> Bool {
+  after.status(id) == before.status(id) and after.unfinished.get(id) == before.unfinished.get(id)
 }
 
 // Finishes a renewal, which frees the children that were waiting for it.
@@ -86,14 +99,15 @@ pub fn Schedule.report_success(edit self, attempt: Attempt) fails Refusal {
 pub fn Schedule.report_failure(edit self, attempt: Attempt) fails Refusal {
   claim succeeds == ((old self).status(attempt.id) == :running(attempt))
   claim if succeeds {
-    @unfinished.get(attempt.id)?.stage is some(:failed(_))
+    (old @unfinished).get(attempt.id) is some(before)
+      and before.stage is :running(slot)
+      and @unfinished.get(attempt.id)?.stage == :failed(slot)
+      and @has_failed_times(attempt.id, before.failures() + 1)
   } else {
     identical(self, old self)
   }
 
-  claim every other: Text {
-    other == attempt.id or @status(other) == (old self).status(other)
-  }
+  claim every other: Text { other == attempt.id or is_untouched(old self, self, other) }
 
   slot = @slot_of_running(attempt)
   @unfinished[attempt.id].stage = :failed(slot)
@@ -110,7 +124,7 @@ fn Schedule.start(edit self, id: Str, slot: Int) -> Attempt {
   claim result.id == id and @status(id) == :running(result)
   claim every other: Text {
     @unfinished.get(other)?.item == (old @unfinished).get(other)?.item
-      and (other == id or @status(other) == (old self).status(other))
+      and (other == id or is_untouched(old self, self, other))
   }
 
   @calendar.count_release(slot)

@@ -102,6 +102,13 @@ pub type Schedule {
       }
     }
   }
+  claim every pub method except [release, report_failure] {
+    every id: Text {
+      if @unfinished.has(id) and (old @unfinished).has(id) {
+        @unfinished[id] == (old @unfinished)[id]
+      }
+    }
+  }
   claim every pub method except [release, set_capacity, forget_slots_before] {
     identical(@calendar, old @calendar)
   }
@@ -161,6 +168,8 @@ pub fn Schedule.register(edit self, take item: Item) fails Refusal {
   claim if fails { identical(self, old self) }
   claim if succeeds {
     @unfinished.get(given.id)?.item == given
+      and @unfinished[given.id].stage == :untried
+      and @has_failed_times(given.id, 0)
       and @status(given.id) == if has_unfinished_parent { :waiting_for_parent } else { :waiting }
   }
 
@@ -224,7 +233,11 @@ fn Schedule.awaited_parent(self, child: Renewal) -> read Renewal? {
   if parent.number < child.number { parent } else { none }
 }
 
-// For proved.stet.
+// These are for proved.stet.
+internal spec fn Schedule.has_failed_times(self, id: Text, count: Int) -> Bool {
+  @unfinished.get(id) is some(renewal) and renewal.failures() == count
+}
+
 internal spec fn Schedule.is_held_by(self, id: Text, parent: Text) -> Bool {
   @status(id) == :waiting_for_parent and @unfinished.get(id)?.item.parent == parent
 }

@@ -125,6 +125,7 @@ fn Model.release(edit self, edit schedule: Schedule) {
     index = @latest[attempt.id]
     record = @records[index]
     expect record.outcome == :waiting and not @is_held(record) and not @attempts.has(attempt)
+    expect attempt.number == record.failures + 1
     expect record.item.earliest <= minute(@now) and slot >= (record.not_before_slot else slot)
     @records[index].outcome = :out(attempt, slot)
     @attempts.push(attempt)
