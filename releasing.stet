@@ -121,6 +121,7 @@ fn Schedule.may_start(self, renewal: Renewal, slot: Int) -> Bool {
 }
 
 fn Schedule.start(edit self, id: Str, slot: Int) -> Attempt {
+  proved require @status(id) == :waiting
   claim result.id == id and @status(id) == :running(result)
   claim every other: Text {
     @unfinished.get(other)?.item == (old @unfinished).get(other)?.item

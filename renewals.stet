@@ -95,6 +95,12 @@ pub type Schedule {
 }
   claim every id, renewal in @unfinished { renewal.item.id == id and renewal.number < @next_number }
   claim every id, _ in @unfinished { not @renewed.has(id) }
+  // Only a renewal that has never been released can be waiting for its parent.
+  claim every _, child in @unfinished {
+    if child.item.parent is some(id) and @unfinished.get(id) is some(parent) {
+      child.stage == :untried or parent.number >= child.number
+    }
+  }
   claim every pub method {
     every id: Text {
       if @unfinished.has(id) and (old @unfinished).has(id) {

@@ -5,6 +5,8 @@
 // room that this has freed to retries, and to those that have lost their margin. A move only ever
 // goes to a slot that has room, so it can't spoil what the first pass found.
 
+part proofs/planner
+
 import ./calendar { Calendar, Gap }
 
 pub type SparePercent = Int where 0 <= it <= 99
@@ -27,6 +29,25 @@ pub data Task {
   parent: Int? = none,
   // Its slot in the plan that was last acted on.
   previous: Int? = none,
+}
+
+// A parent comes before its children, and a child can't be running.
+pub spec fn is_well_formed(tasks: [Task]) -> Bool {
+  every index, task in tasks {
+    if task.parent is some(parent) { 0 <= parent < index and not task.is_running }
+  }
+}
+
+// Whether a task's slot is one that it may have, however much room there is.
+pub spec fn is_allowed(tasks: [Task], slots: [Int], index: Int) -> Bool {
+  tasks.get(index) is some(task)
+    and slots.get(index) is some(slot)
+    and (if task.is_running { slot == task.ready } else { slot >= task.ready })
+    and if task.parent is some(parent) {
+      slots.get(parent) is some(before) and before < slot
+    } else {
+      true
+    }
 }
 
 fn Task.last_retry(self, slot: Int, calendar: Calendar) -> Int {
@@ -69,6 +90,8 @@ fn Task.ranked_by(self, priority: Priority) -> Task {
 // Returns the slot of each task. It tries each priority until one protects every task, and
 // otherwise takes the one that does the least harm.
 pub fn assign_slots(tasks: [Task], calendar: Calendar, spare: SparePercent = 0) -> List<Int> {
+  proved require is_well_formed(tasks)
+
   var candidates = List<((Int, Int), List<Int>)>()
   for priority in Priority.all {
     var timetable = pack_early(tasks.map(task => task.ranked_by(priority)), calendar)
@@ -99,7 +122,14 @@ fn Timetable.harm(edit self, tasks: [Task], calendar: Calendar) -> (Int, Int) {
 
 // `slots` has each task's slot, and `load` counts the tasks in each slot. `last_retries` remembers
 // where a task's retries end from that slot, since each of its children asks.
-type Timetable { slots: List<Int>, load: Map<Int, Int>, last_retries: List<Int?> }
+type Timetable {
+  slots: List<Int>,
+  load: Map<Int, Int>,
+  last_retries: List<Int?>,
+  // The slot whose load counts each task. It's none if the task is running, or isn't placed yet.
+  counted: ProofOnly<List<Int?>>,
+}
+  claim @counted.size == @slots.size and @last_retries.size == @slots.size
 
 fn Timetable.last_retry(edit self, tasks: [Task], index: Int, calendar: Calendar) -> Int {
   last_retry = @last_retries[index] else tasks[index].last_retry(@slots[index], calendar)
@@ -113,6 +143,7 @@ fn Timetable.place(edit self, index: Int, slot: Int) {
   @slots[index] = slot
   @last_retries[index] = none
   @load.increment(slot)
+  @counted = proof_only(@counted.with_item_at(index, slot))
 }
 
 fn Timetable.move(edit self, index: Int, slot: Int) {
@@ -196,8 +227,43 @@ type Backlog {
 }
 
 fn Backlog.new(tasks: [Task], calendar: Calendar) -> Backlog {
+  proved require is_well_formed(tasks)
+  claim every index: Int {
+    result.times_queued(index)
+      == Int(tasks.get(index) is some(task) and not task.is_running and is_free(tasks, task))
+  }
+
+  claim every parent, task in tasks { task.is_running or result.lists_children(tasks, parent) }
+  claim every index: Int, slot: Int {
+    if result.offers(index, slot) {
+      tasks.get(index) is some(task)
+        and slot >= task.ready
+        and if task.parent is some(parent) {
+          tasks.get(parent) is some(before) and slot > before.ready
+        } else {
+          true
+        }
+    }
+  }
+
   var backlog = Backlog {}
   for index, task in tasks {
+    invariant every other: Int {
+      backlog.times_queued(other)
+        == Int(0 <= other < index and not tasks[other].is_running and tasks[other].parent is none)
+    }
+
+    invariant every parent: Int, child: Int {
+      backlog.times_listed(parent, child)
+        == Int(0 <= child < index and tasks[child].parent == parent)
+    }
+
+    invariant every other: Int, slot: Int {
+      if backlog.offers(other, slot) {
+        tasks.get(other) is some(queued) and slot >= queued.ready and queued.parent is none
+      }
+    }
+
     if task.parent is some(parent) {
       backlog.children.get_or_insert(parent, []).push(index)
     } else if not task.is_running {
@@ -207,6 +273,30 @@ fn Backlog.new(tasks: [Task], calendar: Calendar) -> Backlog {
 
   backlog.needs = needs_of_descendants(tasks, backlog.children, calendar)
   for index, task in tasks {
+    invariant every other: Int {
+      backlog.times_queued(other) == Int(
+        tasks.get(other) is some(queued)
+          and not queued.is_running
+          and is_free(tasks[..index], queued)
+      )
+    }
+
+    invariant every parent in 0..tasks.size {
+      (parent < index and tasks[parent].is_running) or backlog.lists_children(tasks, parent)
+    }
+
+    invariant every other: Int, slot: Int {
+      if backlog.offers(other, slot) {
+        tasks.get(other) is some(queued)
+          and slot >= queued.ready
+          and if queued.parent is some(parent) {
+            tasks.get(parent) is some(before) and slot > before.ready
+          } else {
+            true
+          }
+      }
+    }
+
     if task.is_running { backlog.admit_children(tasks, index, task.ready, calendar) }
   }
 
@@ -214,6 +304,16 @@ fn Backlog.new(tasks: [Task], calendar: Calendar) -> Backlog {
 }
 
 fn Backlog.admit(edit self, tasks: [Task], index: Int, from: Int) {
+  claim every other: Int {
+    @times_queued(other) == (old self).times_queued(other) + Int(other == index)
+  }
+
+  claim every other: Int, slot: Int {
+    if @offers(other, slot) {
+      (old self).offers(other, slot) or (other == index and slot >= from)
+    }
+  }
+
   @upcoming.push(Queued { key: from, last_chance: tasks[index].last_chance, index }, goes_before)
 }
 
@@ -224,9 +324,42 @@ fn Backlog.admit_children(
   parent_slot: Int,
   calendar: Calendar,
 ) {
+  proved require @lists_children(tasks, parent)
+  claim every index: Int {
+    @times_queued(index) == (old self).times_queued(index) + Int(is_child(tasks, index, parent))
+  }
+
+  claim every other: Int {
+    other == parent or @children.get(other) == (old @children).get(other)
+  }
+
+  claim every index: Int, slot: Int {
+    if @offers(index, slot) {
+      (old self).offers(index, slot)
+        or (is_child(tasks, index, parent) and slot >= tasks[index].ready and slot > parent_slot)
+    }
+  }
+
   children = @children.swap_remove(parent) else return
   last_retry = tasks[parent].last_retry(parent_slot, calendar)
-  for index in children {
+  prove last_retry >= parent_slot
+  prove every index: Int {
+    children.count_of(index) == (old self).times_listed(parent, index)
+  }
+
+  for done, index in children {
+    invariant every other: Int {
+      @times_queued(other) == (old self).times_queued(other) + children[..done].count_of(other)
+    }
+
+    invariant every other: Int, slot: Int {
+      if @offers(other, slot) {
+        (old self).offers(other, slot)
+          or (is_child(tasks, other, parent) and slot >= tasks[other].ready and slot > parent_slot)
+      }
+    }
+
+    prove children.count_of(index) > 0
     task = tasks[index]
     @admit(tasks, index, max(task.ready, task.follow(parent_slot, last_retry)))
   }
@@ -234,13 +367,32 @@ fn Backlog.admit_children(
 
 // Removes the most urgent task that's ready for this slot, and returns its index.
 fn Backlog.pop(edit self, tasks: [Task], slot: Int) -> Int? {
+  claim every index: Int {
+    @times_queued(index) == (old self).times_queued(index) - Int(result == index)
+  }
+
+  claim if result is some(index) { (old self).offers(index, slot) }
+  claim every index: Int, later: Int {
+    if later >= slot and @offers(index, later) { (old self).offers(index, later) }
+  }
+
   while @upcoming.peek() is some(next) and next.key <= slot {
+    invariant every index: Int { @times_queued(index) == (old self).times_queued(index) }
+    invariant every index: Int, later: Int {
+      if later >= slot and @offers(index, later) { (old self).offers(index, later) }
+    }
+
     key = urgency(tasks[next.index], @needs[next.index], slot)
     @ready.push(Queued { ..next, key }, goes_before)
     @upcoming.pop(goes_before)
   }
 
   while @ready.pop(goes_before) is some(next) {
+    invariant every index: Int { @times_queued(index) == (old self).times_queued(index) }
+    invariant every index: Int, later: Int {
+      if later >= slot and @offers(index, later) { (old self).offers(index, later) }
+    }
+
     key = urgency(tasks[next.index], @needs[next.index], slot)
     if key == next.key { return next.index }
 
@@ -253,27 +405,48 @@ fn Backlog.pop(edit self, tasks: [Task], slot: Int) -> Int? {
 
 // Returns the first slot after this one for which a task is ready, or none if no tasks are left.
 fn Backlog.next_slot(self, slot: Int) -> Int? {
+  claim if result is some(next) {
+    next > slot
+  } else {
+    every index: Int { @times_queued(index) == 0 }
+  }
+
   if @ready.is_empty() { max(try @upcoming.peek()?.key, slot + 1) } else { slot + 1 }
 }
 
 // Fills the slots in order, each with the most urgent tasks that are ready for it.
 fn pack_early(tasks: [Task], calendar: Calendar) -> Timetable {
+  proved require is_well_formed(tasks)
+  claim result.is_valid(tasks, calendar) and result.last_retries.all(last => last is none)
+
   var timetable = Timetable {
     slots: tasks.map(task => task.ready),
     load: Map(),
     last_retries: List.filled(tasks.size, none),
+    counted: proof_only(tasks.map(_ => none)),
   }
 
   var backlog = Backlog.new(tasks, calendar), slot = Int.min_value()
   while backlog.next_slot(slot) is some(next) {
+    invariant timetable.is_partly_packed(tasks, calendar)
+    invariant backlog.holds_the_rest(tasks, timetable, slot)
+    invariant every later: Int { later <= slot or timetable.load_of(later) == 0 }
+
     slot = next
-    for _ in 0..calendar.room(slot) {
+    for placed in 0..calendar.room(slot) {
+      invariant timetable.is_partly_packed(tasks, calendar)
+      invariant backlog.holds_the_rest(tasks, timetable, slot)
+      invariant every later: Int { later <= slot or timetable.load_of(later) == 0 }
+      invariant timetable.load_of(slot) == placed
+
       index = backlog.pop(tasks, slot) else break
       timetable.place(index, slot)
       backlog.admit_children(tasks, index, slot, calendar)
     }
   }
 
+  // A parent comes before its children, so by induction none is left waiting for one.
+  prove every index in 0..tasks.size { timetable.has_slot(tasks, index) }
   timetable
 }
 
