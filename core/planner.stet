@@ -50,6 +50,19 @@ pub spec fn is_allowed(tasks: [Task], slots: [Int], index: Int) -> Bool {
     }
 }
 
+// How many tasks these slots would start in one slot.
+pub spec fn starts_in(tasks: [Task], slots: [Int], slot: Int) -> Int {
+  range_list(0, tasks.size)
+    .count(index => tasks.get(index)?.is_running == false and slots.get(index) == slot)
+}
+
+// Each task has a slot that it may have, and no slot starts more tasks than it has room for.
+pub spec fn keeps_the_rules(tasks: [Task], slots: [Int], calendar: Calendar) -> Bool {
+  slots.size == tasks.size
+    and (every index in 0..tasks.size { is_allowed(tasks, slots, index) })
+    and every slot: Int { starts_in(tasks, slots, slot) <= calendar.room(slot) }
+}
+
 fn Task.last_retry(self, slot: Int, calendar: Calendar) -> Int {
   calendar.last_retry(slot, @retries, @gap)
 }
@@ -79,7 +92,7 @@ fn Task.ranked_by(self, priority: Priority) -> Task {
   match priority {
     :margins => self
     :expiries => Task { ..self, deadline: @last_chance, retries: 0 }
-    :as_before => if @previous is some(slot) and slot >= @ready {
+    :as_before => if @previous is some(slot) and slot >= @ready and not @is_running {
       Task { ..self, ready: slot, deadline: slot, last_chance: slot, retries: 0 }
     } else {
       self
@@ -91,13 +104,17 @@ fn Task.ranked_by(self, priority: Priority) -> Task {
 // otherwise takes the one that does the least harm.
 pub fn assign_slots(tasks: [Task], calendar: Calendar, spare: SparePercent = 0) -> List<Int> {
   proved require is_well_formed(tasks)
+  claim keeps_the_rules(tasks, result, calendar)
 
   var candidates = List<((Int, Int), List<Int>)>()
   for priority in Priority.all {
+    invariant every candidate in candidates { keeps_the_rules(tasks, candidate.1, calendar) }
+
     var timetable = pack_early(tasks.map(task => task.ranked_by(priority)), calendar)
     var goals = List.filled_by(tasks.size, index => tasks[index].goal(timetable.slots[index]))
     timetable.postpone(tasks, edit goals, calendar, spare)
     timetable.advance(tasks, goals, calendar)
+    proof loads_count_starts(timetable, tasks, calendar)
     harm = timetable.harm(tasks, calendar)
     if harm == (0, 0) { return timetable.slots }
     candidates.push((harm, timetable.slots))
@@ -109,6 +126,8 @@ pub fn assign_slots(tasks: [Task], calendar: Calendar, spare: SparePercent = 0) 
 
 // Counts the tasks that would miss their expiry, and then those that would lack a margin.
 fn Timetable.harm(edit self, tasks: [Task], calendar: Calendar) -> (Int, Int) {
+  claim @slots == old @slots
+
   var missed = 0, unprotected = 0
   for index, task in tasks {
     slot = @slots[index]
@@ -132,6 +151,11 @@ type Timetable {
   claim @counted.size == @slots.size and @last_retries.size == @slots.size
 
 fn Timetable.last_retry(edit self, tasks: [Task], index: Int, calendar: Calendar) -> Int {
+  claim if (old self).knows_last_retries(tasks, calendar) {
+    @knows_last_retries(tasks, calendar)
+      and tasks[index].is_last_retry(@slots[index], result, calendar)
+  }
+
   last_retry = @last_retries[index] else tasks[index].last_retry(@slots[index], calendar)
   @last_retries[index] = last_retry
   last_retry
@@ -147,13 +171,29 @@ fn Timetable.place(edit self, index: Int, slot: Int) {
 }
 
 fn Timetable.move(edit self, index: Int, slot: Int) {
+  claim @slots == (old @slots).with_item_at(index, slot)
+  claim @counted == (old @counted).with_item_at(index, slot)
+  claim @last_retries == (old @last_retries).with_item_at(index, none)
+  claim if (old self).counts_each_slot() and (old @counted)[index] == (old @slots)[index] {
+    @counts_each_slot() and every other: Int {
+      @load_of(other)
+        == (old self).load_of(other) + Int(other == slot) - Int(other == (old @slots)[index])
+    }
+  }
+
   @load[@slots[index]] -= 1
   @place(index, slot)
 }
 
 // Returns the tasks' indexes, from the earliest slot to the latest.
 fn Timetable.in_order(self) -> List<Int> {
+  claim lists_each_once(result, @slots.size)
+  claim every j in 0..result.size {
+    every i in 0..j { @slots[result[i]] <= @slots[result[j]] }
+  }
+
   var indexes = List.filled_by(@slots.size, index => index)
+  prove every index in 0..@slots.size { indexes[index] == index and indexes.has(index) }
   indexes.sort_by_int(index => @slots[index])
   indexes
 }
@@ -459,12 +499,36 @@ fn Timetable.postpone(
   calendar: Calendar,
   spare: SparePercent,
 ) {
-  var search = SlotSearch { step: -1 }, first_children = List.filled(tasks.size, no_deadline)
-  for index in @in_order().reversed() {
+  proved require is_well_formed(tasks)
+    and @is_valid(tasks, calendar)
+    and @knows_last_retries(tasks, calendar)
+  claim @is_valid(tasks, calendar) and @knows_last_retries(tasks, calendar)
+
+  var search = SlotSearch { step: -1 }, first_children: List<Int?> = List.filled(tasks.size, none)
+  order = @in_order()
+  for position, index in reverse order {
+    invariant search.step == -1 and first_children.size == tasks.size
+    invariant @is_valid(tasks, calendar) and @knows_last_retries(tasks, calendar)
+    invariant every i in 0..position { @slots[order[i]] == (old @slots)[order[i]] }
+    invariant every i in position..order.size {
+      if tasks[order[i]].parent is some(parent) {
+        first_children[parent] is some(first) and first <= @slots[order[i]]
+      }
+    }
+
     task = tasks[index]
     if task.is_running { continue }
-    if first_children[index] != no_deadline {
-      goals[index] = min(goals[index], task.precede(first_children[index], calendar))
+    if first_children[index] is some(first_child) {
+      goals[index] = min(goals[index], task.precede(first_child, calendar))
+    }
+
+    // Its children were in later slots, so they've all been moved.
+    prove every i in 0..order.size {
+      if tasks[order[i]].parent == index { i > position and goals[index] < @slots[order[i]] }
+    }
+
+    prove every child, other in tasks {
+      if other.parent == index { order.has(child) and goals[index] < @slots[child] }
     }
 
     slot = search.find(
@@ -474,7 +538,7 @@ fn Timetable.postpone(
     )
     @move(index, slot)
     if task.parent is some(parent) {
-      first_children[parent] = min(first_children[parent], min(goals[index], slot))
+      first_children[parent] = min(first_children[parent] else slot, min(goals[index], slot))
     }
   }
 }
@@ -482,14 +546,24 @@ fn Timetable.postpone(
 // Postponing is what packs a crowd tightly against its deadline, so that's where places are kept
 // for retries. A task that finds no other room stays where it is, so they never cost it its margin.
 fn spare_places(capacity: Int, spare: SparePercent) -> Int {
+  claim capacity < 0 or result == capacity * spare / 100
+
   // This is `capacity * spare / 100`, which would overflow for a capacity that stands for no limit.
   capacity / 100 * spare + capacity % 100 * spare / 100
 }
 
 // Moves each task that's after its goal into the room that postponing has freed.
 fn Timetable.advance(edit self, tasks: [Task], goals: [Int], calendar: Calendar) {
+  proved require is_well_formed(tasks)
+    and @is_valid(tasks, calendar)
+    and @knows_last_retries(tasks, calendar)
+  claim @is_valid(tasks, calendar)
+
   var search = SlotSearch { step: 1 }
   for index in @in_order() {
+    invariant search.step == 1
+    invariant @is_valid(tasks, calendar) and @knows_last_retries(tasks, calendar)
+
     task = tasks[index]
     if task.is_running { continue }
     var from = max(goals[index], task.ready)
@@ -506,16 +580,30 @@ fn Timetable.advance(edit self, tasks: [Task], goals: [Int], calendar: Calendar)
 // a crowd doesn't walk over them again and again. That's only right if those slots stay full, which
 // they do when the tasks nearest to where the searches start are moved first.
 type SlotSearch { step: Int, skips: Map<Int, Int> = Map() }
+  claim @step == 1 or @step == -1
+  claim every from, to in @skips {
+    if @step == 1 { from < to } else { to < from }
+  }
+
+fn SlotSearch.is_before(self, a: Int, b: Int) -> Bool {
+  if @step > 0 { a < b } else { b < a }
+}
 
 // Returns the first open slot from `goal` on, or `current` if it gets there first.
 fn SlotSearch.find(edit self, goal: Int, current: Int, is_open: fn(Int) -> Bool) -> Int {
+  claim @step == old @step
+  claim result == current
+    or (is_open(result) and not @is_before(result, goal) and @is_before(result, current))
+
   var found = goal
-  while (current - found) * @step > 0 and not is_open(found) {
+  while @is_before(found, current) and not is_open(found) {
+    invariant not @is_before(found, goal)
+
     found = @skips.get(found) else (found + @step)
   }
 
   var passed = goal
-  while passed != found { passed = @skips.put(passed, found) else (passed + @step) }
+  while @is_before(passed, found) { passed = @skips.put(passed, found) else (passed + @step) }
 
-  if (current - found) * @step > 0 { found } else { current }
+  if @is_before(found, current) { found } else { current }
 }

@@ -11,9 +11,47 @@ spec fn Timetable.is_valid(self, tasks: [Task], calendar: Calendar) -> Bool {
 }
 
 spec fn Timetable.counts_within_room(self, tasks: [Task], calendar: Calendar) -> Bool {
-  @slots.size == tasks.size and every slot: Int {
-    @load_of(slot) == @counted.count_of(slot) and @load_of(slot) <= calendar.room(slot)
+  @slots.size == tasks.size
+    and @counts_each_slot()
+    and every slot: Int { @load_of(slot) <= calendar.room(slot) }
+}
+
+spec fn Timetable.counts_each_slot(self) -> Bool {
+  every slot: Int { @load_of(slot) == @counted.count_of(slot) }
+}
+
+proof fn loads_count_starts(timetable: Timetable, tasks: [Task], calendar: Calendar) {
+  require timetable.is_valid(tasks, calendar)
+  claim every slot: Int {
+    timetable.load_of(slot) == starts_in(tasks, timetable.slots, slot)
+  } by {
+    prove every n in 0..=tasks.size {
+      timetable.counted[..n].count_of(slot) == range_list(0, n).count(
+        index => tasks.get(index)?.is_running == false and timetable.slots.get(index) == slot
+      )
+    }
   }
+}
+
+spec fn Timetable.knows_last_retries(self, tasks: [Task], calendar: Calendar) -> Bool {
+  @slots.size == tasks.size and every index, task in tasks {
+    if @last_retries[index] is some(last) { task.is_last_retry(@slots[index], last, calendar) }
+  }
+}
+
+spec fn Task.is_last_retry(self, slot: Int, last_retry: Int, calendar: Calendar) -> Bool {
+  last_retry >= slot and every last: Int {
+    if slot <= last and calendar.attempts_fit(@retries, @gap, slot + @gap, last) {
+      last_retry <= last
+    }
+  }
+}
+
+spec fn lists_each_once(indexes: [Int], size: Int) -> Bool {
+  indexes.size == size
+    and (every index in indexes { 0 <= index < size })
+    and (every index in 0..size { indexes.has(index) })
+    and indexes.all_distinct(index => index)
 }
 
 spec fn Timetable.has_slot(self, tasks: [Task], index: Int) -> Bool {
