@@ -36,7 +36,26 @@ Warning is Shown {
 
 // Returns where each unfinished renewal would go from `now` on, and which of them are at risk.
 pub fn Schedule.plan(self, now: Moment) -> Plan {
+  spec current = @calendar.slot_at(now)
+
   claim result.bookings.size == @unfinished.size
+  claim every id: Text {
+    result.bookings.count(booking => booking.id == id) == Int(@unfinished.has(id))
+  }
+
+  claim every slot: Int { @booked_in(result.bookings, slot) <= @calendar.room(slot) }
+  claim every booking in result.bookings {
+    @unfinished.get(booking.id) is some(renewal)
+      and @may_book(renewal, booking.slot, current)
+      and booking.starts == @calendar.start(booking.slot)
+  }
+
+  claim every child in result.bookings {
+    every parent in result.bookings {
+      if @is_held_by(child.id, parent.id) { parent.slot < child.slot }
+    }
+  }
+
   claim every id, renewal in @unfinished {
     result.at_risk.any(warning => warning.id == id)
       or result.bookings.any(
@@ -57,6 +76,18 @@ pub fn Schedule.plan(self, now: Moment) -> Plan {
   slots = @assign_slots(@calendar.slot_at(now))
   var bookings = List<Booking>(), at_risk = List<Warning>()
   for id, renewal in @unfinished {
+    invariant bookings.size + _rest.size() == @unfinished.size
+    invariant every i, booking in bookings {
+      booking.id == @unfinished.entry_list()[i].key
+        and slots.get(booking.id) == booking.slot
+        and booking.starts == @calendar.start(booking.slot)
+    }
+
+    invariant every other: Text {
+      bookings.count(booking => booking.id == other)
+        == Int(@unfinished.has(other) and not _rest.has(other))
+    }
+
     invariant every other, _ in @unfinished {
       _rest.has(other)
         or bookings.any(booking => booking.id == other and slots.get(other) == booking.slot)
@@ -79,6 +110,17 @@ pub fn Schedule.plan(self, now: Moment) -> Plan {
     }
   }
 
+  prove every slot: Int {
+    @booked_in(bookings, slot) == assigned_to(@unfinished.values(), slots, slot)
+  } by {
+    counts_match(
+      bookings,
+      @unfinished.values(),
+      booking => booking.slot == slot and not @is_running(booking.id),
+      renewal => is_assigned(renewal, slots, slot),
+    )
+  }
+
   bookings.sort_by_int(booking => booking.slot)
   at_risk.sort_by(warning => warning.expires)
   prove every id, _ in @unfinished {
@@ -86,6 +128,28 @@ pub fn Schedule.plan(self, now: Moment) -> Plan {
   }
 
   Plan { bookings, at_risk }
+}
+
+// Counts the bookings in a slot, apart from running attempts, which it has already released.
+spec fn Schedule.booked_in(self, bookings: [Booking], slot: Int) -> Int {
+  bookings.count(booking => booking.slot == slot and not @is_running(booking.id))
+}
+
+spec fn Schedule.is_running(self, id: Text) -> Bool {
+  @unfinished.get(id)?.stage is some(:running(_))
+}
+
+// A running attempt has the slot that released it. No other is booked in the past, before its
+// earliest time, or sooner than the gap after a failure.
+spec fn Schedule.may_book(self, renewal: Renewal, slot: Int, current: Int) -> Bool {
+  is_useful = slot >= current
+    and slot >= @calendar.first_kept
+    and slot >= @calendar.first_slot_from(renewal.item.earliest)
+  match renewal.stage {
+    :running(released_in) => slot == released_in
+    :untried => is_useful
+    :failed(failed_in) => is_useful and slot >= failed_in + @policy.retry_gap
+  }
 }
 
 // This slot ends by the expiry, and so does an open slot for each retry.
@@ -104,8 +168,24 @@ spec fn Schedule.leaves_retries(self, parent: Renewal, slot: Int, child_slot: In
 
 // Returns the slot of each unfinished renewal by its id, in the order of registration.
 fn Schedule.assign_slots(self, current: Int) -> Map<Text, Int> {
+  claim every id: Text { result.has(id) == @unfinished.has(id) }
+  claim every slot: Int {
+    assigned_to(@unfinished.values(), result, slot) <= @calendar.room(slot)
+  }
+
+  claim every id, renewal in @unfinished { @may_book(renewal, result[id], current) }
+  claim every id, renewal in @unfinished {
+    if @awaited_parent(renewal) is some(parent) {
+      result[id] > current and result[id] > result[parent.item.id]
+    }
+  }
+
   var renewals = @unfinished.values()
+  prove renewals.all_distinct(renewal => renewal.item.id)
   renewals.sort_by_int(renewal => renewal.number)
+  prove renewals.all_distinct(renewal => renewal.item.id)
+  prove every renewal in renewals { @unfinished.get(renewal.item.id) == renewal }
+  prove every _, renewal in @unfinished { renewals.has(renewal) }
   indexes = Map.of(List.filled_by(renewals.size, i => i), i => (renewals[i].number, i))
   tasks = renewals.map(renewal => {
     parent = @awaited_parent(renewal).map(awaited => indexes[awaited.number])
@@ -124,15 +204,34 @@ fn Schedule.assign_slots(self, current: Int) -> Map<Text, Int> {
     }
   })
 
-  var slots = Map<Text, Int>(), loads = Map<Int, Int>()
-  for index, slot in planner.assign_slots(tasks, @calendar, @policy.spare_percent) {
-    slots[renewals[index].item.id] = slot
-    if tasks[index].is_running { continue }
+  prove every i, renewal in renewals {
+    if @awaited_parent(renewal) is some(awaited) {
+      tasks[i].parent is some(parent) and renewals.get(parent) == awaited
+    }
+  }
 
-    // The planner isn't proved, so its answer is checked.
-    loads.increment(slot)
-    if loads[slot] > @calendar.room(slot) { panic("the planner overfilled a slot") }
-    if slot < tasks[index].ready { panic("the planner chose a slot that's too early") }
+  chosen = planner.assign_slots(tasks, @calendar, @policy.spare_percent)
+  var slots = Map<Text, Int>()
+  for index, slot in chosen {
+    invariant every i in 0..index { slots.get(renewals[i].item.id) == chosen[i] }
+    invariant every id, _ in slots { @unfinished.has(id) }
+
+    slots[renewals[index].item.id] = slot
+  }
+
+  prove every slot: Int {
+    assigned_to(@unfinished.values(), slots, slot) == planner.starts_in(tasks, chosen, slot)
+  } by {
+    counts_match(
+      renewals,
+      range_list(0, tasks.size),
+      renewal => is_assigned(renewal, slots, slot),
+      index => tasks.get(index)?.is_running == false and chosen.get(index) == slot,
+    )
+  }
+
+  prove every i, renewal in renewals {
+    planner.is_allowed(tasks, chosen, i) and @may_book(renewal, slots[renewal.item.id], current)
   }
 
   slots

@@ -6,7 +6,7 @@
 
 pub module
 
-part planning, releasing
+part planning, releasing, proofs/planning
 
 import ./core/calendar { Calendar }
 import ./core/planner { Task }
@@ -95,6 +95,9 @@ pub type Schedule {
 }
   claim every id, renewal in @unfinished { renewal.item.id == id and renewal.number < @next_number }
   claim every id, _ in @unfinished { not @renewed.has(id) }
+  claim every id, a in @unfinished {
+    every other, b in @unfinished { id == other or a.number != b.number }
+  }
   // Only a renewal that has never been released can be waiting for its parent.
   claim every _, child in @unfinished {
     if child.item.parent is some(id) and @unfinished.get(id) is some(parent) {
