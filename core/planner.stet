@@ -63,6 +63,35 @@ pub spec fn keeps_the_rules(tasks: [Task], slots: [Int], calendar: Calendar) -> 
     and every slot: Int { starts_in(tasks, slots, slot) <= calendar.room(slot) }
 }
 
+// A task that has failed, or is after its deadline, has passed over no slot with room, except to
+// wait for its parent's retries.
+pub spec fn hurries(tasks: [Task], slots: [Int], calendar: Calendar) -> Bool {
+  slots.size == tasks.size and every index, task in tasks {
+    if not task.is_running and (task.has_failed or slots[index] > task.deadline) {
+      every slot in task.ready..slots[index] {
+        if is_clear_of_parent(tasks, slots, task, slot, calendar) {
+          starts_in(tasks, slots, slot) >= calendar.room(slot)
+        }
+      }
+    }
+  }
+}
+
+// Whether a task's parent, if it has one, would be done with all its retries before this slot.
+pub spec fn is_clear_of_parent(
+  tasks: [Task],
+  slots: [Int],
+  task: Task,
+  slot: Int,
+  calendar: Calendar,
+) -> Bool {
+  index = task.parent else return true
+  tasks.get(index) is some(parent)
+    and slots.get(index) is some(start)
+    and start < slot
+    and calendar.attempts_fit(parent.retries, parent.gap, start + parent.gap, slot - 1)
+}
+
 fn Task.last_retry(self, slot: Int, calendar: Calendar) -> Int {
   calendar.last_retry(slot, @retries, @gap)
 }
@@ -104,17 +133,24 @@ fn Task.ranked_by(self, priority: Priority) -> Task {
 // otherwise takes the one that does the least harm.
 pub fn assign_slots(tasks: [Task], calendar: Calendar, spare: SparePercent = 0) -> List<Int> {
   proved require is_well_formed(tasks)
-  claim keeps_the_rules(tasks, result, calendar)
+  claim keeps_the_rules(tasks, result, calendar) and hurries(tasks, result, calendar)
 
   var candidates = List<((Int, Int), List<Int>)>()
   for priority in Priority.all {
-    invariant every candidate in candidates { keeps_the_rules(tasks, candidate.1, calendar) }
+    invariant every candidate in candidates {
+      keeps_the_rules(tasks, candidate.1, calendar) and hurries(tasks, candidate.1, calendar)
+    }
 
     var timetable = pack_early(tasks.map(task => task.ranked_by(priority)), calendar)
     var goals = List.filled_by(tasks.size, index => tasks[index].goal(timetable.slots[index]))
     timetable.postpone(tasks, edit goals, calendar, spare)
     timetable.advance(tasks, goals, calendar)
     proof loads_count_starts(timetable, tasks, calendar)
+    prove every index, task in tasks {
+      if task.has_failed or timetable.slots[index] > task.deadline { goals[index] <= task.ready }
+    }
+
+    prove hurries(tasks, timetable.slots, calendar)
     harm = timetable.harm(tasks, calendar)
     if harm == (0, 0) { return timetable.slots }
     candidates.push((harm, timetable.slots))
@@ -502,13 +538,22 @@ fn Timetable.postpone(
   proved require is_well_formed(tasks)
     and @is_valid(tasks, calendar)
     and @knows_last_retries(tasks, calendar)
+  proved require goals.size == tasks.size
   claim @is_valid(tasks, calendar) and @knows_last_retries(tasks, calendar)
+  claim every index in 0..tasks.size {
+    goals[index] <= (old goals)[index]
+      and @slots[index] <= max((old @slots)[index], (old goals)[index])
+  }
 
   var search = SlotSearch { step: -1 }, first_children: List<Int?> = List.filled(tasks.size, none)
   order = @in_order()
   for position, index in reverse order {
     invariant search.step == -1 and first_children.size == tasks.size
     invariant @is_valid(tasks, calendar) and @knows_last_retries(tasks, calendar)
+    invariant every i in 0..tasks.size {
+      goals[i] <= (old goals)[i] and @slots[i] <= max((old @slots)[i], (old goals)[i])
+    }
+
     invariant every i in 0..position { @slots[order[i]] == (old @slots)[order[i]] }
     invariant every i in position..order.size {
       if tasks[order[i]].parent is some(parent) {
@@ -557,10 +602,25 @@ fn Timetable.advance(edit self, tasks: [Task], goals: [Int], calendar: Calendar)
   proved require is_well_formed(tasks)
     and @is_valid(tasks, calendar)
     and @knows_last_retries(tasks, calendar)
+  proved require goals.size == tasks.size
   claim @is_valid(tasks, calendar)
+  claim every index in 0..tasks.size {
+    @slots[index] <= (old @slots)[index] and @has_advanced(tasks, index, goals[index], calendar)
+  }
 
   var search = SlotSearch { step: 1 }
-  for index in @in_order() {
+  order = @in_order()
+  for position, index in order {
+    invariant every i in 0..tasks.size { @slots[i] <= (old @slots)[i] }
+    invariant every i in position..order.size { @slots[order[i]] == (old @slots)[order[i]] }
+    invariant every i in 0..position { @has_advanced(tasks, order[i], goals[order[i]], calendar) }
+    invariant every slot: Int {
+      if search.skips_over(slot) {
+        @load_of(slot) >= calendar.room(slot)
+          and every i in position..order.size { slot < @slots[order[i]] }
+      }
+    }
+
     invariant search.step == 1
     invariant @is_valid(tasks, calendar) and @knows_last_retries(tasks, calendar)
 
@@ -570,6 +630,18 @@ fn Timetable.advance(edit self, tasks: [Task], goals: [Int], calendar: Calendar)
     if task.parent is some(parent) {
       last_retry = @last_retry(tasks, parent, calendar)
       from = max(from, task.follow(@slots[parent], last_retry))
+    }
+
+    // This move only frees a place in a slot that no earlier task has passed over.
+    prove every i in 0..position {
+      @slots[order[i]] <= @slots[index] and order[i] != index and tasks[order[i]].parent != index
+    }
+
+    prove every slot: Int {
+      if slot >= max(goals[index], task.ready)
+          and is_clear_of_parent(tasks, @slots, task, slot, calendar) {
+        slot >= from
+      }
     }
 
     @move(index, search.find(from, @slots[index], at => @load_of(at) < calendar.room(at)))
@@ -595,15 +667,33 @@ fn SlotSearch.find(edit self, goal: Int, current: Int, is_open: fn(Int) -> Bool)
   claim result == current
     or (is_open(result) and not @is_before(result, goal) and @is_before(result, current))
 
+  claim every slot: Int {
+    if @lies_in(slot, goal, result) or @skips_over(slot) {
+      (old self).skips_over(slot) or (@is_before(slot, current) and not is_open(slot))
+    }
+  }
+
   var found = goal
   while @is_before(found, current) and not is_open(found) {
     invariant not @is_before(found, goal)
+    invariant every slot: Int {
+      if @lies_in(slot, goal, found) {
+        @skips_over(slot) or (@is_before(slot, current) and not is_open(slot))
+      }
+    }
 
     found = @skips.get(found) else (found + @step)
   }
 
   var passed = goal
-  while @is_before(passed, found) { passed = @skips.put(passed, found) else (passed + @step) }
+  while @is_before(passed, found) {
+    invariant not @is_before(passed, goal)
+    invariant every slot: Int {
+      if @skips_over(slot) { (old self).skips_over(slot) or @lies_in(slot, goal, found) }
+    }
+
+    passed = @skips.put(passed, found) else (passed + @step)
+  }
 
   if @is_before(found, current) { found } else { current }
 }

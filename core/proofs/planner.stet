@@ -136,3 +136,29 @@ spec fn Backlog.holds_the_rest(self, tasks: [Task], timetable: Timetable, slot: 
       }
     }
 }
+
+// Every slot that a task could have had, from its goal on, is full.
+spec fn Timetable.has_advanced(
+  self,
+  tasks: [Task],
+  index: Int,
+  goal: Int,
+  calendar: Calendar,
+) -> Bool {
+  tasks.get(index) is some(task)
+    and @slots.get(index) is some(own)
+    and (task.is_running or every slot in max(goal, task.ready)..own {
+      if is_clear_of_parent(tasks, @slots, task, slot, calendar) {
+        @load_of(slot) >= calendar.room(slot)
+      }
+    })
+}
+
+// This includes `from`, but not `to`.
+spec fn SlotSearch.lies_in(self, slot: Int, from: Int, to: Int) -> Bool {
+  if @step > 0 { from <= slot < to } else { to < slot <= from }
+}
+
+spec fn SlotSearch.skips_over(self, slot: Int) -> Bool {
+  any from, to in @skips { @lies_in(slot, from, to) }
+}
