@@ -73,9 +73,38 @@ pub fn Schedule.plan(self, now: Moment) -> Plan {
     }
   }
 
+  // A retry, or a renewal that lacks its margin, has the first slot with room.
+  claim every booking in result.bookings {
+    if @unfinished.get(booking.id) is some(renewal) and @is_urgent(renewal, booking.slot) {
+      every slot: Int {
+        slot >= booking.slot or not @has_room_for(renewal, slot, result.bookings, current)
+      }
+    }
+  }
+
   slots = @assign_slots(@calendar.slot_at(now))
-  var bookings = List<Booking>(), at_risk = List<Warning>()
-  for id, renewal in @unfinished {
+  Plan { bookings: @bookings(slots), at_risk: @warnings(slots, now) }
+}
+
+fn Schedule.bookings(self, slots: Map<Text, Int>) -> List<Booking> {
+  claim result.size == @unfinished.size
+  claim every id: Text {
+    result.count(booking => booking.id == id) == Int(@unfinished.has(id))
+  }
+
+  claim every id, _ in @unfinished { result.any(booking => booking.id == id) }
+  claim every slot: Int {
+    @booked_in(result, slot) == assigned_to(@unfinished.values(), slots, slot)
+  }
+
+  claim every booking in result {
+    @unfinished.has(booking.id)
+      and slots.get(booking.id) == booking.slot
+      and booking.starts == @calendar.start(booking.slot)
+  }
+
+  var bookings = List<Booking>()
+  for id, _ in @unfinished {
     invariant bookings.size + _rest.size() == @unfinished.size
     invariant every i, booking in bookings {
       booking.id == @unfinished.entry_list()[i].key
@@ -88,26 +117,8 @@ pub fn Schedule.plan(self, now: Moment) -> Plan {
         == Int(@unfinished.has(other) and not _rest.has(other))
     }
 
-    invariant every other, _ in @unfinished {
-      _rest.has(other)
-        or bookings.any(booking => booking.id == other and slots.get(other) == booking.slot)
-    }
-
-    invariant every other, child in @unfinished {
-      if not _rest.has(other) and @awaited_parent(child) is some(parent) {
-        at_risk.any(warning => warning.id == other)
-          or (slots.get(other) is some(child_slot)
-            and slots.get(parent.item.id) is some(parent_slot)
-            and @leaves_retries(parent, parent_slot, child_slot))
-      }
-    }
-
     slot = slots[id]
     bookings.push(Booking { id, slot, starts: @calendar.start(slot) })
-    if @risk(renewal, slots, now) is some(risk) {
-      expires = renewal.item.expires
-      at_risk.push(Warning { id, risk, expires, misses_expiry: slot > @last_chance(renewal) })
-    }
   }
 
   prove every slot: Int {
@@ -122,48 +133,23 @@ pub fn Schedule.plan(self, now: Moment) -> Plan {
   }
 
   bookings.sort_by_int(booking => booking.slot)
-  at_risk.sort_by(warning => warning.expires)
-  prove every id, _ in @unfinished {
-    bookings.any(booking => booking.id == id and slots.get(id) == booking.slot)
+  bookings
+}
+
+fn Schedule.warnings(self, slots: Map<Text, Int>, now: Moment) -> List<Warning> {
+  claim every id, renewal in @unfinished {
+    result.any(warning => warning.id == id) or @is_protected(renewal, slots)
   }
 
-  Plan { bookings, at_risk }
-}
-
-// Counts the bookings in a slot, apart from running attempts, which it has already released.
-spec fn Schedule.booked_in(self, bookings: [Booking], slot: Int) -> Int {
-  bookings.count(booking => booking.slot == slot and not @is_running(booking.id))
-}
-
-spec fn Schedule.is_running(self, id: Text) -> Bool {
-  @unfinished.get(id)?.stage is some(:running(_))
-}
-
-// A running attempt has the slot that released it. No other is booked in the past, before its
-// earliest time, or sooner than the gap after a failure.
-spec fn Schedule.may_book(self, renewal: Renewal, slot: Int, current: Int) -> Bool {
-  is_useful = slot >= current
-    and slot >= @calendar.first_kept
-    and slot >= @calendar.first_slot_from(renewal.item.earliest)
-  match renewal.stage {
-    :running(released_in) => slot == released_in
-    :untried => is_useful
-    :failed(failed_in) => is_useful and slot >= failed_in + @policy.retry_gap
+  var warnings = List<Warning>()
+  for id, renewal in @unfinished {
+    risk = @risk(renewal, slots, now) else continue
+    misses_expiry = slots[id] > @last_chance(renewal)
+    warnings.push(Warning { id, risk, expires: renewal.item.expires, misses_expiry })
   }
-}
 
-// This slot ends by the expiry, and so does an open slot for each retry.
-spec fn Schedule.leaves_margin(self, item: Item, slot: Int) -> Bool {
-  last = @calendar.last_slot_by(item.expires)
-  gap = @policy.retry_gap
-  slot <= last and @calendar.attempts_fit(item.retries else @policy.retries, gap, slot + gap, last)
-}
-
-// A parent's slot is before its child's, and so is an open slot for each retry that it has left.
-spec fn Schedule.leaves_retries(self, parent: Renewal, slot: Int, child_slot: Int) -> Bool {
-  left = (parent.item.retries else @policy.retries) - parent.failures()
-  gap = @policy.retry_gap
-  slot < child_slot and @calendar.attempts_fit(left, gap, slot + gap, child_slot - 1)
+  warnings.sort_by(warning => warning.expires)
+  warnings
 }
 
 // Returns the slot of each unfinished renewal by its id, in the order of registration.
@@ -177,6 +163,19 @@ fn Schedule.assign_slots(self, current: Int) -> Map<Text, Int> {
   claim every id, renewal in @unfinished {
     if @awaited_parent(renewal) is some(parent) {
       result[id] > current and result[id] > result[parent.item.id]
+    }
+  }
+
+  claim every id, renewal in @unfinished {
+    if renewal.stage is not :running(_) and @is_urgent(renewal, result[id]) {
+      every slot: Int {
+        if slot < result[id]
+            and @may_book(renewal, slot, current)
+            and @follows_parent(renewal, slot, result)
+            and (slot > current or @awaited_parent(renewal) is none) {
+          assigned_to(@unfinished.values(), result, slot) >= @calendar.room(slot)
+        }
+      }
     }
   }
 
@@ -234,19 +233,31 @@ fn Schedule.assign_slots(self, current: Int) -> Map<Text, Int> {
     planner.is_allowed(tasks, chosen, i) and @may_book(renewal, slots[renewal.item.id], current)
   }
 
+  // A slot that has been given a renewal is open, so it leaves the margin unless it's too late.
+  prove every i, task in tasks {
+    task.is_running
+      or (planner.starts_in(tasks, chosen, chosen[i]) > 0 and not @calendar.is_closed(chosen[i]))
+  }
+
+  prove every i, renewal in renewals {
+    if not tasks[i].is_running and @is_urgent(renewal, chosen[i]) {
+      tasks[i].has_failed or chosen[i] > tasks[i].deadline
+    }
+  }
+
+  prove every i, renewal in renewals {
+    every slot: Int {
+      if @follows_parent(renewal, slot, slots) {
+        planner.is_clear_of_parent(tasks, chosen, tasks[i], slot, @calendar)
+      }
+    }
+  }
+
   slots
 }
 
 fn Schedule.risk(self, renewal: Renewal, slots: Map<Text, Int>, now: Moment) -> Risk? {
-  claim if result is none {
-    slots.get(renewal.item.id) is some(slot) and @leaves_margin(renewal.item, slot)
-  }
-
-  claim if result is none and @awaited_parent(renewal) is some(parent) {
-    slots.get(renewal.item.id) is some(slot)
-      and slots.get(parent.item.id) is some(parent_slot)
-      and @leaves_retries(parent, parent_slot, slot)
-  }
+  claim if result is none { @is_protected(renewal, slots) }
 
   if renewal.item.expires <= now { return :expired }
   slot = slots[renewal.item.id]

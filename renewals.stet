@@ -6,7 +6,7 @@
 
 pub module
 
-part planning, releasing, proofs/planning
+part planning, releasing, terms, proofs/planning
 
 import ./core/calendar { Calendar }
 import ./core/planner { Task }

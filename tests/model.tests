@@ -181,8 +181,13 @@ fn Model.check(self, plan: Plan) {
       is_after_parent = max(last_retry, @slot()) < booking.slot
     }
 
-    margin_ends = minute((@last_attempt(booking.slot, @retries(record)) + 1) * slot_minutes)
-    has_margin = margin_ends <= item.expires and minute(@now) < item.expires
+    if record.outcome == :waiting and (record.failures > 0 or @lacks_margin(record, booking.slot)) {
+      expect every earlier in @first_slot_after_parent(record, slots)..booking.slot {
+        @is_full(earlier, plan)
+      }
+    }
+
+    has_margin = not @lacks_margin(record, booking.slot) and minute(@now) < item.expires
     if plan.at_risk.first_where(warning => warning.id == item.id) is some(warning) {
       expect warning.expires == item.expires and warning.misses_expiry == (ends > item.expires)
       expect not (has_margin and is_after_parent) or warning.risk == :unreported
@@ -196,12 +201,36 @@ fn Model.check(self, plan: Plan) {
   }
 }
 
-// Whether it would lack its margin even if it were the only item, and every slot were open. A
-// forgotten slot is time that has passed.
-fn Model.lacks_time(self, record: Record) -> Bool {
+fn Model.lacks_margin(self, record: Record, slot: Int) -> Bool {
+  minute((@last_attempt(slot, @retries(record)) + 1) * slot_minutes) > record.item.expires
+}
+
+fn Model.is_full(self, slot: Int, plan: Plan) -> Bool {
+  booked = plan.bookings.count(
+    booking => booking.slot == slot and @status(booking.id) is not some(:running(_))
+  )
+  booked + (@released.get(slot) else 0) >= @capacity(slot)
+}
+
+// Returns the first slot that it could have if it were the only item. A forgotten slot is time that
+// has passed.
+fn Model.first_slot(self, record: Record) -> Int {
+  if record.outcome is :out(_, released_in) { return released_in }
   var slot = max(max(@slot(), @first_kept), record.not_before_slot else @slot())
   while minute(slot * slot_minutes) < record.item.earliest { slot += 1 }
-  if record.outcome is :out(_, released_in) { slot = released_in }
+  slot
+}
+
+fn Model.first_slot_after_parent(self, record: Record, slots: Map<Text, Int>) -> Int {
+  if not @is_held(record) { return @first_slot(record) }
+  parent = @records[record.awaits else panic("only a child is held")]
+  last_retry = @last_attempt(slots[parent.item.id], @retries(parent) - parent.failures)
+  max(@first_slot(record), max(last_retry, @slot()) + 1)
+}
+
+// Whether it would lack its margin even if it were the only item, and every slot were open.
+fn Model.lacks_time(self, record: Record) -> Bool {
+  slot = @first_slot(record)
   minute((slot + @retries(record) * @policy.retry_gap + 1) * slot_minutes) > record.item.expires
 }
 

@@ -1,0 +1,72 @@
+// The terms that the claims about a plan are written in. They say what README.md and NOTES.md mean,
+// and shouldn't call the code that makes a plan.
+
+part of renewals
+
+// Counts the bookings in a slot, apart from running attempts, which it has already released.
+spec fn Schedule.booked_in(self, bookings: [Booking], slot: Int) -> Int {
+  bookings.count(booking => booking.slot == slot and not @is_running(booking.id))
+}
+
+spec fn Schedule.is_running(self, id: Text) -> Bool {
+  @unfinished.get(id)?.stage is some(:running(_))
+}
+
+// A running attempt has the slot that released it. No other is booked in the past, before its
+// earliest time, or sooner than the gap after a failure.
+spec fn Schedule.may_book(self, renewal: Renewal, slot: Int, current: Int) -> Bool {
+  is_useful = slot >= current
+    and slot >= @calendar.first_kept
+    and slot >= @calendar.first_slot_from(renewal.item.earliest)
+  match renewal.stage {
+    :running(released_in) => slot == released_in
+    :untried => is_useful
+    :failed(failed_in) => is_useful and slot >= failed_in + @policy.retry_gap
+  }
+}
+
+// This slot ends by the expiry, and so does an open slot for each retry.
+spec fn Schedule.leaves_margin(self, item: Item, slot: Int) -> Bool {
+  last = @calendar.last_slot_by(item.expires)
+  gap = @policy.retry_gap
+  slot <= last and @calendar.attempts_fit(item.retries else @policy.retries, gap, slot + gap, last)
+}
+
+// A parent's slot is before its child's, and so is an open slot for each retry that it has left.
+spec fn Schedule.leaves_retries(self, parent: Renewal, slot: Int, child_slot: Int) -> Bool {
+  left = (parent.item.retries else @policy.retries) - parent.failures()
+  gap = @policy.retry_gap
+  slot < child_slot and @calendar.attempts_fit(left, gap, slot + gap, child_slot - 1)
+}
+
+// Whether the parent that it waits for, if any, would be done with its retries before this slot.
+spec fn Schedule.is_after_parent(
+  self,
+  renewal: Renewal,
+  slot: Int,
+  bookings: [Booking],
+  current: Int,
+) -> Bool {
+  parent = @awaited_parent(renewal) else return true
+  slot > current and any before in bookings {
+    before.id == parent.item.id and @leaves_retries(parent, before.slot, slot)
+  }
+}
+
+// The renewal could be moved to this slot without moving any other.
+spec fn Schedule.has_room_for(
+  self,
+  renewal: Renewal,
+  slot: Int,
+  bookings: [Booking],
+  current: Int,
+) -> Bool {
+  renewal.stage is not :running(_)
+    and @may_book(renewal, slot, current)
+    and @is_after_parent(renewal, slot, bookings, current)
+    and @booked_in(bookings, slot) < @calendar.room(slot)
+}
+
+spec fn Schedule.is_urgent(self, renewal: Renewal, slot: Int) -> Bool {
+  renewal.failures() > 0 or not @leaves_margin(renewal.item, slot)
+}
