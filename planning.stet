@@ -82,8 +82,50 @@ pub fn Schedule.plan(self, now: Moment) -> Plan {
     }
   }
 
+  // Each warning is true, and is the only one for its item.
+  claim result.at_risk.all_distinct(warning => warning.id)
+  claim every warning in result.at_risk {
+    @unfinished.get(warning.id) is some(renewal) and every booking in result.bookings {
+      if booking.id == warning.id {
+        @is_true_risk(warning.risk, renewal, booking.slot, result.bookings, now)
+          and warning.expires == renewal.item.expires
+          and warning.misses_expiry
+            == (@calendar.start_micros(booking.slot + 1) > warning.expires.micros())
+      }
+    }
+  }
+
+  // An item is listed exactly when there's something wrong with its booking.
+  claim every booking in result.bookings {
+    @unfinished.get(booking.id) is some(renewal)
+      and result.at_risk.any(warning => warning.id == booking.id)
+        == (@own_risk(renewal, booking.slot, now) is some(:expired | :unreported)
+          or not @leaves_margin(renewal.item, booking.slot)
+          or not @is_after_parent(renewal, booking.slot, result.bookings, current))
+  }
+
   slots = @assign_slots(@calendar.slot_at(now))
-  Plan { bookings: @bookings(slots), at_risk: @warnings(slots, now) }
+  bookings = @bookings(slots)
+  prove every _, renewal in @unfinished {
+    every slot: Int {
+      @is_after_parent(renewal, slot, bookings, current)
+        == (@follows_parent(renewal, slot, slots)
+          and (slot > current or @awaited_parent(renewal) is none))
+    }
+  }
+
+  prove every id, renewal in @unfinished {
+    every risk: Risk {
+      if @is_reason(risk, renewal, slots, now) {
+        @is_true_risk(risk, renewal, slots[id], bookings, now)
+          and (risk is :expired | :unreported or not @is_protected(renewal, slots))
+      }
+    }
+  } by {
+    margins_shrink(self, renewal.item)
+  }
+
+  Plan { bookings, at_risk: @warnings(slots, now) }
 }
 
 fn Schedule.bookings(self, slots: Map<Text, Int>) -> List<Booking> {
@@ -137,12 +179,21 @@ fn Schedule.bookings(self, slots: Map<Text, Int>) -> List<Booking> {
 }
 
 fn Schedule.warnings(self, slots: Map<Text, Int>, now: Moment) -> List<Warning> {
+  proved require @may_book_all(slots, @calendar.slot_at(now))
+  claim result.all_distinct(warning => warning.id)
+  claim every warning in result { @is_right_warning(warning, slots, now) }
   claim every id, renewal in @unfinished {
-    result.any(warning => warning.id == id) or @is_protected(renewal, slots)
+    result.any(warning => warning.id == id)
+      or (@is_protected(renewal, slots) and @own_risk(renewal, slots[id], now) is none)
   }
 
   var warnings = List<Warning>()
   for id, renewal in @unfinished {
+    invariant warnings.all_distinct(warning => warning.id)
+    invariant every warning in warnings {
+      not _rest.has(warning.id) and @is_right_warning(warning, slots, now)
+    }
+
     risk = @risk(renewal, slots, now) else continue
     misses_expiry = slots[id] > @last_chance(renewal)
     warnings.push(Warning { id, risk, expires: renewal.item.expires, misses_expiry })
@@ -257,8 +308,15 @@ fn Schedule.assign_slots(self, current: Int) -> Map<Text, Int> {
 }
 
 fn Schedule.risk(self, renewal: Renewal, slots: Map<Text, Int>, now: Moment) -> Risk? {
-  claim if result is none { @is_protected(renewal, slots) }
+  proved require @unfinished.get(renewal.item.id) == renewal
+    and @may_book_all(slots, @calendar.slot_at(now))
+  claim if result is some(risk) {
+    @is_reason(risk, renewal, slots, now)
+  } else {
+    @is_protected(renewal, slots) and @own_risk(renewal, slots[renewal.item.id], now) is none
+  }
 
+  proof margins_shrink(self, renewal.item)
   if renewal.item.expires <= now { return :expired }
   slot = slots[renewal.item.id]
   current = @calendar.slot_at(now)
@@ -270,9 +328,15 @@ fn Schedule.risk(self, renewal: Renewal, slots: Map<Text, Int>, now: Moment) -> 
   if not has_margin and renewal.failures() > 0 { return :failed }
   first = @first_slot(renewal, current)
   deadline_if_open = @last_chance(renewal) - @retries(renewal) * @policy.retry_gap
+  prove @may_book(renewal, first, current)
+    and @leaves_margin_if_open(renewal.item, first) == (first <= deadline_if_open)
   if first > deadline_if_open { return :too_little_time }
   if @awaited_parent(renewal) is some(parent) {
     last_retry = max(@last_retry(slots[parent.item.id], @retries_left(parent)), current)
+    prove every other: Int {
+      (other > last_retry) == (other > current and @follows_parent(renewal, other, slots))
+    }
+
     if last_retry >= min(slot, deadline_if_open) { return :parent }
 
     // A parent isn't blamed for a margin that closed slots would take anyway.

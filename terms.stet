@@ -70,3 +70,51 @@ spec fn Schedule.has_room_for(
 spec fn Schedule.is_urgent(self, renewal: Renewal, slot: Int) -> Bool {
   renewal.failures() > 0 or not @leaves_margin(renewal.item, slot)
 }
+
+// What each reason says about a renewal that's booked in `slot`.
+spec fn Schedule.is_true_risk(
+  self,
+  risk: Risk,
+  renewal: Renewal,
+  slot: Int,
+  bookings: [Booking],
+  now: Moment,
+) -> Bool {
+  current = @calendar.slot_at(now)
+  if @own_risk(renewal, slot, now) is some(own) { return risk == own }
+  if risk == :parent {
+    return @awaited_parent(renewal) is not none
+      and (not @is_after_parent(renewal, slot, bookings, current) or every other: Int {
+        not (@is_after_parent(renewal, other, bookings, current)
+          and @leaves_margin(renewal.item, other))
+      })
+  }
+
+  risk == :no_capacity
+    and not @leaves_margin(renewal.item, slot)
+    and @is_after_parent(renewal, slot, bookings, current)
+    and every other: Int {
+      not (@has_room_for(renewal, other, bookings, current) and @leaves_margin(renewal.item, other))
+    }
+}
+
+// The first reason that applies, of those that don't depend on other bookings.
+spec fn Schedule.own_risk(self, renewal: Renewal, slot: Int, now: Moment) -> Risk? {
+  current = @calendar.slot_at(now)
+  if renewal.item.expires <= now { return :expired }
+  if renewal.stage is :running(released_in) and current >= released_in + @policy.retry_gap {
+    return :unreported
+  }
+
+  if renewal.failures() > 0 and not @leaves_margin(renewal.item, slot) { return :failed }
+  has_time = any other: Int {
+    @may_book(renewal, other, current) and @leaves_margin_if_open(renewal.item, other)
+  }
+
+  if has_time { none } else { :too_little_time }
+}
+
+spec fn Schedule.leaves_margin_if_open(self, item: Item, slot: Int) -> Bool {
+  slot + (item.retries else @policy.retries) * @policy.retry_gap
+    <= @calendar.last_slot_by(item.expires)
+}

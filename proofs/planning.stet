@@ -26,3 +26,71 @@ spec fn Schedule.is_protected(self, renewal: Renewal, slots: Map<Text, Int>) -> 
     and @leaves_margin(renewal.item, slot)
     and @follows_parent(renewal, slot, slots)
 }
+
+// This is `is_true_risk`, apart from whether other slots are full.
+spec fn Schedule.is_reason(
+  self,
+  risk: Risk,
+  renewal: Renewal,
+  slots: Map<Text, Int>,
+  now: Moment,
+) -> Bool {
+  slot = slots.get(renewal.item.id) else return false
+  if @own_risk(renewal, slot, now) is some(own) { return risk == own }
+  if risk == :parent {
+    return @awaited_parent(renewal) is not none
+      and (not @follows_parent(renewal, slot, slots) or every other: Int {
+        not (other > @calendar.slot_at(now)
+          and @follows_parent(renewal, other, slots)
+          and @leaves_margin(renewal.item, other))
+      })
+  }
+
+  risk == :no_capacity
+    and not @leaves_margin(renewal.item, slot)
+    and @follows_parent(renewal, slot, slots)
+}
+
+spec fn Schedule.may_book_all(self, slots: Map<Text, Int>, current: Int) -> Bool {
+  every id, renewal in @unfinished {
+    slots.get(id) is some(slot)
+      and @may_book(renewal, slot, current)
+      and (slot > current or @awaited_parent(renewal) is none)
+  }
+}
+
+// A slot that leaves a margin would leave it with every slot open, and so would any earlier slot.
+proof fn margins_shrink(schedule: Schedule, item: Item) {
+  spec retries = item.retries else schedule.policy.retries
+  spec gap = schedule.policy.retry_gap
+  spec last = schedule.calendar.last_slot_by(item.expires)
+
+  claim every slot: Int {
+    if schedule.leaves_margin(item, slot) { schedule.leaves_margin_if_open(item, slot) }
+  } by {
+    if retries > 0 {
+      calendar.fit_takes_time(schedule.calendar, retries, gap, slot + gap, last)
+    }
+  }
+
+  claim every sooner: Int, slot: Int {
+    if sooner <= slot and schedule.leaves_margin(item, slot) {
+      schedule.leaves_margin(item, sooner)
+    }
+  } by {
+    calendar.fit_from_sooner(schedule.calendar, retries, gap, sooner + gap, slot + gap, last)
+  }
+}
+
+spec fn Schedule.is_right_warning(
+  self,
+  warning: Warning,
+  slots: Map<Text, Int>,
+  now: Moment,
+) -> Bool {
+  @unfinished.get(warning.id) is some(renewal)
+    and slots.get(warning.id) is some(slot)
+    and @is_reason(warning.risk, renewal, slots, now)
+    and warning.expires == renewal.item.expires
+    and warning.misses_expiry == (@calendar.start_micros(slot + 1) > warning.expires.micros())
+}

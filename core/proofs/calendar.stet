@@ -100,3 +100,39 @@ proof fn drop_last_attempt(calendar: Calendar, count: Int, gap: Gap, first: Int,
     }
   }
 }
+
+// Attempts that fit would still fit if they could start sooner.
+pub proof fn fit_from_sooner(
+  calendar: Calendar,
+  count: Int,
+  gap: Gap,
+  sooner: Int,
+  first: Int,
+  last: Int,
+) {
+  require sooner <= first and calendar.attempts_fit(count, gap, first, last)
+  claim calendar.attempts_fit(count, gap, sooner, last)
+  decreases (last - first + 1, first - sooner)
+
+  if count <= 0 or sooner == first { return }
+  if calendar.is_closed(sooner) {
+    fit_from_sooner(calendar, count, gap, sooner + 1, first, last)
+  } else if calendar.is_closed(first) {
+    fit_from_sooner(calendar, count, gap, sooner, first + 1, last)
+  } else if count > 1 {
+    fit_from_sooner(calendar, count - 1, gap, sooner + gap, first + gap, last)
+  }
+}
+
+// Closed slots never help attempts to fit.
+pub proof fn fit_takes_time(calendar: Calendar, count: Int, gap: Gap, first: Int, last: Int) {
+  require count > 0 and calendar.attempts_fit(count, gap, first, last)
+  claim first + (count - 1) * gap <= last
+  decreases last - first + 1
+
+  if calendar.is_closed(first) {
+    fit_takes_time(calendar, count, gap, first + 1, last)
+  } else if count > 1 {
+    fit_takes_time(calendar, count - 1, gap, first + gap, last)
+  }
+}
