@@ -104,6 +104,11 @@ pub fn Schedule.plan(self, now: Moment) -> Plan {
           or not @is_after_parent(renewal, booking.slot, result.bookings, current))
   }
 
+  // `release` acts on the same slots.
+  claim if @assign_slots(current) returns assigned {
+    every booking in result.bookings { assigned.get(booking.id) == booking.slot }
+  }
+
   slots = @assign_slots(@calendar.slot_at(now))
   bookings = @bookings(slots)
   prove every _, renewal in @unfinished {

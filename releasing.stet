@@ -30,30 +30,79 @@ pub fn Schedule.release(edit self, now: Moment) -> List<Attempt> {
     result.any(attempt => attempt.id == id) or is_untouched(old self, self, id)
   }
 
-  current = @calendar.slot_at(now)
-  var attempts = List<Attempt>()
-  slots = @assign_slots(current)
-  for id, slot in slots {
-    invariant @calendar.slot_length == (old @calendar).slot_length
-    invariant every other: Text {
-      attempts.any(attempt => attempt.id == other) or is_untouched(old self, self, other)
-    }
-
-    invariant every attempt in attempts { has_started(old self, self, attempt, now) }
-
-    // An item that has started is running, so it can't start a second time.
-    invariant every i in 0..attempts.size {
-      every j in 0..i { attempts[i].id != attempts[j].id }
-    }
-
-    // The planner only proposes. It's `may_start` that keeps the rules.
-    if slot == current and @may_start(@unfinished[id], current) {
-      prove @status(id) == :waiting and @unfinished[id].item.earliest <= now
-      attempts.push(@start(id, current))
+  // It releases just what a plan would book in this slot.
+  claim if (old self).plan(now) returns plan {
+    every booking in plan.bookings {
+      result.any(attempt => attempt.id == booking.id)
+        == (booking.slot == (old @calendar).slot_at(now) and not (old self).is_running(booking.id))
     }
   }
 
+  // Whatever the plan says, no place is left unused while a renewal needs it.
+  claim every id, _ in old @unfinished {
+    if (old self).cannot_wait(id, (old @calendar).slot_at(now)) {
+      result.any(attempt => attempt.id == id) or @calendar.room(@calendar.slot_at(now)) == 0
+    }
+  }
+
+  current = @calendar.slot_at(now)
+  slots = @assign_slots(current)
+  attempts = @start_due(slots, now)
+  prove every id, renewal in old @unfinished {
+    if (old self).cannot_wait(id, current) and slots[id] != current {
+      (old self).is_urgent(renewal, slots[id])
+        and assigned_to((old @unfinished).values(), slots, current) >= (old @calendar).room(current)
+    }
+  } by {
+    margins_shrink(old self, renewal.item)
+  }
+
   @last_plan = slots
+  attempts
+}
+
+// Starts each renewal that's been given the slot of `now`.
+fn Schedule.start_due(edit self, slots: Map<Text, Int>, now: Moment) -> List<Attempt> {
+  spec due = assigned_to((old @unfinished).values(), slots, (old @calendar).slot_at(now))
+
+  proved require @may_book_all(slots, @calendar.slot_at(now))
+  proved require assigned_to(@unfinished.values(), slots, @calendar.slot_at(now))
+    <= @calendar.room(@calendar.slot_at(now))
+  claim has_released(old self, self, result, now) and result.size == due
+  claim every id, renewal in old @unfinished {
+    result.any(attempt => attempt.id == id)
+      == is_assigned(renewal, slots, (old @calendar).slot_at(now))
+  }
+
+  current = @calendar.slot_at(now)
+  var attempts = List<Attempt>()
+  for id, slot in slots {
+    invariant has_released(old self, self, attempts, now)
+    invariant assigned_to(@unfinished.values(), slots, current) + attempts.size == due
+    invariant every other, renewal in old @unfinished {
+      attempts.any(attempt => attempt.id == other)
+        == (not _rest.has(other) and is_assigned(renewal, slots, current))
+    }
+
+    invariant every attempt in attempts { not _rest.has(attempt.id) }
+
+    prove is_untouched(old self, self, id)
+    prove if @unfinished.get(id) is some(renewal) and is_assigned(renewal, slots, current) {
+      assigned_to(@unfinished.values(), slots, current) > 0
+        and @calendar.room(current) > 0
+        and (old self).status(id) == :waiting
+    }
+
+    // `may_start` is a last check of the rules, which is proved never to hold a renewal back.
+    if slot == current and @may_start(@unfinished[id], current) {
+      prove @status(id) == :waiting and @unfinished[id].item.earliest <= now
+      spec before = @unfinished
+      attempts.push(@start(id, current))
+      proof one_fewer_assigned(before, @unfinished, id, slots, current)
+    }
+  }
+
+  prove every _, renewal in @unfinished { not is_assigned(renewal, slots, current) }
   attempts
 }
 
@@ -65,6 +114,14 @@ spec fn has_started(before: Schedule, after: Schedule, attempt: Attempt, now: Mo
     and renewal.item.earliest <= now
     and before.unfinished.get(attempt.id) is some(waiting)
     and is_next_attempt(waiting, renewal, before.calendar.slot_at(now), before.policy.retry_gap)
+}
+
+// It's free to go in the current slot, and either it has failed or the next would cost its margin.
+spec fn Schedule.cannot_wait(self, id: Text, current: Int) -> Bool {
+  @status(id) == :waiting
+    and @unfinished.get(id) is some(renewal)
+    and @may_book(renewal, current, current)
+    and @is_urgent(renewal, current + 1)
 }
 
 // A new attempt isn't a failure yet, and a retry waits for the gap after the attempt before it.
@@ -122,6 +179,7 @@ fn Schedule.may_start(self, renewal: Renewal, slot: Int) -> Bool {
 
 fn Schedule.start(edit self, id: Str, slot: Int) -> Attempt {
   proved require @status(id) == :waiting
+  claim identical(@unfinished.keys(), (old @unfinished).keys())
   claim result.id == id and @status(id) == :running(result)
   claim every other: Text {
     @unfinished.get(other)?.item == (old @unfinished).get(other)?.item

@@ -94,3 +94,45 @@ spec fn Schedule.is_right_warning(
     and warning.expires == renewal.item.expires
     and warning.misses_expiry == (@calendar.start_micros(slot + 1) > warning.expires.micros())
 }
+
+// What `release` claims about the attempts that it returns, and about all that it leaves alone.
+spec fn has_released(before: Schedule, after: Schedule, attempts: [Attempt], now: Moment) -> Bool {
+  after.policy == before.policy
+    and after.calendar.slot_length == before.calendar.slot_length
+    and after.calendar.first_kept == before.calendar.first_kept
+    and attempts.all_distinct(attempt => attempt.id)
+    and (every attempt in attempts { has_started(before, after, attempt, now) })
+    and (every id: Text {
+      attempts.any(attempt => attempt.id == id) or is_untouched(before, after, id)
+    })
+    and (every id: Text {
+      after.unfinished.get(id)?.item == before.unfinished.get(id)?.item
+    })
+    and every slot: Int {
+      after.calendar.capacity(slot) == before.calendar.capacity(slot)
+        and after.calendar.released(slot)
+          == before.calendar.released(slot)
+            + if slot == before.calendar.slot_at(now) { attempts.size } else { 0 }
+    }
+}
+
+proof fn one_fewer_assigned(
+  before: Map<Text, Renewal>,
+  after: Map<Text, Renewal>,
+  id: Text,
+  slots: Map<Text, Int>,
+  slot: Int,
+) {
+  require after.keys() == before.keys()
+  require every other: Text { other == id or after.get(other) == before.get(other) }
+  require before.get(id) is some(waiting) and is_assigned(waiting, slots, slot)
+  require after.get(id) is some(running) and not is_assigned(running, slots, slot)
+  claim assigned_to(after.values(), slots, slot) == assigned_to(before.values(), slots, slot) - 1
+
+  at = before.keys().find(id) else return
+  prove every i in 0..before.size {
+    after.keys()[i] == before.keys()[i] and (i == at or after.values()[i] == before.values()[i])
+  }
+
+  prove after.values() == before.values().with_item_at(at, after[id])
+}
