@@ -43,6 +43,14 @@ pub fn Schedule.plan(self, now: Moment) -> Plan {
     result.bookings.count(booking => booking.id == id) == Int(@unfinished.has(id))
   }
 
+  claim every i in 1..result.bookings.size {
+    result.bookings[i - 1].slot <= result.bookings[i].slot
+  }
+
+  claim every i in 1..result.at_risk.size {
+    result.at_risk[i - 1].expires <= result.at_risk[i].expires
+  }
+
   claim every slot: Int { @booked_in(result.bookings, slot) <= @calendar.room(slot) }
   claim every booking in result.bookings {
     @unfinished.get(booking.id) is some(renewal)
@@ -135,6 +143,7 @@ pub fn Schedule.plan(self, now: Moment) -> Plan {
 
 fn Schedule.bookings(self, slots: Map<Text, Int>) -> List<Booking> {
   claim result.size == @unfinished.size
+  claim every i in 1..result.size { result[i - 1].slot <= result[i].slot }
   claim every id: Text {
     result.count(booking => booking.id == id) == Int(@unfinished.has(id))
   }
@@ -186,6 +195,7 @@ fn Schedule.bookings(self, slots: Map<Text, Int>) -> List<Booking> {
 fn Schedule.warnings(self, slots: Map<Text, Int>, now: Moment) -> List<Warning> {
   proved require @may_book_all(slots, @calendar.slot_at(now))
   claim result.all_distinct(warning => warning.id)
+  claim every i in 1..result.size { result[i - 1].expires <= result[i].expires }
   claim every warning in result { @is_right_warning(warning, slots, now) }
   claim every id, renewal in @unfinished {
     result.any(warning => warning.id == id)

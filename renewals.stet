@@ -94,6 +94,7 @@ pub type Schedule {
   last_plan: Map<Text, Int> = Map(),
 }
   claim every id, renewal in @unfinished { renewal.item.id == id and renewal.number < @next_number }
+  claim @calendar.slot_length == @policy.slot_length
   claim every id, _ in @unfinished { not @renewed.has(id) }
   claim every id, a in @unfinished {
     every other, b in @unfinished { id == other or a.number != b.number }
@@ -103,6 +104,10 @@ pub type Schedule {
     if child.item.parent is some(id) and @unfinished.get(id) is some(parent) {
       child.stage == :untried or parent.number >= child.number
     }
+  }
+  claim every pub method { @policy == old @policy }
+  claim every pub method except [forget_slots_before] {
+    @calendar.first_kept == (old @calendar).first_kept
   }
   claim every pub method {
     every id: Text {
@@ -126,7 +131,11 @@ pub type Schedule {
   }
 
 pub fn Schedule.new(policy: Policy) -> Schedule {
-  claim every slot: Int { result.calendar.room(slot) == policy.capacity }
+  claim result.policy == policy
+  claim every slot: Int {
+    result.calendar.room(slot) == policy.capacity and result.calendar.released(slot) == 0
+  }
+
   claim every id: Text { result.status(id) is none }
 
   Schedule { policy, calendar: Calendar.new(policy.slot_length, policy.capacity) }
@@ -153,6 +162,11 @@ pub fn Schedule.set_capacity(edit self, time: Moment, capacity: Size) fails Refu
 // Frees the few bytes that are kept for each slot that has been used, if it ended by `time`. All
 // the slots up to then are closed for good, even if the clock is set back.
 pub fn Schedule.forget_slots_before(edit self, time: Moment) {
+  claim @calendar.first_kept == max((old @calendar).first_kept, @calendar.slot_at(time))
+  claim every slot: Int {
+    slot < @calendar.slot_at(time) or @calendar.capacity(slot) == (old @calendar).capacity(slot)
+  }
+
   claim every slot: Int {
     @calendar.room(slot)
       == if slot < @calendar.slot_at(time) { 0 } else { (old @calendar).room(slot) }
@@ -203,6 +217,12 @@ pub fn Schedule.register(edit self, take item: Item) fails Refusal {
 // Forgets items, whether or not they're renewed. A parent can only go together with the children
 // that wait for it. Each call looks at every item, so remove many at once where you can.
 pub fn Schedule.remove(edit self, ids: [Text]) fails Refusal {
+  spec strands_a_child = any child: Text, parent: Text {
+    (old self).is_held_by(child, parent) and ids.has(parent) and not ids.has(child)
+  }
+
+  claim fails
+    == (strands_a_child or any id in ids { (old self).status(id) is none | some(:running(_)) })
   claim if fails { identical(self, old self) }
   claim if succeeds {
     every id: Text {
@@ -242,7 +262,7 @@ fn Schedule.awaited_parent(self, child: Renewal) -> read Renewal? {
   if parent.number < child.number { parent } else { none }
 }
 
-// These are for proved.stet.
+// These are for claims, including those in proved.stet.
 internal spec fn Schedule.has_failed_times(self, id: Text, count: Int) -> Bool {
   @unfinished.get(id) is some(renewal) and renewal.failures() == count
 }

@@ -56,7 +56,13 @@ pub fn Calendar.last_slot_by(self, time: Moment) -> Int {
   @slot_at(time) - 1
 }
 
-pub fn Calendar.start(self, slot: Int) -> Moment { Moment.epoch() + @slot_length * slot }
+pub fn Calendar.start(self, slot: Int) -> Moment {
+  claim if any time: Moment { time.micros() == @start_micros(slot) } {
+    result.micros() == @start_micros(slot)
+  }
+
+  Moment.epoch() + @slot_length * slot
+}
 
 // The exact start of a slot, which may be beyond the range of a Moment.
 pub spec fn Calendar.start_micros(self, slot: Int) -> Int { slot * @slot_length.micros() }

@@ -1,3 +1,4 @@
+import renewals { Refusal }
 import ./helpers { child, hourly, item }
 
 test "a child waits for its parent" {
@@ -30,4 +31,30 @@ test "a parent can only be removed along with its waiting children" {
   schedule.remove(["a"])
   schedule.remove(["ca", "b"])
   expect ["ca", "a", "b"].all(id => schedule.status(id) is none)
+}
+
+test "a refusal says what's wrong, and with which item" {
+  refusals: List<Refusal> = [
+    :already_registered("a"),
+    :earliest_after_expiry("a"),
+    :own_parent("a"),
+    :unknown_item("a"),
+    :has_waiting_child("a"),
+    :still_running("a"),
+    :stale_attempt("a"),
+    :below_released(1),
+    :slot_forgotten,
+  ]
+
+  expect refusals.map(refusal => "{refusal}") == [
+    "a already has an unfinished renewal",
+    "the earliest renewal of a is after its expiry",
+    "a can't be its own parent",
+    "a isn't registered",
+    "a child is waiting for a to be renewed",
+    "an attempt to renew a hasn't been reported",
+    "that attempt to renew a isn't running",
+    "the slot has already released 1 attempt",
+    "the slot has been forgotten",
+  ]
 }
