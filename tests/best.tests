@@ -1,7 +1,7 @@
 // Compares plans for small worlds with a search of every way to place their items.
 
 import random
-import renewals { Item, Policy, Schedule }
+import renewals { Item, Plan, Policy, Schedule }
 import ./helpers { hour }
 
 // An item, in hours. A parent is the index of an earlier one.
@@ -214,6 +214,36 @@ test "when nothing is at risk, no renewal could move to a later slot and stay sa
 
   expect safe_plans.all(count => count > 500)
   for seed in 0..300 { _ = check_lateness(crowded_world(seed)) }
+}
+
+// Returns how many places, other than spare ones, are free in later slots that would be safe.
+fn World.free_places_after(self, thing: Thing, slot: Int, plan: Plan) -> Int {
+  var free = 0
+  for later in slot + 1..thing.expires {
+    if @last_retry(thing, later) >= thing.expires { break }
+    free += max(
+      @unspared_capacity_of(later) - plan.bookings.count(booking => booking.slot == later),
+      0,
+    )
+  }
+
+  free
+}
+
+// An item at risk moves forward last, and nothing moves into the place that it leaves. See
+// NOTES.md.
+test "a safe item without children goes early by at most one place for each item at risk" {
+  for seed in 0..3000 {
+    for world in variants(seed, 12, 8, has_parents: seed % 2 == 0) {
+      plan = world.schedule().plan(hour(0))
+      for booking in plan.bookings {
+        index = booking.id.to_int() else panic("an id is a thing's index")
+        if plan.at_risk.any(warning => warning.id == booking.id) { continue }
+        if world.things.any(thing => thing.parent == index) { continue }
+        expect world.free_places_after(world.things[index], booking.slot, plan) <= plan.at_risk.size
+      }
+    }
+  }
 }
 
 // Returns how many bookings are in slots that have lost a spare place.

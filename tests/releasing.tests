@@ -110,3 +110,12 @@ test "a waiting item that needed a forgotten slot has too little time" {
   plan = schedule.plan(hour(0))
   expect booked(plan) == "a@6" and warned(plan) == "a:too_little_time"
 }
+
+test "once an expired item is renewed, those that made way for it go as late as is safe" {
+  var schedule = hourly(1)
+  for id in ["a", "b"] { schedule.register(item(id, 0, 6)) }
+  schedule.register(item("old", -9, 0))
+  schedule.report_success(release_one(edit schedule, 0))
+  expect schedule.status("old") == :renewed and schedule.release(hour(1)).is_empty()
+  expect booked(schedule.plan(hour(1))) == "a@2 b@3"
+}
