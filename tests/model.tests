@@ -2,7 +2,7 @@
 // kept from the caller's side. Many attempts may be out at once, and they end in any order.
 
 import random
-import renewals { Attempt, Item, Plan, Policy, Schedule, Status }
+import renewals { Attempt, Booking, Item, Plan, Policy, Schedule, Status }
 
 // Times are in minutes, and most of them fall inside a slot.
 const slot_minutes = 10
@@ -183,7 +183,7 @@ fn Model.check(self, plan: Plan) {
 
     if record.outcome == :waiting and (record.failures > 0 or @lacks_margin(record, booking.slot)) {
       expect every earlier in @first_slot_after_parent(record, slots)..booking.slot {
-        @is_full(earlier, plan)
+        @load(earlier, plan) >= @capacity(earlier)
       }
     }
 
@@ -197,19 +197,42 @@ fn Model.check(self, plan: Plan) {
       }
     } else {
       expect has_margin and is_after_parent
+      @check_lateness(booking, plan)
     }
   }
+}
+
+// A first attempt that no child waits for passes over no later place that's safe, except one for
+// each item that's hurried forward (see NOTES.md).
+fn Model.check_lateness(self, booking: Booking, plan: Plan) {
+  index = @latest[booking.id]
+  record = @records[index]
+  if record.outcome != :waiting or record.failures > 0 { return }
+  if @latest.any((_, other) => @records[other].awaits == index) { return }
+
+  var free = 0, later = booking.slot + 1
+  while not @lacks_margin(record, later) {
+    spare = @capacity(later) * @policy.spare_percent / 100
+    free += max(@capacity(later) - spare - @load(later, plan), 0)
+    later += 1
+  }
+
+  hurried = plan.bookings.count(
+    other => @records[@latest[other.id]].failures > 0
+      or plan.at_risk.any(warning => warning.id == other.id)
+  )
+  expect free <= hurried
 }
 
 fn Model.lacks_margin(self, record: Record, slot: Int) -> Bool {
   minute((@last_attempt(slot, @retries(record)) + 1) * slot_minutes) > record.item.expires
 }
 
-fn Model.is_full(self, slot: Int, plan: Plan) -> Bool {
+fn Model.load(self, slot: Int, plan: Plan) -> Int {
   booked = plan.bookings.count(
     booking => booking.slot == slot and @status(booking.id) is not some(:running(_))
   )
-  booked + (@released.get(slot) else 0) >= @capacity(slot)
+  booked + (@released.get(slot) else 0)
 }
 
 // Returns the first slot that it could have if it were the only item. A forgotten slot is time that
