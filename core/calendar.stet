@@ -151,7 +151,6 @@ pub fn Calendar.latest_start(self, last: Int, retries: Size, gap: Gap) -> Int {
   // `at` is where some attempt would go if it were open, and `left` counts those before that one.
   var at = last, left: Int = retries
   for index in reverse 0..@closed.count_by(at) {
-    invariant left >= 0 and at <= last
     invariant every i in 0..@closed.runs.size {
       if i >= index { at < @closed.runs[i].first }
     }

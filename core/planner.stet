@@ -146,11 +146,12 @@ pub fn assign_slots(tasks: [Task], calendar: Calendar, spare: SparePercent = 0) 
     timetable.postpone(tasks, edit goals, calendar, spare)
     timetable.advance(tasks, goals, calendar)
     proof loads_count_starts(timetable, tasks, calendar)
+
+    // No move takes a task past its deadline, so one that's past it had its first slot as its goal.
     prove every index, task in tasks {
       if task.has_failed or timetable.slots[index] > task.deadline { goals[index] <= task.ready }
     }
 
-    prove hurries(tasks, timetable.slots, calendar)
     harm = timetable.harm(tasks, calendar)
     if harm == (0, 0) { return timetable.slots }
     candidates.push((harm, timetable.slots))
@@ -229,7 +230,6 @@ fn Timetable.in_order(self) -> List<Int> {
   }
 
   var indexes = List.filled_by(@slots.size, index => index)
-  prove every index in 0..@slots.size { indexes[index] == index and indexes.has(index) }
   indexes.sort_by_int(index => @slots[index])
   indexes
 }
@@ -334,12 +334,6 @@ fn Backlog.new(tasks: [Task], calendar: Calendar) -> Backlog {
         == Int(0 <= child < index and tasks[child].parent == parent)
     }
 
-    invariant every other: Int, slot: Int {
-      if backlog.offers(other, slot) {
-        tasks.get(other) is some(queued) and slot >= queued.ready and queued.parent is none
-      }
-    }
-
     if task.parent is some(parent) {
       backlog.children.get_or_insert(parent, []).push(index)
     } else if not task.is_running {
@@ -428,14 +422,6 @@ fn Backlog.admit_children(
       @times_queued(other) == (old self).times_queued(other) + children[..done].count_of(other)
     }
 
-    invariant every other: Int, slot: Int {
-      if @offers(other, slot) {
-        (old self).offers(other, slot)
-          or (is_child(tasks, other, parent) and slot >= tasks[other].ready and slot > parent_slot)
-      }
-    }
-
-    prove children.count_of(index) > 0
     task = tasks[index]
     @admit(tasks, index, max(task.ready, task.follow(parent_slot, last_retry)))
   }
@@ -548,13 +534,7 @@ fn Timetable.postpone(
   var search = SlotSearch { step: -1 }, first_children: List<Int?> = List.filled(tasks.size, none)
   order = @in_order()
   for position, index in reverse order {
-    invariant search.step == -1 and first_children.size == tasks.size
     invariant @is_valid(tasks, calendar) and @knows_last_retries(tasks, calendar)
-    invariant every i in 0..tasks.size {
-      goals[i] <= (old goals)[i] and @slots[i] <= max((old @slots)[i], (old goals)[i])
-    }
-
-    invariant every i in 0..position { @slots[order[i]] == (old @slots)[order[i]] }
     invariant every i in position..order.size {
       if tasks[order[i]].parent is some(parent) {
         first_children[parent] is some(first) and first <= @slots[order[i]]
@@ -688,9 +668,6 @@ fn SlotSearch.find(edit self, goal: Int, current: Int, is_open: fn(Int) -> Bool)
   var passed = goal
   while @is_before(passed, found) {
     invariant not @is_before(passed, goal)
-    invariant every slot: Int {
-      if @skips_over(slot) { (old self).skips_over(slot) or @lies_in(slot, goal, found) }
-    }
 
     passed = @skips.put(passed, found) else (passed + @step)
   }

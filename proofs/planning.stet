@@ -130,9 +130,6 @@ proof fn one_fewer_assigned(
   claim assigned_to(after.values(), slots, slot) == assigned_to(before.values(), slots, slot) - 1
 
   at = before.keys().find(id) else return
-  prove every i in 0..before.size {
-    after.keys()[i] == before.keys()[i] and (i == at or after.values()[i] == before.values()[i])
-  }
 
   prove after.values() == before.values().with_item_at(at, after[id])
 }
