@@ -20,7 +20,7 @@
 - With too little capacity, an item loses its margin before another is left to expire. One that can no longer be renewed in time goes after those that can, unless a child that can is waiting for it.
 - After a failure, an item is at risk if its next slot doesn't leave its whole margin, so that the warning comes while it still has retries.
 - An item that lacks its margin is at risk even while its attempt is running.
-- "Too little time" means that an item would lack its margin with every slot open. A margin that's lost to closed slots is "no capacity", unless an earlier reason applies.
+- "Too little time" means that an item would lack its margin with every slot open, starting from the first that isn't past or forgotten. A margin that's lost to closed slots is "no capacity", unless an earlier reason applies.
 - An attempt that's never reported is never repeated, since it may have succeeded. It's listed as at risk once the retry gap has passed, whether or not those slots are open, and `status` returns it so that it can be reported.
 - A renewal that has used up its retries, or has expired, is still retried until it succeeds or is removed.
 - A registration is refused if the item has an unfinished renewal, its `earliest` is after its expiry, or its parent is itself or isn't registered. To change an item, remove it and register it again.

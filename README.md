@@ -55,19 +55,36 @@ A call that's refused fails with a `Refusal`, and changes nothing. A Schedule re
 `plan` and `release` each plan afresh, which takes 0.1 to 0.3 s for 100,000 items (test/scale.stet). So call them a few times in a slot, and not once for each item. A year of closed nights and weekends adds little to that. The cost is a step for each closure that an item's retries cross, so margins that span months, such as 1,000 retries, take up to 0.7 s.
 
 ## What's proved
-These hold for any run of calls, with times in any order:
+These hold for any run of calls, with times in any order.
+
+**Releases**
 - No slot releases more attempts than its capacity, counting retries.
-- In a plan, every unfinished renewal either has a slot that leaves an open slot for each of its retries before it expires, or is in the at-risk list.
-- In a plan, a waiting child is either booked after an open slot for each retry that its parent has left, or is in the at-risk list.
+- `release` returns exactly the waiting renewals that a plan at that time books in the current slot.
+- If a renewal is free to go, and it's a retry or would lack its margin in the next slot, then `release` returns it or fills the slot with others.
 - A child is never released until the renewal that its parent had unfinished, when the child was registered, is reported as a success.
-- Nothing is released before its `earliest`, while an attempt at it is running, or once it's renewed.
+- Nothing is released before its `earliest`, before the retry gap has passed, while an attempt at it is running, or once it's renewed.
 - A renewal stays unfinished until its running attempt is reported as a success, or it's removed.
 
-**Checked on every call:** a plan's bookings fit the capacity that each slot has left, and none that's still to be released is in the past or too early.
+**Bookings**
+- Every unfinished renewal is booked exactly once, even if it's at risk, and the bookings fit the capacity that each slot has left.
+- A running attempt has the slot that released it. No other booking is in the past, before its `earliest`, within the retry gap, or in or before the slot of a parent that it waits for.
+- A retry, or a renewal that lacks its margin, passes over no slot with room, except to wait for its parent's retries.
+- The deadline that's worked out for a renewal is the last open slot that leaves room for its remaining retries.
 
-**Only tested:** the choice of slots, the count of a parent's failed attempts, that `release` does return all that's due, and that an item is listed as at risk only for a true reason. The tests use a model and, for small cases, a search of every plan, both with and without closed slots. They find that:
+**Warnings**
+- Every unfinished renewal either has a slot that leaves an open slot for each of its retries before it expires, or is in the at-risk list.
+- A waiting child is either booked after an open slot for each retry that its parent has left, or is in the at-risk list. The parent's count of failures is the number of its `report_failure` calls that were accepted.
+- An item is listed, once, exactly if it fails one of those two rules, has expired, or has an attempt that's unreported after the retry gap.
+- Each warning's reason and `misses_expiry` are true of the plan that it's in. So `no_capacity` means that the item is running without its margin, or that every slot that it could have, and that leaves its margin, is closed or full.
+
+It's also proved exactly when each call is refused.
+
+**Where the proofs stop.** They're about calls that return. That `plan` and `release` finish without a panic is only tested, up to 100,000 items and with the most extreme times. Nor do the proofs say who gets scarce capacity, or that a renewal goes as late as its deadline allows.
+
+**Only tested:** those two choices, the spare places, an attempt's `number`, which `Refusal` is given, and whether a warning says `parent` or `no_capacity` when both are true. The tests use a model whose runs close and forget slots. For small cases they also search every plan, with and without closed slots and spare places, and they check crowds at the default 10%. They find that:
 - Without parents, nothing is at risk if any plan protects everything, and no plan renews more items before they expire.
-- In a new plan with nothing at risk and no places kept spare, no renewal could move to a later slot and stay safe.
+- In a new plan with nothing at risk, no renewal could move to a later slot and stay safe, except by taking a spare place. Without parents, it only takes one if it has no other room in time.
+- In other plans, a safe first attempt with no children may go early, by at most one place for each item that's at risk or being retried. NOTES.md has an example.
 - A plan with nothing at risk stays that way, as long as each slot's attempts are released and succeed.
 
 With parents, finding the best plan is NP-hard, so under tight capacity an item may be listed as at risk although some other plan would protect it.
