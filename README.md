@@ -69,7 +69,7 @@ These hold for any run of calls, with times in any order.
 - Every unfinished renewal is booked exactly once, even if it's at risk, and the bookings fit the capacity that each slot has left.
 - A running attempt has the slot that released it. No other booking is in the past, before its `earliest`, within the retry gap, or in or before the slot of a parent that it waits for.
 - A retry, or a renewal that lacks its margin, passes over no slot with room, except to wait for its parent's retries.
-- The deadline that's worked out for a renewal is the last open slot that leaves room for its remaining retries.
+- The function that works out deadlines returns the last open slot from which a given number of retries fit by a given slot. That the planner asks it for no more room than a renewal needs is only tested.
 
 **Warnings**
 - Every unfinished renewal either has a slot that leaves an open slot for each of its retries before it expires, or is in the at-risk list.
