@@ -1,7 +1,9 @@
 // Some renewals never succeed, as when a card has been canceled. They're retried for ever, but they
 // mustn't keep the others from being tried.
 
+import random
 import renewals { Item, Schedule }
+import ./best { Thing, World, random_world }
 import ./helpers { hour, hourly, item, release_one }
 
 // Releases a slot at a time, and returns the ids in order. Only "broken" fails.
@@ -31,4 +33,61 @@ test "an item that keeps failing doesn't take every slot from one that's just as
   var schedule = hourly(1)
   for id in ["broken", "good"] { schedule.register(Item { ..item(id, 0, 4), retries: 4 }) }
   expect attempts_in(edit schedule, 4) == "broken good broken broken"
+}
+
+// Releases each slot before `end`, and returns the indexes of the things that were renewed.
+fn renewed_by(world: World, end: Int, is_broken: [Bool]) -> List<Int> {
+  var schedule = world.schedule(), renewed = List<Int>()
+  for at in 0..end {
+    for attempt in schedule.release(hour(at)) {
+      index = attempt.id.to_int() else panic("an id is a thing's index")
+      if is_broken[index] {
+        schedule.report_failure(attempt)
+      } else {
+        schedule.report_success(attempt)
+        renewed.push(index)
+      }
+    }
+  }
+
+  renewed.sorted()
+}
+
+fn break_some(seed: Int, count: Int) -> List<Bool> {
+  var rng = random.new(-1 - seed)
+  List.filled_by(count, _ => rng.below(2) == 0)
+}
+
+// Returns the indexes of the things that aren't broken, and don't wait for one that is.
+fn renewable(world: World, is_broken: [Bool]) -> List<Int> {
+  var indexes = List<Int>()
+  for index, thing in world.things {
+    is_stuck = thing.parent is some(parent) and not indexes.has(parent)
+    if not is_broken[index] and not is_stuck { indexes.push(index) }
+  }
+
+  indexes
+}
+
+test "whatever keeps failing, everything else is renewed in the end" {
+  for seed in 0..400 {
+    world = random_world(seed, 8, 4, has_parents: seed % 2 == 0)
+    is_broken = break_some(seed, world.things.size)
+
+    // They've all expired by hour 8, and then each has a turn within a slot for each thing.
+    end = 8 + world.things.size * (1 + world.things.size / 2)
+    expect renewed_by(world, end, is_broken) == renewable(world, is_broken)
+  }
+}
+
+test "in a crowd with no time for retries, each member is tried in time if there's a place for it" {
+  for seed in 0..400 {
+    var rng = random.new(seed)
+    capacity = 1 + rng.below(3)
+    expires = 1 + rng.below(6)
+    thing = Thing { earliest: 0, expires, retries: if seed % 2 == 0 { 0 } else { 6 }, parent: none }
+    world = World { capacity, things: List.filled(1 + rng.below(capacity * expires), thing) }
+    is_broken = break_some(seed, world.things.size)
+    expect renewed_by(world, expires, is_broken) == renewable(world, is_broken)
+  }
 }
