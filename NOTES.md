@@ -26,4 +26,4 @@
 - A registration is refused if the item has an unfinished renewal, its `earliest` is after its expiry, or its parent is itself or isn't registered. To change an item, remove it and register it again.
 - An item can't be removed while an attempt at it is running, or without the children that wait for it.
 - A slot's capacity can't be set below what it has released, and a forgotten slot stays closed.
-- Of two equally urgent items, the one that was registered first gets the earlier slot.
+- Equally urgent items take turns, and so do all those that can no longer be renewed in time. One that has never been tried gets the earlier slot, and otherwise the one that was tried longer ago. After that it's the earlier expiry, and then the one that was registered first.

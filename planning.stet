@@ -264,6 +264,7 @@ fn Schedule.assign_slots(self, current: Int) -> Map<Text, Int> {
       gap: @policy.retry_gap,
       is_running: renewal.stage is :running(_),
       has_failed: renewal.failures() > 0,
+      last_tried: if renewal.stage is :failed(slot) { slot } else { Int.min_value() },
       parent,
       previous: @last_plan.get(renewal.item.id),
     }

@@ -25,6 +25,8 @@ pub data Task {
   // A running task stays in its `ready` slot, where the calendar has already counted it.
   is_running: Bool = false,
   has_failed: Bool = false,
+  // The slot of its last attempt, if it's waiting to be retried.
+  last_tried: Int = Int.min_value(),
   // The index of the task that it waits for, which is lower than its own.
   parent: Int? = none,
   // Its slot in the plan that was last acted on.
@@ -234,12 +236,17 @@ fn Timetable.in_order(self) -> List<Int> {
   indexes
 }
 
-// An entry in a queue. The smallest key goes first, then the earliest expiry, then the oldest task.
-type Queued { key: Int, last_chance: Int, index: Int }
+// An entry in a queue.
+type Queued { key: Int, last_chance: Int, last_tried: Int, index: Int }
 
-fn goes_before(a: Queued, b: Queued) -> Bool {
-  (a.key, a.last_chance, a.index) < (b.key, b.last_chance, b.index)
+// The smallest key goes first, and then the earliest expiry that can still be met. After that,
+// tasks take turns, so that one that always fails can't keep a place to itself.
+fn Queued.rank(self) -> (Int, Int, Int, Int, Int) {
+  expiry_to_meet = if @key == no_deadline { no_deadline } else { @last_chance }
+  (@key, expiry_to_meet, @last_tried, @last_chance, @index)
 }
+
+fn goes_before(a: Queued, b: Queued) -> Bool { a.rank() < b.rank() }
 
 const no_deadline = Int.max_value()
 
@@ -384,7 +391,9 @@ fn Backlog.admit(edit self, tasks: [Task], index: Int, from: Int) {
     }
   }
 
-  @upcoming.push(Queued { key: from, last_chance: tasks[index].last_chance, index }, goes_before)
+  task = tasks[index]
+  entry = Queued { key: from, last_chance: task.last_chance, last_tried: task.last_tried, index }
+  @upcoming.push(entry, goes_before)
 }
 
 fn Backlog.admit_children(
