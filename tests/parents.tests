@@ -79,3 +79,22 @@ test "closed slots are no room for a crowd of children" {
   close(edit schedule, 18, 37)
   expect warned(schedule.plan(hour(0))) == ""
 }
+
+test "a parent doesn't take another's last chance for a child that it can't save" {
+  var schedule = hourly(1)
+  schedule.register(item("root", 0, 100))
+  schedule.register(child("ca", "root", 0, 100))
+  schedule.register(child("lost", "ca", 0, 2))
+  schedule.register(child("far", "ca", 0, 100))
+  schedule.register(Item { ..item("other", 0, 1), retries: 0 })
+  expect ids(schedule.release(hour(0))) == "other"
+}
+
+test "a parent that can't go until a child has expired isn't urgent for that child" {
+  var schedule = hourly(1)
+  schedule.register(item("ca", 10, 100))
+  schedule.register(child("lost", "ca", 0, 5))
+  schedule.register(child("far", "ca", 0, 100))
+  schedule.register(Item { ..item("other", 10, 11), retries: 0 })
+  expect warned(schedule.plan(hour(0))) == "lost:parent!"
+}
