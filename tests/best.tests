@@ -173,9 +173,30 @@ test "the default spare places never put a crowd at risk" {
 test "without parents, no plan renews more items before they expire" {
   for seed in 0..2000 {
     for world in variants(seed, 6, 4, has_parents: false) {
-      missed = world.schedule().plan(hour(0)).at_risk.count(warning => warning.misses_expiry)
       var slots = List<Int>()
-      expect world.things.size - missed == world.most_in_time(0, edit slots)
+      expect world.things.size - world.count_missed() == world.most_in_time(0, edit slots)
+    }
+  }
+}
+
+// Returns the first slot that a thing could have if there were room everywhere.
+fn World.soonest(self, index: Int) -> Int {
+  thing = @things[index]
+  parent = thing.parent else return thing.earliest
+  max(thing.earliest, @soonest(parent) + 1)
+}
+
+fn World.count_missed(self) -> Int {
+  @schedule().plan(hour(0)).at_risk.count(warning => warning.misses_expiry)
+}
+
+test "a child that no plan could renew in time costs no other item its expiry" {
+  for seed in 0..2000 {
+    world = random_world(seed, 8, 5, has_parents: true)
+    missed = world.count_missed()
+    for parent in 0..world.things.size {
+      lost = Thing { earliest: 0, expires: world.soonest(parent) + 1, retries: seed % 3, parent }
+      expect World { ..world, things: world.things + [lost] }.count_missed() <= missed + 1
     }
   }
 }
