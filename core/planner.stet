@@ -262,16 +262,28 @@ fn urgency(task: Task, need: Need, slot: Int) -> Int {
   if slot <= task.last_chance { min(task.last_chance, inherited) } else { inherited }
 }
 
+// Returns the first slot that each task could have after its ancestors, given room everywhere.
+fn soonest_slots(tasks: [Task]) -> List<Int> {
+  var slots = tasks.map(task => task.ready)
+  for index, task in tasks {
+    if task.parent is some(parent) { slots[index] = max(task.ready, slots[parent] + 1) }
+  }
+
+  slots
+}
+
+// A deadline that a child can't meet, however soon its ancestors go, doesn't make them urgent.
 fn needs_of_descendants(
   tasks: [Task],
   children: Map<Int, List<Int>>,
   calendar: Calendar,
 ) -> List<Need> {
+  soonest = soonest_slots(tasks)
   var needs = List.filled(tasks.size, Need {})
   for parent, task in reverse tasks {
     family = children.get(parent) else continue
     var need = Need {}
-    dues = family.map(child => urgency(tasks[child], needs[child], tasks[child].ready))
+    dues = family.map(child => urgency(tasks[child], needs[child], soonest[child]))
     if crowd_start(dues.filter(due => due != no_deadline), calendar) is some(first_child) {
       need.due = task.precede(first_child, calendar)
     }
