@@ -201,6 +201,36 @@ test "a child that no plan could renew in time costs no other item its expiry" {
   }
 }
 
+// Adds more things than fit from `earliest` to hour 60, and one that has to give up its margin for
+// them. A small world is over long before that.
+fn World.with_later_shortage(self, earliest: Int) -> World {
+  crowd = Thing { earliest, expires: 60, retries: 0, parent: none }
+  careful = Thing { earliest: 58, expires: 70, retries: 11 / @gap, parent: none }
+  World { ..self, things: @things + List.filled((60 - earliest) * @capacity, crowd) + [careful] }
+}
+
+fn World.count_at_risk_before(self, expiry: Int) -> Int {
+  @schedule().plan(hour(0)).at_risk.count(warning => warning.expires < hour(expiry))
+}
+
+test "a later shortage puts no more items at risk before it" {
+  for seed in 0..1500 {
+    for world in variants(seed, 8, 6, has_parents: seed % 2 == 0) {
+      expect world.with_later_shortage(58).count_at_risk_before(58)
+        <= world.count_at_risk_before(58)
+    }
+  }
+}
+
+test "a later shortage leaves safe items safe, even if its crowd may go among them" {
+  for seed in 0..500 {
+    for world in variants(seed, 8, 6, has_parents: false) {
+      if world.count_at_risk_before(58) > 0 { continue }
+      expect world.with_later_shortage(0).count_at_risk_before(58) == 0
+    }
+  }
+}
+
 // Checks that no renewal could move to a later slot without taking a spare place. Returns false if
 // the plan has any at risk.
 fn check_lateness(world: World) -> Bool {
