@@ -17,7 +17,7 @@
 
 ## Other rules
 - A child waits for the renewal that its parent had unfinished when the child was registered. So a parent's next renewal doesn't hold up children that waited for its last one, and a child whose parent is already renewed waits for nothing.
-- With too little capacity, an item loses its margin before another is left to expire. One that can no longer be renewed in time goes after those that can, unless a child that can is waiting for it.
+- With too little capacity, an item loses its margin before another is left to expire, but only in the stretch of time that's short of capacity. One that can no longer be renewed in time goes after those that can, unless a child that can is waiting for it.
 - After a failure, an item is at risk if its next slot doesn't leave its whole margin, so that the warning comes while it still has retries.
 - An item that lacks its margin is at risk even while its attempt is running.
 - "Too little time" means that an item would lack its margin with every slot open, starting from the first that isn't past or forgotten. A margin that's lost to closed slots is "no capacity", unless an earlier reason applies.

@@ -114,22 +114,33 @@ fn Task.goal(self, slot: Int) -> Int {
   if @has_failed or slot > @deadline { @ready } else { @deadline }
 }
 
-// A way to decide who gets scarce capacity. With parents, no quick way always finds the best plan,
-// so `as_before` keeps a good plan from being lost when it's too late to find another.
-type Priority = margins | expiries | as_before
+// A way to decide who gets scarce capacity. `blended` follows whichever of the first two did better
+// in each stretch of time, so that a shortage in one doesn't cost margins in another. With parents,
+// no quick way always finds the best plan, so `as_before` keeps a good plan from being lost when
+// it's too late to find another.
+type Priority = margins | expiries | blended | as_before
 
-// Returns the task as the first pass should see it.
-fn Task.ranked_by(self, priority: Priority) -> Task {
+// Returns the task as the first pass should see it. `blended` is its slot by that priority.
+fn Task.ranked_by(self, priority: Priority, blended: Int?) -> Task {
   match priority {
     :margins => self
     :expiries => Task { ..self, deadline: @last_chance, retries: 0 }
-    :as_before => if @previous is some(slot) and slot >= @ready and not @is_running {
-      Task { ..self, ready: slot, deadline: slot, last_chance: slot, retries: 0 }
-    } else {
-      self
-    }
+    :blended => @pinned_to(blended)
+    :as_before => @pinned_to(@previous)
   }
 }
+
+fn Task.pinned_to(self, wanted: Int?) -> Task {
+  if wanted is some(slot) and slot >= @ready and not @is_running {
+    Task { ..self, ready: slot, deadline: slot, last_chance: slot, retries: 0 }
+  } else {
+    self
+  }
+}
+
+// What one priority led to. For each task, it has the slot that the first pass gave it, the slot in
+// which it ended up, and the harm that it comes to there.
+type Candidate { packed: List<Int>, slots: List<Int>, harms: List<Int> }
 
 // Returns the slot of each task. It tries each priority until one protects every task, and
 // otherwise takes the one that does the least harm.
@@ -137,13 +148,20 @@ pub fn assign_slots(tasks: [Task], calendar: Calendar, spare: SparePercent = 0) 
   proved require is_well_formed(tasks)
   claim keeps_the_rules(tasks, result, calendar) and hurries(tasks, result, calendar)
 
-  var candidates = List<((Int, Int), List<Int>)>()
+  var candidates = List<Candidate>()
   for priority in Priority.all {
     invariant every candidate in candidates {
-      keeps_the_rules(tasks, candidate.1, calendar) and hurries(tasks, candidate.1, calendar)
+      keeps_the_rules(tasks, candidate.slots, calendar)
+        and hurries(tasks, candidate.slots, calendar)
     }
 
-    var timetable = pack_early(tasks.map(task => task.ranked_by(priority)), calendar)
+    // A blend is usually just one of the two, which needn't be tried again.
+    blended = if priority == :blended { blend(candidates[0], candidates[1]) } else { [] }
+    if candidates.any(candidate => candidate.packed == blended) { continue }
+
+    ranked = List.filled_by(tasks.size, i => tasks[i].ranked_by(priority, blended.get(i)))
+    var timetable = pack_early(ranked, calendar)
+    packed = copy timetable.slots
     var goals = List.filled_by(tasks.size, index => tasks[index].goal(timetable.slots[index]))
     timetable.postpone(tasks, edit goals, calendar, spare)
     timetable.advance(tasks, goals, calendar)
@@ -154,28 +172,57 @@ pub fn assign_slots(tasks: [Task], calendar: Calendar, spare: SparePercent = 0) 
       if task.has_failed or timetable.slots[index] > task.deadline { goals[index] <= task.ready }
     }
 
-    harm = timetable.harm(tasks, calendar)
-    if harm == (0, 0) { return timetable.slots }
-    candidates.push((harm, timetable.slots))
+    harms = timetable.harms(tasks, calendar)
+    if harms.sum() == 0 { return timetable.slots }
+    candidates.push(Candidate { packed, slots: timetable.slots, harms })
   }
 
-  (_, slots) = candidates.min_by(((harm, _)) => harm) else panic("there's more than one priority")
-  slots
+  best = candidates.min_by(candidate => candidate.harms.sum())
+    else panic("there's more than one priority")
+  best.slots
 }
 
-// Counts the tasks that would miss their expiry, and then those that would lack a margin.
-fn Timetable.harm(edit self, tasks: [Task], calendar: Calendar) -> (Int, Int) {
+// Returns a packing that follows `a`, except in the stretches where `b` does less harm.
+fn blend(a: Candidate, b: Candidate) -> List<Int> {
+  var packed = copy a.packed
+  for stretch in stretches(a.packed, b.packed) {
+    if stretch.sum(index => b.harms[index]) < stretch.sum(index => a.harms[index]) {
+      for index in stretch { packed[index] = b.packed[index] }
+    }
+  }
+
+  packed
+}
+
+// Cuts time wherever two packings have placed the same tasks so far, and returns the indexes of
+// those in each stretch. No two stretches share a slot, so each can follow either packing.
+fn stretches(a: [Int], b: [Int]) -> List<List<Int>> {
+  var indexes = List.filled_by(a.size, index => index)
+  indexes.sort_by_int(index => min(a[index], b[index]))
+  var found = List<List<Int>>(), end = Int.min_value()
+  for index in indexes {
+    if min(a[index], b[index]) > end { found.push([]) }
+    found[found.size - 1].push(index)
+    end = max(end, max(a[index], b[index]))
+  }
+
+  found
+}
+
+// Returns the harm that each task comes to. Lacking a margin counts for 1, and missing an expiry
+// for more than all the margins together.
+fn Timetable.harms(edit self, tasks: [Task], calendar: Calendar) -> List<Int> {
   claim @slots == old @slots
 
-  var missed = 0, unprotected = 0
+  var harms = List<Int>()
   for index, task in tasks {
     slot = @slots[index]
     is_too_close = task.parent is some(parent) and slot <= @last_retry(tasks, parent, calendar)
-    missed += Int(slot > task.last_chance)
-    unprotected += Int(slot > task.deadline or is_too_close)
+    lacks_margin = slot > task.deadline or is_too_close
+    harms.push(Int(slot > task.last_chance) * (tasks.size + 1) + Int(lacks_margin))
   }
 
-  (missed, unprotected)
+  harms
 }
 
 // `slots` has each task's slot, and `load` counts the tasks in each slot. `last_retries` remembers
