@@ -113,3 +113,25 @@ test "an item doesn't lose its margin to a shortage that's weeks away" {
   expect booked(plan) == "safe@0 short@1 x@1000 y@1001 z@1002"
   expect warned(plan) == "short:too_little_time x:too_little_time y:too_little_time z:no_capacity"
 }
+
+test "a safe item takes the later place that an expired one has no use for" {
+  var schedule = hourly(1)
+  for id in ["a", "b"] { schedule.register(item(id, 0, 6)) }
+  schedule.register(item("old", -9, 0))
+  expect booked(schedule.plan(hour(0))) == "old@0 a@2 b@3"
+}
+
+test "an item that's safe isn't hurried as if it were at risk" {
+  var schedule = hourly(1)
+  schedule.register(Item { ..item("careful", 0, 600), retries: 300 })
+  for n in 0..300 {
+    schedule.register(Item { ..item("{n}", 0, 599), retries: 0 })
+  }
+
+  // Margins have to give way here, so that neither "x" nor "y" expires.
+  for id in ["x", "y"] { schedule.register(Item { ..item(id, 0, 2), retries: 0 }) }
+  schedule.register(Item { ..item("generous", 0, 700), retries: 699 })
+  plan = schedule.plan(hour(0))
+  expect warned(plan) == "generous:no_capacity"
+  expect plan.bookings.first_where(booking => booking.id == "careful")?.slot == 298
+}
