@@ -281,9 +281,7 @@ fn World.free_places_after(self, thing: Thing, slot: Int, plan: Plan) -> Int {
   free
 }
 
-// An item at risk moves forward last, and nothing moves into the place that it leaves. See
-// NOTES.md.
-test "a safe item without children goes early by at most one place for each item at risk" {
+test "whatever else is at risk, a safe item without children has no later place that's free" {
   for seed in 0..3000 {
     for world in variants(seed, 12, 8, has_parents: seed % 2 == 0) {
       plan = world.schedule().plan(hour(0))
@@ -291,7 +289,7 @@ test "a safe item without children goes early by at most one place for each item
         index = booking.id.to_int() else panic("an id is a thing's index")
         if plan.at_risk.any(warning => warning.id == booking.id) { continue }
         if world.things.any(thing => thing.parent == index) { continue }
-        expect world.free_places_after(world.things[index], booking.slot, plan) <= plan.at_risk.size
+        expect world.free_places_after(world.things[index], booking.slot, plan) == 0
       }
     }
   }

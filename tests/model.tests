@@ -202,26 +202,19 @@ fn Model.check(self, plan: Plan) {
   }
 }
 
-// A first attempt that no child waits for passes over no later place that's safe, except one for
-// each item that's hurried forward (see NOTES.md).
+// A first attempt that no child waits for passes over no later place that's safe.
 fn Model.check_lateness(self, booking: Booking, plan: Plan) {
   index = @latest[booking.id]
   record = @records[index]
   if record.outcome != :waiting or record.failures > 0 { return }
   if @latest.any((_, other) => @records[other].awaits == index) { return }
 
-  var free = 0, later = booking.slot + 1
+  var later = booking.slot + 1
   while not @lacks_margin(record, later) {
     spare = @capacity(later) * @policy.spare_percent / 100
-    free += max(@capacity(later) - spare - @load(later, plan), 0)
+    expect @load(later, plan) >= @capacity(later) - spare
     later += 1
   }
-
-  hurried = plan.bookings.count(
-    other => @records[@latest[other.id]].failures > 0
-      or plan.at_risk.any(warning => warning.id == other.id)
-  )
-  expect free <= hurried
 }
 
 fn Model.lacks_margin(self, record: Record, slot: Int) -> Bool {
