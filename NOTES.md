@@ -1,7 +1,7 @@
 # Notes
 
 ## Open questions
-- **May a safe item go a little early while another is at risk or being retried?** It can today, which falls short of rule 7. With a capacity of 1, two items that expire at hour 6 and one that has expired, the plan is "old" in slot 0, "a" in 1 and "b" in 3, though "a" could have slot 2. It goes early by up to one place for each item that's at risk or being retried, and the next plan corrects it once those are renewed. Repeating the planner's passes until nothing moves would close the gap, but took a crowd of 40,000 from 0.05 s to 7.6 s, so it's left as it is.
+- **May a safe item be booked early in a schedule that's nearly full?** It can be today, which falls short of rule 7. It takes many items that are at risk or being retried, and so few free places that eight rounds of the planner's passes don't settle them. With a capacity of 1, nine items that expire at hour 21 and nine that have expired, one safe item is booked in slot 8 though slot 10 is free. No margin is lost, and later plans correct it as the others are renewed. With no limit on the rounds, a crowd of 40,000 would take seconds to plan.
 - **Is a parent the reason when closed slots would take its child's margin anyway?** No, that's "no capacity", since only opening slots would help. The reason is still "parent" if the parent's retries don't fit before the child's slot, or would leave it too little time with every slot open.
 - **Is a forgotten slot closed, for a margin?** Yes, since no retry can go there. That only shows when an attempt is still running after its next retry's slot has been forgotten.
 - **What's the reason if a waiting item needed slots that were forgotten before their time, as when a clock is set back?** "Too little time", and not "no capacity", since those slots can't be opened again. For a first slot, they count as time that has passed.

@@ -52,7 +52,7 @@ A call that's refused fails with a `Refusal`, and changes nothing. A Schedule re
 - **Retries** go in the first slot with room, and count against its capacity. A crowd leaves `spare_percent` of each slot free for them (10 by default). Set it above the share of attempts that you expect to fail.
 - **An item at risk still gets a slot,** the first with room. Its warning says why (`expired`, `unreported`, `failed`, `too_little_time`, `parent` or `no_capacity`), and `misses_expiry` says whether even that slot is too late.
 
-`plan` and `release` each plan afresh, which takes 0.1 to 0.3 s for 100,000 items (test/scale.stet). So call them a few times in a slot, and not once for each item. A year of closed nights and weekends adds little to that. The cost is a step for each closure that an item's retries cross, so margins that span months, such as 1,000 retries, take up to 0.7 s.
+`plan` and `release` each plan afresh, which takes 0.1 to 0.3 s for 100,000 items, or about 0.6 s if the schedule is nearly full and many are at risk (test/scale.stet). So call them a few times in a slot, and not once for each item. A year of closed nights and weekends adds little to that. The cost is a step for each closure that an item's retries cross, so margins that span months, such as 1,000 retries, take up to 0.7 s.
 
 ## What's proved
 These hold for any run of calls, with times in any order.
@@ -84,7 +84,7 @@ It's also proved exactly when each call is refused.
 **Only tested:** those two choices, the spare places, an attempt's `number`, which `Refusal` is given, and whether a warning says `parent` or `no_capacity` when both are true. The tests use a model whose runs close and forget slots. For small cases they also search every plan, with and without closed slots and spare places, and they check crowds at the default 10%. They find that:
 - Without parents, nothing is at risk if any plan protects everything, and no plan renews more items before they expire.
 - In a new plan with nothing at risk, no renewal could move to a later slot and stay safe, except by taking a spare place. Without parents, it only takes one if it has no other room in time.
-- In other plans, a safe first attempt with no children may go early, by at most one place for each item that's at risk or being retried. NOTES.md has an example.
+- In other plans, the same goes for a safe first attempt with no children, unless the schedule is nearly full and many items are at risk or being retried. NOTES.md has an example.
 - A plan with nothing at risk stays that way, as long as each slot's attempts are released and succeed.
 
 With parents, finding the best plan is NP-hard, so under tight capacity an item may be listed as at risk although some other plan would protect it.

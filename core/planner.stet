@@ -2,8 +2,9 @@
 //
 // It first packs them as early as it can, most urgent first, which settles who gets scarce
 // capacity. Then it works backward, and moves each one as late as is safe. Last, it gives the
-// room that this has freed to retries, and to those that have lost their margin. A move only ever
-// goes to a slot that has room, so it can't spoil what the first pass found.
+// room that this has freed to retries, and to those that have lost their margin, and if any of them
+// moves, it repeats those two passes. A move only ever goes to a slot that has room, so it can't
+// spoil what the first pass found.
 
 part proofs/planner
 
@@ -109,7 +110,7 @@ fn Task.follow(self, parent_slot: Int, last_retry: Int) -> Int {
   if last_retry < @deadline { last_retry + 1 } else { parent_slot + 1 }
 }
 
-// Returns where a task that was packed into `slot` would go if there were room everywhere.
+// Returns where a task that's in `slot` would go if there were room everywhere.
 fn Task.goal(self, slot: Int) -> Int {
   if @has_failed or slot > @deadline { @ready } else { @deadline }
 }
@@ -162,15 +163,7 @@ pub fn assign_slots(tasks: [Task], calendar: Calendar, spare: SparePercent = 0) 
     ranked = List.filled_by(tasks.size, i => tasks[i].ranked_by(priority, blended.get(i)))
     var timetable = pack_early(ranked, calendar)
     packed = copy timetable.slots
-    var goals = List.filled_by(tasks.size, index => tasks[index].goal(timetable.slots[index]))
-    timetable.postpone(tasks, edit goals, calendar, spare)
-    timetable.advance(tasks, goals, calendar)
-    proof loads_count_starts(timetable, tasks, calendar)
-
-    // No move takes a task past its deadline, so one that's past it had its first slot as its goal.
-    prove every index, task in tasks {
-      if task.has_failed or timetable.slots[index] > task.deadline { goals[index] <= task.ready }
-    }
+    timetable.settle(tasks, calendar, spare)
 
     harms = timetable.harms(tasks, calendar)
     if harms.sum() == 0 { return timetable.slots }
@@ -580,6 +573,38 @@ fn pack_early(tasks: [Task], calendar: Calendar) -> Timetable {
   timetable
 }
 
+// A nearly full schedule can have so few free places to pass around that each round moves only a
+// few tasks, and a crowd would take thousands. The rounds left out only cost lateness.
+const max_rounds = 8
+
+// Postpones and advances in turn. A task that advances frees a place that another can be postponed
+// to, and if it has regained its margin, it no longer has to hurry.
+fn Timetable.settle(edit self, tasks: [Task], calendar: Calendar, spare: SparePercent) {
+  proved require is_well_formed(tasks)
+    and @is_valid(tasks, calendar)
+    and @knows_last_retries(tasks, calendar)
+  claim keeps_the_rules(tasks, @slots, calendar) and hurries(tasks, @slots, calendar)
+
+  var rounds = 0
+  loop {
+    invariant @is_valid(tasks, calendar) and @knows_last_retries(tasks, calendar)
+
+    var goals = List.filled_by(tasks.size, index => tasks[index].goal(@slots[index]))
+    @postpone(tasks, edit goals, calendar, spare)
+    postponed = copy @slots
+    @advance(tasks, goals, calendar)
+    proof loads_count_starts(self, tasks, calendar)
+
+    // No move takes a task past its deadline, so one that's past it had its first slot as its goal.
+    prove every index, task in tasks {
+      if task.has_failed or @slots[index] > task.deadline { goals[index] <= task.ready }
+    }
+
+    rounds += 1
+    if @slots == postponed or rounds == max_rounds { return }
+  }
+}
+
 // Moves each task to the latest slot that has room and isn't after its goal. Children move before
 // their parent, whose goal then has to leave room for its retries before the first of them.
 fn Timetable.postpone(
@@ -651,7 +676,7 @@ fn Timetable.advance(edit self, tasks: [Task], goals: [Int], calendar: Calendar)
     and @is_valid(tasks, calendar)
     and @knows_last_retries(tasks, calendar)
   proved require goals.size == tasks.size
-  claim @is_valid(tasks, calendar)
+  claim @is_valid(tasks, calendar) and @knows_last_retries(tasks, calendar)
   claim every index in 0..tasks.size {
     @slots[index] <= (old @slots)[index] and @has_advanced(tasks, index, goals[index], calendar)
   }

@@ -4,7 +4,7 @@
 
 import renewals { Item, Policy, Schedule }
 
-type Shape = crowd | scattered | overloaded | one_parent | chain
+type Shape = crowd | scattered | overloaded | nearly_full | one_parent | chain
 
 fn hour(n: Int) -> Moment { Moment.epoch() + 1h * n }
 
@@ -18,6 +18,12 @@ fn item(shape: Shape, n: Int, count: Int, closed_hours: Int) -> Item {
       expires: hour(1000 + n * 104_729 % count),
     }
     :overloaded => Item { ..plain, expires: hour(12) }
+    // Half have expired, and they share a single free slot's places with the other half.
+    :nearly_full => if n % 2 == 0 {
+      Item { ..plain, earliest: hour(-9), expires: hour(0) }
+    } else {
+      Item { ..plain, expires: hour(count / 10 + 3 + closed_hours) }
+    }
     :one_parent => if n == 0 { plain } else { Item { ..plain, parent: "item 0" } }
     :chain => if n == 0 {
       plain
@@ -47,7 +53,12 @@ fn time_schedule(shape: Shape, count: Int, has_office_hours: Bool) {
   released = Clock.monotonic()
 
   // Ten slots of ten leave the overloaded crowd its margin, or six if it closes at hour 8.
-  protected = if shape != :overloaded { count } else if has_office_hours { 60 } else { 100 }
+  protected = match shape {
+    :overloaded => if has_office_hours { 60 } else { 100 }
+    :nearly_full => count / 2
+    :crowd | :scattered | :one_parent | :chain => count
+  }
+
   if plan.bookings.size != count or plan.at_risk.size != count - protected or attempts.is_empty() {
     panic("{shape} has the wrong plan")
   }

@@ -1,5 +1,5 @@
 import renewals { Item, Plan, Policy, Schedule }
-import ./helpers { booked, hour, hourly, item, warned }
+import ./helpers { booked, hour, hourly, item, release_one, warned }
 
 test "an empty schedule has an empty plan" {
   plan = hourly(1).plan(hour(0))
@@ -134,4 +134,14 @@ test "an item that's safe isn't hurried as if it were at risk" {
   plan = schedule.plan(hour(0))
   expect warned(plan) == "generous:no_capacity"
   expect plan.bookings.first_where(booking => booking.id == "careful")?.slot == 298
+}
+
+// NOTES.md has this example.
+test "in a nearly full schedule, a later plan corrects a booking that's still early" {
+  var schedule = hourly(1)
+  for n in 0..9 { schedule.register(item("safe {n}", 0, 21)) }
+  for n in 0..9 { schedule.register(item("old {n}", -9, 0)) }
+  expect booked(schedule.plan(hour(0))).contains("old 7@7 safe 0@8 old 8@9 safe 1@11")
+  for at in 0..2 { schedule.report_success(release_one(edit schedule, at)) }
+  expect booked(schedule.plan(hour(2))).contains("old 7@7 old 8@8 safe 0@10 safe 1@11")
 }
