@@ -98,3 +98,17 @@ test "a parent that can't go until a child has expired isn't urgent for that chi
   schedule.register(Item { ..item("other", 10, 11), retries: 0 })
   expect warned(schedule.plan(hour(0))) == "lost:parent!"
 }
+
+test "a parent takes an earlier free slot if its child needs that and the latest one is full" {
+  var schedule = hourly(1)
+  schedule.register(item("ca", 1, 7))
+  schedule.register(Item { ..child("leaf", "ca", 0, 7), retries: 1 })
+  schedule.register(Item { ..item("other ca", 0, 3), retries: 3 })
+  for id in ["x", "y"] {
+    schedule.register(Item { ..child(id, "other ca", 0, 5), retries: 0 })
+  }
+
+  plan = schedule.plan(hour(0))
+  expect booked(plan) == "other ca@0 ca@2 x@3 y@4 leaf@5"
+  expect warned(plan) == "other ca:too_little_time x:parent"
+}
