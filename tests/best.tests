@@ -295,6 +295,55 @@ test "whatever else is at risk, a safe item without children has no later place 
   }
 }
 
+// Names each margin that these slots would lack, whether it's a thing's own or its parent's.
+fn World.lost_margins(self, slots: [Int]) -> List<Text> {
+  var lost = List<Text>()
+  for index, thing in @things {
+    if @last_retry(thing, slots[index]) >= thing.expires { lost.push("{index} before its expiry") }
+    parent = thing.parent else continue
+    if @last_retry(@things[parent], slots[parent]) >= slots[index] {
+      lost.push("{parent} before {index}")
+    }
+  }
+
+  lost
+}
+
+// Returns a world whose things may all go early, with enough retries to crowd their children.
+fn family_world(seed: Int) -> World {
+  var rng = random.new(seed)
+  things = List.filled_by(4 + rng.below(8), index => {
+    parent = if index > 0 and rng.below(2) == 0 { rng.below(index) } else { none }
+    Thing { earliest: rng.below(3), expires: 3 + rng.below(16), retries: rng.below(6), parent }
+  })
+
+  World { capacity: 1, things }
+}
+
+// Checks that no move to an earlier free place would regain a margin without losing another.
+fn check_earlier_places(world: World) {
+  booked = Map.of(world.schedule().plan(hour(0)).bookings, booking => (booking.id, booking.slot))
+  slots = List.filled_by(world.things.size, index => booked["{index}"])
+  lost = world.lost_margins(slots)
+  for index, thing in world.things {
+    for earlier in thing.earliest..slots[index] {
+      if slots.count(slot => slot == earlier) == world.capacity_of(earlier) { continue }
+      if thing.parent is some(parent) and slots[parent] >= earlier { continue }
+      var moved = copy slots
+      moved[index] = earlier
+      after = world.lost_margins(moved)
+      expect after == lost or after.any(margin => not lost.has(margin))
+    }
+  }
+}
+
+test "no margin is lost for want of moving a renewal to an earlier place that's free" {
+  for seed in 0..10_000 { check_earlier_places(family_world(seed)) }
+  for seed in 0..1000 {
+    for world in variants(seed, 12, 8, has_parents: true) { check_earlier_places(world) }
+  }
+}
+
 // Returns how many bookings are in slots that have lost a spare place.
 fn check_spare_places(world: World) -> Int {
   plan = world.schedule().plan(hour(0))
