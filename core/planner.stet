@@ -638,6 +638,9 @@ fn Timetable.postpone(
     if task.is_running { continue }
     if first_children[index] is some(first_child) {
       goals[index] = min(goals[index], task.precede(first_child, calendar))
+
+      // It's too close to a child, and any earlier room will do. The next round postpones it again.
+      if @slots[index] > goals[index] { goals[index] = min(goals[index], task.ready) }
     }
 
     // Its children were in later slots, so they've all been moved.
@@ -702,7 +705,13 @@ fn Timetable.advance(edit self, tasks: [Task], goals: [Int], calendar: Calendar)
     var from = max(goals[index], task.ready)
     if task.parent is some(parent) {
       last_retry = @last_retry(tasks, parent, calendar)
-      from = max(from, task.follow(@slots[parent], last_retry))
+
+      // If it's among its parent's retries already, it loses nothing by going sooner.
+      is_clear = last_retry < @slots[index]
+      from = max(
+        from,
+        if is_clear { task.follow(@slots[parent], last_retry) } else { @slots[parent] + 1 },
+      )
     }
 
     // This move only frees a place in a slot that no earlier task has passed over.
