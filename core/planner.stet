@@ -139,9 +139,19 @@ fn Task.pinned_to(self, wanted: Int?) -> Task {
   }
 }
 
-// What one priority led to. For each task, it has the slot that the first pass gave it, the slot in
-// which it ended up, and the harm that it comes to there.
-type Candidate { packed: List<Int>, slots: List<Int>, harms: List<Int> }
+// What one priority led to.
+type Candidate {
+  // The slot that the first pass gave each task.
+  packed: List<Int>,
+  timetable: Timetable,
+  // The harm that each task comes to in that timetable.
+  harms: List<Int>,
+  is_settled: Bool,
+}
+
+// A nearly full schedule can have so few free places to pass around that each round moves only a
+// few tasks, and a crowd would take thousands.
+const max_rounds = 8
 
 // Returns the slot of each task. It tries each priority until one protects every task, and
 // otherwise takes the one that does the least harm.
@@ -151,10 +161,7 @@ pub fn assign_slots(tasks: [Task], calendar: Calendar, spare: SparePercent = 0) 
 
   var candidates = List<Candidate>()
   for priority in Priority.all {
-    invariant every candidate in candidates {
-      keeps_the_rules(tasks, candidate.slots, calendar)
-        and hurries(tasks, candidate.slots, calendar)
-    }
+    invariant every candidate in candidates { candidate.timetable.is_usable(tasks, calendar) }
 
     // A blend is usually just one of the two, which needn't be tried again.
     blended = if priority == :blended { blend(candidates[0], candidates[1]) } else { [] }
@@ -163,16 +170,24 @@ pub fn assign_slots(tasks: [Task], calendar: Calendar, spare: SparePercent = 0) 
     ranked = List.filled_by(tasks.size, i => tasks[i].ranked_by(priority, blended.get(i)))
     var timetable = pack_early(ranked, calendar)
     packed = copy timetable.slots
-    timetable.settle(tasks, calendar, spare)
-
+    is_settled = timetable.run_round(tasks, calendar, spare)
     harms = timetable.harms(tasks, calendar)
-    if harms.sum() == 0 { return timetable.slots }
-    candidates.push(Candidate { packed, slots: timetable.slots, harms })
+    is_harmless = harms.sum() == 0
+    candidates.push(Candidate { packed, timetable, harms, is_settled })
+    if is_harmless { break }
   }
 
-  best = candidates.min_by(candidate => candidate.harms.sum())
-    else panic("there's more than one priority")
-  best.slots
+  position = candidates.find_min_by(candidate => candidate.harms.sum())
+    else panic("there's at least one priority")
+  var best = candidates.remove(position)
+  for _ in 1..max_rounds {
+    invariant best.timetable.is_usable(tasks, calendar)
+
+    if best.is_settled { break }
+    best.is_settled = best.timetable.run_round(tasks, calendar, spare)
+  }
+
+  best.timetable.slots
 }
 
 // Returns a packing that follows `a`, except in the stretches where `b` does less harm.
@@ -206,6 +221,7 @@ fn stretches(a: [Int], b: [Int]) -> List<List<Int>> {
 // for more than all the margins together.
 fn Timetable.harms(edit self, tasks: [Task], calendar: Calendar) -> List<Int> {
   claim @slots == old @slots
+  claim if (old self).is_usable(tasks, calendar) { @is_usable(tasks, calendar) }
 
   var harms = List<Int>()
   for index, task in tasks {
@@ -573,36 +589,26 @@ fn pack_early(tasks: [Task], calendar: Calendar) -> Timetable {
   timetable
 }
 
-// A nearly full schedule can have so few free places to pass around that each round moves only a
-// few tasks, and a crowd would take thousands. The rounds left out only cost lateness.
-const max_rounds = 8
-
-// Postpones and advances in turn. A task that advances frees a place that another can be postponed
-// to, and if it has regained its margin, it no longer has to hurry.
-fn Timetable.settle(edit self, tasks: [Task], calendar: Calendar, spare: SparePercent) {
+// Postpones and then advances, and returns whether that has settled the timetable. It hasn't if a
+// task advanced, since that frees a place for another, and it may no longer have to hurry itself.
+fn Timetable.run_round(edit self, tasks: [Task], calendar: Calendar, spare: SparePercent) -> Bool {
   proved require is_well_formed(tasks)
     and @is_valid(tasks, calendar)
     and @knows_last_retries(tasks, calendar)
-  claim keeps_the_rules(tasks, @slots, calendar) and hurries(tasks, @slots, calendar)
+  claim @is_usable(tasks, calendar)
 
-  var rounds = 0
-  loop {
-    invariant @is_valid(tasks, calendar) and @knows_last_retries(tasks, calendar)
+  var goals = List.filled_by(tasks.size, index => tasks[index].goal(@slots[index]))
+  @postpone(tasks, edit goals, calendar, spare)
+  postponed = copy @slots
+  @advance(tasks, goals, calendar)
+  proof loads_count_starts(self, tasks, calendar)
 
-    var goals = List.filled_by(tasks.size, index => tasks[index].goal(@slots[index]))
-    @postpone(tasks, edit goals, calendar, spare)
-    postponed = copy @slots
-    @advance(tasks, goals, calendar)
-    proof loads_count_starts(self, tasks, calendar)
-
-    // No move takes a task past its deadline, so one that's past it had its first slot as its goal.
-    prove every index, task in tasks {
-      if task.has_failed or @slots[index] > task.deadline { goals[index] <= task.ready }
-    }
-
-    rounds += 1
-    if @slots == postponed or rounds == max_rounds { return }
+  // No move takes a task past its deadline, so one that's past it had its first slot as its goal.
+  prove every index, task in tasks {
+    if task.has_failed or @slots[index] > task.deadline { goals[index] <= task.ready }
   }
+
+  @slots == postponed
 }
 
 // Moves each task to the latest slot that has room and isn't after its goal. Children move before

@@ -10,6 +10,14 @@ spec fn Timetable.is_valid(self, tasks: [Task], calendar: Calendar) -> Bool {
   }
 }
 
+// It's an answer as it stands, and could also go through another round.
+spec fn Timetable.is_usable(self, tasks: [Task], calendar: Calendar) -> Bool {
+  keeps_the_rules(tasks, @slots, calendar)
+    and hurries(tasks, @slots, calendar)
+    and @is_valid(tasks, calendar)
+    and @knows_last_retries(tasks, calendar)
+}
+
 spec fn Timetable.counts_within_room(self, tasks: [Task], calendar: Calendar) -> Bool {
   @slots.size == tasks.size
     and @counts_each_slot()
