@@ -44,7 +44,9 @@ demo/main.stet plays through the last day of 2,000 certificates, with failures a
 | `set_capacity(time, n)` | Gives one slot its own capacity, from the next `plan` or `release`. A capacity of 0 closes it. |
 | `forget_slots_before(time)` | Frees the counts of past slots, for a program that runs for long with short slots. |
 
-A call that's refused fails with a `Refusal`, and changes nothing. A Schedule reads no clock and saves nothing. After a restart, register the unfinished items again, and use `set_capacity` to take what was already released off the current slot.
+A call that's refused fails with a `Refusal`, and changes nothing. A Schedule reads no clock and saves nothing. After a restart, register the unfinished items again, each with its `parent` only if it was still waiting for it, and use `set_capacity` to take what was already released off the current slot.
+
+A child waits for whichever renewal its parent has unfinished, even one that's months away. So when you register a short-lived item again, leave out its `parent` unless that has to be renewed first this time too.
 
 ## How it plans
 - **The margin** is an open slot for each of `retries` (2 by default, and an item can have its own). Each retry takes the first open slot that's at least `retry_gap` slots (1 by default) after the attempt before it. A closed slot counts toward that gap, and a slot that's full of other renewals still counts as open. Only slots that lie wholly between an item's `earliest` and its expiry count as in time, so choose slots that are short beside that window, and long enough for an attempt.
@@ -52,7 +54,7 @@ A call that's refused fails with a `Refusal`, and changes nothing. A Schedule re
 - **Retries** go in the first slot with room, and count against its capacity. A crowd leaves `spare_percent` of each slot free for them (10 by default). Set it above the share of attempts that you expect to fail.
 - **An item at risk still gets a slot,** the first with room. Its warning says why (`expired`, `unreported`, `failed`, `too_little_time`, `parent` or `no_capacity`), and `misses_expiry` says whether even that slot is too late.
 
-`plan` and `release` each plan afresh, which takes 0.1 to 0.3 s for 100,000 items, or about 0.6 s if the schedule is nearly full and many are at risk (test/scale.stet). So call them a few times in a slot, and not once for each item. A year of closed nights and weekends adds little to that. The cost is a step for each closure that an item's retries cross, so margins that span months, such as 1,000 retries, take up to 0.7 s.
+`plan` and `release` each plan afresh, which takes 0.1 to 0.3 s for 100,000 items (test/scale.stet). With thousands of them at risk it takes longer, up to 2.5 s where they're in large families. So call them a few times in a slot, and not once for each item. A year of closed nights and weekends adds little to that. The cost is a step for each closure that an item's retries cross, so margins that span months, such as 1,000 retries, add about half a second.
 
 ## What's proved
 These hold for any run of calls, with times in any order.
@@ -83,8 +85,11 @@ It's also proved exactly when each call is refused.
 
 **Only tested:** those two choices, the spare places, an attempt's `number`, which `Refusal` is given, and whether a warning says `parent` or `no_capacity` when both are true. The tests use a model whose runs close and forget slots. For small cases they also search every plan, with and without closed slots and spare places, and they check crowds at the default 10%. They find that:
 - Without parents, nothing is at risk if any plan protects everything, and no plan renews more items before they expire.
+- A shortage doesn't put items at risk that are over before it. With parents there are rare exceptions.
+- A child that can't be renewed in time costs no other item its expiry.
+- Items that keep failing take turns with the others, so all the rest are renewed in the end.
 - In a new plan with nothing at risk, no renewal could move to a later slot and stay safe, except by taking a spare place. Without parents, it only takes one if it has no other room in time.
 - In other plans, the same goes for a safe first attempt with no children, unless the schedule is nearly full and many items are at risk or being retried. NOTES.md has an example.
-- A plan with nothing at risk stays that way, as long as each slot's attempts are released and succeed.
+- A plan with nothing at risk stays that way, as long as `release` is called in every slot, even one with no bookings, and its attempts succeed.
 
-With parents, finding the best plan is NP-hard, so under tight capacity an item may be listed as at risk although some other plan would protect it.
+Under tight capacity, the plan isn't always the best one. Once some item has to be at risk, more may be than need be. With parents, finding the best plan is NP-hard, so an item may be at risk, or even miss its expiry, although some other plan would protect it. It's listed either way.
