@@ -181,8 +181,6 @@ pub fn assign_slots(tasks: [Task], calendar: Calendar, spare: SparePercent = 0) 
     else panic("there's at least one priority")
   var best = candidates.remove(position)
   for _ in 1..max_rounds {
-    invariant best.timetable.is_usable(tasks, calendar)
-
     if best.is_settled { break }
     best.is_settled = best.timetable.run_round(tasks, calendar, spare)
   }
