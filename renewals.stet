@@ -76,7 +76,7 @@ Refusal is Shown {
 pub type Status = waiting | waiting_for_parent | running(Attempt) | renewed
 
 // One unfinished renewal of an item. Renewals are numbered in the order of their registration.
-type Renewal { item: Item, number: Int, stage: Stage = :untried, attempts: Size = 0 }
+type Renewal { item: Item, number: Size, stage: Stage = :untried, attempts: Size = 0 }
 
 fn Renewal.failures(self) -> Int { @attempts - Int(@stage is :running(_)) }
 
@@ -89,7 +89,7 @@ pub type Schedule {
   unfinished: Map<Text, Renewal> = Map(),
   // These are remembered so that a parent that's already renewed isn't mistaken for a typo.
   renewed: Set<Text> = Set(),
-  next_number: Int = 0,
+  next_number: Size = 0,
   // The slots that the latest release was based on. They're only a hint to the planner.
   last_plan: Map<Text, Int> = Map(),
 }
@@ -180,9 +180,6 @@ pub fn Schedule.forget_slots_before(edit self, time: Moment) {
 // expiry.
 pub fn Schedule.register(edit self, take item: Item) fails Refusal {
   spec given = old item
-  spec has_unfinished_parent =
-    given.parent is some(parent) and (old self).status(parent) != :renewed
-
   spec has_bad_parent =
     given.parent is some(parent) and (parent == given.id or (old self).status(parent) is none)
 
@@ -193,7 +190,11 @@ pub fn Schedule.register(edit self, take item: Item) fails Refusal {
     @unfinished.get(given.id)?.item == given
       and @unfinished[given.id].stage == :untried
       and @has_failed_times(given.id, 0)
-      and @status(given.id) == if has_unfinished_parent { :waiting_for_parent } else { :waiting }
+  }
+
+  claim if succeeds {
+    @status(given.id)
+      == if (old self).requires_parent(given) { :waiting_for_parent } else { :waiting }
   }
 
   claim every other: Text {

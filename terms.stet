@@ -1,7 +1,26 @@
-// The terms that the claims about a plan are written in. They say what README.md and NOTES.md mean,
-// and shouldn't call the code that makes a plan.
+// The terms that the claims are written in. They say what README.md and NOTES.md mean, and
+// shouldn't call the code that makes a plan or decides who waits.
 
 part of renewals
+
+// Whether an item that's registered now has to wait for its parent.
+internal spec fn Schedule.requires_parent(self, child: Item) -> Bool {
+  child.parent is some(id) and @unfinished.get(id) is some(parent) and @is_required(parent, child)
+}
+
+// The parent would expire first, or its renewal could leave the child a slot before it expires.
+spec fn Schedule.is_required(self, parent: Renewal, child: Item) -> Bool {
+  parent.item.expires < child.expires or @soonest(parent) < @calendar.last_slot_by(child.expires)
+}
+
+// The first slot that starts at or after its earliest time, and is after the soonest slot of any
+// parent that it's still waiting for.
+spec fn Schedule.soonest(self, renewal: Renewal) -> Int {
+  decreases renewal.number
+
+  own = @calendar.first_slot_from(renewal.item.earliest)
+  if @awaited_parent(renewal) is some(parent) { max(own, @soonest(parent) + 1) } else { own }
+}
 
 // Counts the bookings in a slot, apart from running attempts, which it has already released.
 spec fn Schedule.booked_in(self, bookings: [Booking], slot: Int) -> Int {

@@ -11,7 +11,7 @@ fn minute(n: Int) -> Moment { Moment.epoch() + 1m * n }
 
 type Outcome = waiting | out(Attempt, Int) | done
 
-// One registration. `awaits` is the index of its parent's, if that was unfinished at the time.
+// One registration. `awaits` is the index of its parent's, if that was required at the time.
 type Record {
   item: Item,
   awaits: Int?,
@@ -79,9 +79,23 @@ fn Model.register(edit self, edit schedule: Schedule, item: Item) {
   }
 
   expect is_allowed
-  awaits = if item.parent is some(parent) { @unfinished(parent) } else { none }
+  awaits = @required_by(item)
   @latest[item.id] = @records.size
   @records.push(Record { item, awaits })
+}
+
+fn Model.required_by(self, child: Item) -> Int? {
+  index = try @unfinished(try child.parent)
+  parent = @records[index]
+  is_sure_to_miss = minute((@soonest(parent) + 2) * slot_minutes) > child.expires
+  if is_sure_to_miss and parent.item.expires >= child.expires { none } else { index }
+}
+
+fn Model.soonest(self, record: Record) -> Int {
+  var slot = -100
+  if @is_held(record) and record.awaits is some(parent) { slot = @soonest(@records[parent]) + 1 }
+  while minute(slot * slot_minutes) < record.item.earliest { slot += 1 }
+  slot
 }
 
 fn Model.remove(edit self, edit schedule: Schedule, id: Text) {

@@ -2,6 +2,7 @@
 // it does.
 
 import renewals { Item, Schedule }
+import ./best { World, random_world }
 import ./helpers { booked, child, close, hour, hourly, ids, item, release_one, warned }
 
 fn with_leaf_under(ca: Item) -> Schedule {
@@ -121,4 +122,21 @@ test "short-lived certificates are renewed again and again under a long-lived is
 
   // Each is renewed every 45 hours.
   expect renewals == 20 * 31
+}
+
+test "with room and no failures, an item is renewed in time if its parent lasts as long" {
+  for seed in 0..1000 {
+    world = World { ..random_world(seed, 8, 12, has_parents: true), capacity: 8 }
+    var schedule = world.schedule()
+    for at in 0..24 {
+      for attempt in schedule.release(hour(at)) { schedule.report_success(attempt) }
+      for index, thing in world.things {
+        if thing.parent is some(parent) and world.things[parent].expires < thing.expires {
+          continue
+        }
+
+        if thing.expires == at + 1 { expect schedule.status("{index}") == :renewed }
+      }
+    }
+  }
 }
