@@ -46,7 +46,16 @@ demo/main.stet plays through the last day of 2,000 certificates, with failures a
 
 A call that's refused fails with a `Refusal`, and changes nothing. A Schedule reads no clock and saves nothing. After a restart, register the unfinished items again, each with its `parent` only if it was still waiting for it, and use `set_capacity` to take what was already released off the current slot.
 
-A child waits for whichever renewal its parent has unfinished, even one that's months away. So when you register a short-lived item again, leave out its `parent` unless that has to be renewed first this time too.
+## When a child waits
+A child waits for the renewal that its parent has unfinished, even if that costs the child its margin or its expiry, with a warning. But that renewal isn't required if both of these are true:
+- The parent expires no sooner than the child does.
+- The parent's soonest slot is the child's last slot or later, so that waiting would be sure to make the child miss its expiry.
+
+A child's *last slot* is the last that ends by its expiry. A renewal's *soonest slot* is the first that starts at or after its `earliest`. If it's itself still waiting for a parent, its soonest slot is also after that parent's soonest, and so on upward. Capacity, closed slots, retries and attempts already made play no part.
+
+So a 48-hour certificate doesn't wait for next year's renewal of its issuer. It's treated as if its parent were already renewed: its status is `waiting`, it doesn't pull the parent forward, it's never at risk for `parent`, and it doesn't stop the parent being removed.
+
+This is settled once, when the child is registered. So the child still doesn't wait if it keeps failing until the parent's time has come.
 
 ## How it plans
 - **The margin** is an open slot for each of `retries` (2 by default, and an item can have its own). Each retry takes the first open slot that's at least `retry_gap` slots (1 by default) after the attempt before it. A closed slot counts toward that gap, and a slot that's full of other renewals still counts as open. Only slots that lie wholly between an item's `earliest` and its expiry count as in time, so choose slots that are short beside that window, and long enough for an attempt.
@@ -63,7 +72,7 @@ These hold for any run of calls, with times in any order.
 - No slot releases more attempts than its capacity, counting retries.
 - `release` returns exactly the waiting renewals that a plan at that time books in the current slot.
 - If a renewal is free to go, and it's a retry or would lack its margin in the next slot, then `release` returns it or fills the slot with others.
-- A child is never released until the renewal that its parent had unfinished, when the child was registered, is reported as a success.
+- A child is never released until its parent's required renewal is reported as a success.
 - Nothing is released before its `earliest`, before the retry gap has passed, while an attempt at it is running, or once it's renewed.
 - A renewal stays unfinished until its running attempt is reported as a success, or it's removed.
 

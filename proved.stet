@@ -27,16 +27,17 @@ fn make(edit schedule: Schedule, call: Call) -> List<Attempt> {
   []
 }
 
-// Registers a child whose parent isn't renewed, and then makes any calls at all, up to one that
-// reports the parent's success or removes the child. Returns whether the child was released.
+// Registers a child, and then makes any calls at all, up to one that reports its parent's success
+// or removes the child. Returns whether the child was released.
 pub fn is_child_released_early(edit schedule: Schedule, child: Item, calls: [Call]) -> Bool {
-  claim not result
+  spec is_required = (old schedule).requires_parent(child)
+
+  claim if is_required { not result }
 
   parent = child.parent else return false
-  if schedule.status(parent) == :renewed { return false }
   schedule.register(child) catch _ { return false }
   for call in calls {
-    invariant schedule.is_held_by(child.id, parent)
+    invariant if is_required { schedule.is_held_by(child.id, parent) }
 
     if call is :report_success(attempt) and attempt.id == parent { break }
     if call is :remove(ids) and ids.has(child.id) { break }

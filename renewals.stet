@@ -6,7 +6,7 @@
 
 pub module
 
-part planning, releasing, terms, proofs/planning
+part waiting, planning, releasing, terms, proofs/planning
 
 import ./core/calendar { Calendar }
 import ./core/planner { Task }
@@ -38,7 +38,7 @@ pub data Item {
   expires: Moment,
   // The earliest time at which renewing it is useful.
   earliest: Moment,
-  // The item that has to be renewed first.
+  // The item that has to be renewed first, if `register` finds that its renewal is required.
   parent: Text? = none,
   // If this is none, the policy's number applies.
   retries: Retries? = none,
@@ -76,7 +76,14 @@ Refusal is Shown {
 pub type Status = waiting | waiting_for_parent | running(Attempt) | renewed
 
 // One unfinished renewal of an item. Renewals are numbered in the order of their registration.
-type Renewal { item: Item, number: Size, stage: Stage = :untried, attempts: Size = 0 }
+type Renewal {
+  item: Item,
+  number: Size,
+  // Whether it required a renewal of its parent when it was registered.
+  needs_parent: Bool,
+  stage: Stage = :untried,
+  attempts: Size = 0,
+}
 
 fn Renewal.failures(self) -> Int { @attempts - Int(@stage is :running(_)) }
 
@@ -102,7 +109,7 @@ pub type Schedule {
   // Only a renewal that has never been released can be waiting for its parent.
   claim every _, child in @unfinished {
     if child.item.parent is some(id) and @unfinished.get(id) is some(parent) {
-      child.stage == :untried or parent.number >= child.number
+      child.stage == :untried or not child.needs_parent or parent.number >= child.number
     }
   }
   claim every pub method { @policy == old @policy }
@@ -175,9 +182,9 @@ pub fn Schedule.forget_slots_before(edit self, time: Moment) {
   @calendar.forget_before(@calendar.slot_at(time))
 }
 
-// Asks for one renewal of an item. Register a parent before its children, which then wait for the
-// renewal that it has unfinished, if any. Once an item is renewed, register it again with its new
-// expiry.
+// Asks for one renewal of an item. Register a parent before its children. A child waits for the
+// renewal that its parent has unfinished, unless that can't come in time for the child and the
+// parent expires no sooner. Once an item is renewed, register it again with its new expiry.
 pub fn Schedule.register(edit self, take item: Item) fails Refusal {
   spec given = old item
   spec has_bad_parent =
@@ -209,9 +216,10 @@ pub fn Schedule.register(edit self, take item: Item) fails Refusal {
   }
 
   id = copy item.id
+  needs_parent = @required_parent(item) is not none
   @renewed.swap_remove(id)
   @last_plan.swap_remove(id)
-  @unfinished[id] = Renewal { item, number: @next_number }
+  @unfinished[id] = Renewal { item, number: @next_number, needs_parent }
   @next_number += 1
 }
 
@@ -254,13 +262,6 @@ pub fn Schedule.status(self, id: Str) -> Status? {
   renewal = try @unfinished.get(id)
   if renewal.stage is :running(_) { return :running(renewal.latest_attempt()) }
   if @awaited_parent(renewal) is none { :waiting } else { :waiting_for_parent }
-}
-
-// A child only waits for a renewal that was registered before its own. So a parent's next renewal
-// doesn't hold it up again, and no renewals can wait for each other in a circle.
-fn Schedule.awaited_parent(self, child: Renewal) -> read Renewal? {
-  parent = try @unfinished.get(try child.item.parent)
-  if parent.number < child.number { parent } else { none }
 }
 
 // These are for claims, including those in proved.stet.

@@ -62,6 +62,20 @@ fn World.unspared_capacity_of(self, slot: Int) -> Int {
   @capacity_of(slot) - @capacity_of(slot) * @spare_percent / 100
 }
 
+// Returns the parent that a thing waits for, if any.
+pub fn World.awaited(self, thing: Thing) -> Int? {
+  parent = try thing.parent
+  is_sure_to_miss = @soonest(parent) >= thing.expires - 1
+  if is_sure_to_miss and @things[parent].expires >= thing.expires { none } else { parent }
+}
+
+// Returns the first slot from `now` on that a thing could have if there were room everywhere.
+fn World.soonest(self, index: Int, now: Int = 0) -> Int {
+  thing = @things[index]
+  parent = @awaited(thing) else return max(thing.earliest, now)
+  max(thing.earliest, @soonest(parent, now) + 1)
+}
+
 // Returns the slot of a thing's last retry, if its first attempt is in `slot`.
 fn World.last_retry(self, thing: Thing, slot: Int) -> Int {
   var at = slot
@@ -99,7 +113,7 @@ pub fn World.schedule(self) -> Schedule {
 pub fn World.can_protect(self, edit slots: List<Int>) -> Bool {
   thing = @things.get(slots.size) else return true
   var first = thing.earliest
-  if thing.parent is some(parent) {
+  if @awaited(thing) is some(parent) {
     first = max(first, @last_retry(@things[parent], slots[parent]) + 1)
   }
 
@@ -179,26 +193,29 @@ test "without parents, no plan renews more items before they expire" {
   }
 }
 
-// Returns the first slot that a thing could have if there were room everywhere.
-fn World.soonest(self, index: Int) -> Int {
-  thing = @things[index]
-  parent = thing.parent else return thing.earliest
-  max(thing.earliest, @soonest(parent) + 1)
-}
-
-fn World.count_missed(self) -> Int {
-  @schedule().plan(hour(0)).at_risk.count(warning => warning.misses_expiry)
+fn World.count_missed(self, now: Int = 0) -> Int {
+  @schedule().plan(hour(now)).at_risk.count(warning => warning.misses_expiry)
 }
 
 test "a child that no plan could renew in time costs no other item its expiry" {
+  var lost_children = 0
   for seed in 0..2000 {
     world = random_world(seed, 8, 5, has_parents: true)
-    missed = world.count_missed()
-    for parent in 0..world.things.size {
-      lost = Thing { earliest: 0, expires: world.soonest(parent) + 1, retries: seed % 3, parent }
-      expect World { ..world, things: world.things + [lost] }.count_missed() <= missed + 1
+
+    // Such a child only waits if its parent expires first, or could once have gone in time.
+    for now in 0..4 {
+      missed = world.count_missed(now)
+      for parent in 0..world.things.size {
+        expires = world.soonest(parent, now) + 1
+        lost = Thing { earliest: 0, expires, retries: seed % 3, parent }
+        if world.awaited(lost) is none { continue }
+        expect World { ..world, things: world.things + [lost] }.count_missed(now) <= missed + 1
+        lost_children += 1
+      }
     }
   }
+
+  expect lost_children > 8000
 }
 
 // Adds more things than fit from `earliest` to hour 60, and one that has to give up its margin for
@@ -241,7 +258,7 @@ fn check_lateness(world: World) -> Bool {
   for index, thing in world.things {
     var needed_by = thing.expires
     for other, child in world.things {
-      if child.parent == index { needed_by = min(needed_by, slots["{other}"]) }
+      if world.awaited(child) == index { needed_by = min(needed_by, slots["{other}"]) }
     }
 
     expect world.last_retry(thing, slots["{index}"]) < needed_by
@@ -288,7 +305,7 @@ test "whatever else is at risk, a safe item without children has no later place 
       for booking in plan.bookings {
         index = booking.id.to_int() else panic("an id is a thing's index")
         if plan.at_risk.any(warning => warning.id == booking.id) { continue }
-        if world.things.any(thing => thing.parent == index) { continue }
+        if world.things.any(thing => world.awaited(thing) == index) { continue }
         expect world.free_places_after(world.things[index], booking.slot, plan) == 0
       }
     }
@@ -300,7 +317,7 @@ fn World.lost_margins(self, slots: [Int]) -> List<Text> {
   var lost = List<Text>()
   for index, thing in @things {
     if @last_retry(thing, slots[index]) >= thing.expires { lost.push("{index} before its expiry") }
-    parent = thing.parent else continue
+    parent = @awaited(thing) else continue
     if @last_retry(@things[parent], slots[parent]) >= slots[index] {
       lost.push("{parent} before {index}")
     }
@@ -328,7 +345,7 @@ fn check_earlier_places(world: World) {
   for index, thing in world.things {
     for earlier in thing.earliest..slots[index] {
       if slots.count(slot => slot == earlier) == world.capacity_of(earlier) { continue }
-      if thing.parent is some(parent) and slots[parent] >= earlier { continue }
+      if world.awaited(thing) is some(parent) and slots[parent] >= earlier { continue }
       var moved = copy slots
       moved[index] = earlier
       after = world.lost_margins(moved)

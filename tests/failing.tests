@@ -62,7 +62,7 @@ fn break_some(seed: Int, count: Int) -> List<Bool> {
 fn renewable(world: World, is_broken: [Bool]) -> List<Int> {
   var indexes = List<Int>()
   for index, thing in world.things {
-    is_stuck = thing.parent is some(parent) and not indexes.has(parent)
+    is_stuck = world.awaited(thing) is some(parent) and not indexes.has(parent)
     if not is_broken[index] and not is_stuck { indexes.push(index) }
   }
 

@@ -23,10 +23,11 @@ test "a parent goes before others when its child is urgent" {
 test "a child is at risk if its parent can't go early enough" {
   var schedule = hourly(5)
   schedule.register(item("ca", 15, 100))
-  schedule.register(child("lost", "ca", 0, 10))
+  schedule.register(child("free", "ca", 0, 10))
+  schedule.register(child("tightest", "ca", 0, 17))
   schedule.register(child("tight", "ca", 0, 20))
   schedule.register(child("safe", "ca", 0, 21))
-  expect warned(schedule.plan(hour(0))) == "lost:parent! tight:parent"
+  expect warned(schedule.plan(hour(0))) == "tightest:parent tight:parent"
 }
 
 test "a parent can use all its retries without putting its child at risk" {
@@ -82,9 +83,10 @@ test "closed slots are no room for a crowd of children" {
 
 test "a parent doesn't take another's last chance for a child that it can't save" {
   var schedule = hourly(1)
-  schedule.register(item("root", 0, 100))
+  schedule.register(item("root", -9, 100))
   schedule.register(child("ca", "root", 0, 100))
   schedule.register(child("lost", "ca", 0, 2))
+  expect schedule.status("lost") == :waiting_for_parent
   schedule.register(child("far", "ca", 0, 100))
   schedule.register(Item { ..item("other", 0, 1), retries: 0 })
   expect ids(schedule.release(hour(0))) == "other"
@@ -92,11 +94,11 @@ test "a parent doesn't take another's last chance for a child that it can't save
 
 test "a parent that can't go until a child has expired isn't urgent for that child" {
   var schedule = hourly(1)
-  schedule.register(item("ca", 10, 100))
-  schedule.register(child("lost", "ca", 0, 5))
+  schedule.register(item("ca", 10, 10))
+  schedule.register(child("lost", "ca", 0, 11))
   schedule.register(child("far", "ca", 0, 100))
   schedule.register(Item { ..item("other", 10, 11), retries: 0 })
-  expect warned(schedule.plan(hour(0))) == "lost:parent!"
+  expect warned(schedule.plan(hour(0))) == "ca:too_little_time! lost:parent!"
 }
 
 test "a parent takes an earlier free slot if its child needs that and the latest one is full" {

@@ -93,10 +93,13 @@ test "the most extreme times and settings can be planned and released" {
   schedule.register(Item { id: "always", earliest: first, expires: last })
   schedule.register(Item { id: "past", earliest: first, expires: first, parent: "always" })
   schedule.register(Item { id: "future", earliest: last, expires: last, parent: "past" })
+  expect schedule.status("past") == :waiting and schedule.status("future") == :waiting_for_parent
+
   now = each(first, hour(0), last)
   for attempt in schedule.release(now) { schedule.report_failure(attempt) }
   plan = schedule.plan(now)
-  expect plan.bookings.map(booking => booking.id) == ["always", "past", "future"]
+  order = plan.bookings.map(booking => booking.id)
+  expect order.size == 3 and order.filter(id => id != "always") == ["past", "future"]
   expect ["past", "future"].all(id => plan.at_risk.any(warning => warning.id == id))
 }
 

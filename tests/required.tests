@@ -50,7 +50,7 @@ test "a parent's soonest slot is after that of the parent that it waits for" {
 
   in_time = with_ca_under(item("root", 45, 900))
   expect in_time.status("leaf") == :waiting_for_parent
-  expect planned(in_time) == ("root@45 ca@46 leaf@47", "ca:parent leaf:parent")
+  expect planned(in_time) == ("root@45 ca@46 leaf@47", "leaf:parent ca:parent")
 }
 
 test "a child waits for a parent that expires first, even if it then misses its own expiry" {
