@@ -81,6 +81,8 @@ type Renewal {
   number: Size,
   // Whether it required a renewal of its parent when it was registered.
   needs_parent: Bool,
+  // A way past several of the renewals that it waits for, which keeps `register` quick.
+  shortcut: Step? = none,
   stage: Stage = :untried,
   attempts: Size = 0,
 }
@@ -216,10 +218,12 @@ pub fn Schedule.register(edit self, take item: Item) fails Refusal {
   }
 
   id = copy item.id
-  needs_parent = @required_parent(item) is not none
+  needs_parent = @must_wait(item)
+  var renewal = Renewal { item, number: @next_number, needs_parent }
+  renewal.shortcut = @find_shortcut(renewal)
   @renewed.swap_remove(id)
   @last_plan.swap_remove(id)
-  @unfinished[id] = Renewal { item, number: @next_number, needs_parent }
+  @unfinished[id] = renewal
   @next_number += 1
 }
 

@@ -1,6 +1,6 @@
 // Plans and releases large schedules of several shapes, and prints how long each took, with every
-// slot open and with a year of closed nights and weekends. The number of items is the first
-// argument, and is 100,000 by default.
+// slot open and with a year of closed nights and weekends. Then it times registering under a long
+// chain. The number of items is the first argument, and is 100,000 by default.
 
 import renewals { Item, Policy, Schedule }
 
@@ -69,6 +69,32 @@ fn time_schedule(shape: Shape, count: Int, has_office_hours: Bool) {
   )
 }
 
+// Registers a chain, and as many children under its last link. Whether each of those waits depends
+// on the top of the chain, which is renewed halfway through.
+fn time_registering(count: Int) {
+  var schedule = Schedule.new(Policy { slot_length: 1h, capacity: 10, retries: 0 })
+  started = Clock.monotonic()
+  schedule.register(Item { id: "link 0", earliest: hour(count), expires: hour(count + 1) })
+  link = Item { id: "", earliest: hour(0), expires: hour(3 * count) }
+  for n in 1..count {
+    schedule.register(Item { ..link, id: "link {n}", parent: "link {n - 1}" })
+  }
+
+  leaf = Item { ..link, expires: hour(2 * count), parent: "link {count - 1}" }
+  for n in 0..count {
+    if n == count / 2 {
+      for attempt in schedule.release(hour(count)) { schedule.report_success(attempt) }
+    }
+
+    schedule.register(Item { ..leaf, id: "leaf {n}" })
+    if (schedule.status("leaf {n}") == :waiting) != (n < count / 2) {
+      panic("leaf {n} has the wrong status")
+    }
+  }
+
+  Console.print("registering under a chain: {(Clock.monotonic() - started).ms()} ms")
+}
+
 fn main() {
   count = if Env.args() is [argument] {
     argument.to_int() else panic("give a number")
@@ -79,4 +105,6 @@ fn main() {
   for shape in Shape.all {
     for has_office_hours in [false, true] { time_schedule(shape, count, has_office_hours) }
   }
+
+  time_registering(count)
 }

@@ -1,6 +1,7 @@
 // A child doesn't wait for a renewal that can't come in time for it, if its parent lasts as long as
 // it does.
 
+import random
 import renewals { Item, Schedule }
 import ./best { World, random_world }
 import ./helpers { booked, child, close, hour, hourly, ids, item, release_one, warned }
@@ -136,6 +137,39 @@ test "with room and no failures, an item is renewed in time if its parent lasts 
         }
 
         if thing.expires == at + 1 { expect schedule.status("{index}") == :renewed }
+      }
+    }
+  }
+}
+
+// Checks that a child waits if its last slot is just after the parent's soonest, and not before.
+fn check_soonest(edit schedule: Schedule, parent: Str, soonest: Int) {
+  schedule.register(child("free", parent, -1, soonest + 1))
+  schedule.register(child("held", parent, -1, soonest + 2))
+  expect schedule.status("free") == :waiting and schedule.status("held") == :waiting_for_parent
+  schedule.remove(["free", "held"])
+}
+
+test "soonest slots stay exact as a long chain grows at the bottom and is renewed from the top" {
+  for seed in 0..40 {
+    var rng = random.new(seed), schedule = hourly(1), earliest = List<Int>(), top = 0
+    for _ in 0..90 {
+      if top < earliest.size and rng.below(2 + seed % 5) == 0 {
+        schedule.report_success(release_one(edit schedule, 1000 + top))
+        if rng.below(2) == 0 { schedule.register(item("{top}", 8000, 8760)) }
+        top += 1
+        continue
+      }
+
+      bottom = earliest.size
+      earliest.push(bottom + rng.below(60))
+      parent = if top < bottom { "{bottom - 1}" } else { none }
+      schedule.register(Item { ..item("{bottom}", earliest[bottom], 500), parent })
+
+      var soonest = -1
+      for n in top..=bottom {
+        soonest = max(soonest + 1, earliest[n])
+        check_soonest(edit schedule, "{n}", soonest)
       }
     }
   }
