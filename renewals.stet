@@ -6,7 +6,7 @@
 
 pub module
 
-part waiting, planning, releasing, terms, proofs/planning
+part waiting, planning, releasing, terms, proofs/waiting, proofs/planning
 
 import ./core/calendar { Calendar }
 import ./core/planner { Task }
@@ -114,6 +114,7 @@ pub type Schedule {
       child.stage == :untried or not child.needs_parent or parent.number >= child.number
     }
   }
+  claim every _, renewal in @unfinished { @has_right_shortcut(renewal) }
   claim every pub method { @policy == old @policy }
   claim every pub method except [forget_slots_before] {
     @calendar.first_kept == (old @calendar).first_kept
@@ -256,8 +257,22 @@ pub fn Schedule.remove(edit self, ids: [Text]) fails Refusal {
     }
   }
 
+  prove every id, renewal in @unfinished {
+    if not leaving.has(id) and @step_up(renewal) is some(step) { not leaving.has(step.to) }
+  } by {
+    steps_stay(self, leaving, renewal)
+  }
+
   @unfinished.retain((id, _) => not leaving.has(id))
   @renewed.retain(id => not leaving.has(id))
+  prove every id, renewal in @unfinished {
+    (old @unfinished).get(id) == renewal
+      and not leaving.has(id)
+      and @awaited_parent(renewal) == (old self).awaited_parent(renewal)
+  }
+
+  prove every _, renewal in @unfinished { @step_up(renewal) == (old self).step_up(renewal) }
+  prove every _, renewal in @unfinished { (old self).has_right_shortcut(renewal) }
 }
 
 // Returns none if the item isn't registered.

@@ -29,10 +29,23 @@ type Step { to: Text, length: Size, soonest: Int }
 // Returns the first slot that a renewal could have after those that it waits for, going only by
 // their earliest times. This can't be stored, since it changes as they finish.
 fn Schedule.soonest_slot(self, renewal: Renewal) -> Int {
-  claim terminates
+  proved require @unfinished.get(renewal.item.id) == renewal
+  claim result == @soonest(renewal)
 
-  step = @step_up(renewal) else return @calendar.first_slot_from(renewal.item.earliest)
-  max(step.soonest, @soonest_slot(@unfinished[step.to]) + step.length)
+  var soonest = Int.min_value(), id = renewal.item.id, climbed = 0
+  loop {
+    invariant @unfinished.get(id) is some(at)
+      and @soonest(renewal) == max(soonest, @soonest(at) + climbed)
+    decreases @unfinished[id].number
+
+    at = @unfinished[id]
+    proof step_is_sound(self, at)
+    step =
+      @step_up(at) else return max(soonest, @calendar.first_slot_from(at.item.earliest) + climbed)
+    soonest = max(soonest, step.soonest + climbed)
+    climbed += step.length
+    id = step.to
+  }
 }
 
 // Takes the renewal's shortcut if the one that it leads to is still unfinished, since then so are

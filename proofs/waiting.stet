@@ -1,0 +1,50 @@
+// Shows that taking shortcuts finds the same soonest slot as visiting every parent.
+
+part of renewals
+
+spec fn Schedule.has_right_shortcut(self, renewal: Renewal) -> Bool {
+  step = renewal.shortcut else return true
+  if @registered_before(renewal, step.to) is none { return true }
+  parent = @awaited_parent(renewal) else return false
+  first = @step_up(parent) else return false
+  middle = @registered_before(parent, first.to) else return false
+  second = @step_up(middle) else return false
+  own = @calendar.first_slot_from(renewal.item.earliest)
+  step.to == second.to
+    and step.length == 1 + first.length + second.length
+    and step.soonest == max(own, 1 + max(first.soonest, first.length + second.soonest))
+}
+
+proof fn step_is_sound(schedule: Schedule, renewal: Renewal) {
+  require schedule.unfinished.get(renewal.item.id) == renewal
+  decreases renewal.number
+  claim if schedule.step_up(renewal) is some(step) {
+    schedule.registered_before(renewal, step.to) is some(above)
+      and schedule.soonest(renewal) == max(step.soonest, schedule.soonest(above) + step.length)
+  } else {
+    schedule.awaited_parent(renewal) is none
+  }
+
+  parent = schedule.awaited_parent(renewal) else return
+  step_is_sound(schedule, parent)
+  first = schedule.step_up(parent) else return
+  step_is_sound(schedule, schedule.unfinished[first.to])
+}
+
+// If every renewal that stays keeps its parent, then it also keeps the one that its step leads to.
+proof fn steps_stay(schedule: Schedule, leaving: Set<Text>, renewal: Renewal) {
+  require schedule.unfinished.get(renewal.item.id) == renewal and not leaving.has(renewal.item.id)
+  require every id, child in schedule.unfinished {
+    if schedule.awaited_parent(child) is some(parent) {
+      leaving.has(id) or not leaving.has(parent.item.id)
+    }
+  }
+
+  decreases renewal.number
+  claim if schedule.step_up(renewal) is some(step) { not leaving.has(step.to) }
+
+  parent = schedule.awaited_parent(renewal) else return
+  steps_stay(schedule, leaving, parent)
+  first = schedule.step_up(parent) else return
+  steps_stay(schedule, leaving, schedule.unfinished[first.to])
+}
