@@ -63,10 +63,14 @@ This is settled once, when the child is registered. So the child still doesn't w
 - **Retries** go in the first slot with room, and count against its capacity. A crowd leaves `spare_percent` of each slot free for them (10 by default). Set it above the share of attempts that you expect to fail.
 - **An item at risk still gets a slot,** the first with room. Its warning says why (`expired`, `unreported`, `failed`, `too_little_time`, `parent` or `no_capacity`), and `misses_expiry` says whether even that slot is too late.
 
-`plan` and `release` each plan afresh, which takes 0.1 to 0.3 s for 100,000 items (test/scale.stet). With thousands of them at risk it takes longer, up to 2.5 s where they're in large families. So call them a few times in a slot, and not once for each item. A year of closed nights and weekends adds little to that. The cost is a step for each closure that an item's retries cross, so margins that span months, such as 1,000 retries, take up to 0.7 s even with none at risk.
+`plan` and `release` each plan afresh, which takes 0.1 to 0.3 s for 100,000 items (test/scale.stet). With thousands of them at risk it takes longer, up to 2.5 s where they're in large families. So call them a few times in a slot, and not once for each item. A year of closed nights and weekends adds little to that. The cost is a step for each closure that an item's retries cross, so margins that span months, such as 1,000 retries, take up to 0.7 s even with none at risk. `register` takes about a microsecond, even under a chain of 100,000 parents.
 
 ## What's proved
 These hold for any run of calls, with times in any order.
+
+**Waiting**
+- A child waits from its registration exactly if its parent has a renewal that's required, as "When a child waits" defines it. One that isn't waiting never starts to.
+- A child is never left waiting for a renewal whose soonest slot is the child's last slot or later, if that parent expires no sooner than the child does.
 
 **Releases**
 - No slot releases more attempts than its capacity, counting retries.
@@ -90,12 +94,13 @@ These hold for any run of calls, with times in any order.
 
 It's also proved exactly when each call is refused.
 
-**Where the proofs stop.** They're about calls that return. That `plan` and `release` finish without a panic is only tested, up to 100,000 items and with the most extreme times. Nor do the proofs say who gets scarce capacity, or that a renewal goes as late as its deadline allows.
+**Where the proofs stop.** They're about calls that return. That `register`, `plan` and `release` finish without a panic is only tested, up to 100,000 items and with the most extreme times. Nor do the proofs say who gets scarce capacity, or that a renewal goes as late as its deadline allows.
 
 **Only tested:** those two choices, the spare places, an attempt's `number`, which `Refusal` is given, and whether a warning says `parent` or `no_capacity` when both are true. The tests use a model whose runs close and forget slots. For small cases they also search every plan, with and without closed slots and spare places, and they check crowds at the default 10%. They find that:
 - Without parents, nothing is at risk if any plan protects everything, and no plan renews more items before they expire.
 - A shortage doesn't put items at risk that are over before it. With parents there are rare exceptions.
-- A child that no amount of capacity could save costs no other item its expiry.
+- With room for all and no failures, an item is renewed in time if it has a slot in time and its parent expires no sooner.
+- A waiting child that no amount of capacity could save costs no other item its expiry.
 - Items that keep failing take turns with the others, so all that aren't waiting for them are renewed in the end.
 - In a new plan with nothing at risk, no renewal could move to a later slot and stay safe, except by taking a spare place. Without parents, it only takes one if it has no other room in time.
 - In other plans, the same goes for a safe first attempt with no children, unless the schedule is nearly full and many items are at risk or being retried. NOTES.md has an example.

@@ -1,6 +1,6 @@
 // The rules that span many calls. This file is only here for its proofs.
 
-import ./renewals { Attempt, Item, Schedule }
+import ./renewals { Attempt, Item, Policy, Schedule }
 
 // Everything that can change a schedule.
 pub type Call =
@@ -45,6 +45,23 @@ pub fn is_child_released_early(edit schedule: Schedule, child: Item, calls: [Cal
   }
 
   false
+}
+
+// Makes any calls at all on a new schedule, and returns it.
+pub fn after_any_calls(policy: Policy, calls: [Call]) -> Schedule {
+  claim result.has_no_needless_wait()
+
+  var schedule = Schedule.new(policy)
+  for call in calls {
+    invariant schedule.has_no_needless_wait()
+
+    spec before = schedule
+    _ = make(edit schedule, call)
+    prove schedule.follows(before)
+    proof renewals.waits_stay_required(before, schedule)
+  }
+
+  schedule
 }
 
 // Makes any calls at all, up to one that changes this slot's capacity, and returns how many

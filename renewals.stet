@@ -122,7 +122,7 @@ pub type Schedule {
   claim every pub method {
     every id: Text {
       if @unfinished.has(id) and (old @unfinished).has(id) {
-        @unfinished[id].item == (old @unfinished)[id].item
+        @unfinished[id].is_same_as((old @unfinished)[id])
       }
     }
   }

@@ -1,5 +1,5 @@
 // The terms that the claims are written in. They say what README.md and NOTES.md mean, and
-// shouldn't call the code that makes a plan or decides who waits.
+// shouldn't call the code that makes a plan or finds a soonest slot.
 
 part of renewals
 
@@ -20,6 +20,18 @@ spec fn Schedule.soonest(self, renewal: Renewal) -> Int {
 
   own = @calendar.first_slot_from(renewal.item.earliest)
   if @awaited_parent(renewal) is some(parent) { max(own, @soonest(parent) + 1) } else { own }
+}
+
+// No child is waiting for a renewal that wouldn't be required if the child were registered now.
+internal spec fn Schedule.has_no_needless_wait(self) -> Bool {
+  every _, child in @unfinished {
+    if @awaited_parent(child) is some(parent) { @is_required(parent, child.item) }
+  }
+}
+
+// The two come from one registration, whatever attempts have been made since.
+spec fn Renewal.is_same_as(self, other: Renewal) -> Bool {
+  @item == other.item and @number == other.number and @needs_parent == other.needs_parent
 }
 
 // Counts the bookings in a slot, apart from running attempts, which it has already released.

@@ -107,6 +107,8 @@ spec fn has_released(before: Schedule, after: Schedule, attempts: [Attempt], now
     })
     and (every id: Text {
       after.unfinished.get(id)?.item == before.unfinished.get(id)?.item
+        and after.unfinished.get(id)?.number == before.unfinished.get(id)?.number
+        and after.unfinished.get(id)?.needs_parent == before.unfinished.get(id)?.needs_parent
     })
     and every slot: Int {
       after.calendar.capacity(slot) == before.calendar.capacity(slot)

@@ -1,4 +1,5 @@
-// Shows that taking shortcuts finds the same soonest slot as visiting every parent.
+// Shows that taking shortcuts finds the same soonest slot as visiting every parent, and that a
+// wait that was required stays so.
 
 part of renewals
 
@@ -47,4 +48,38 @@ proof fn steps_stay(schedule: Schedule, leaving: Set<Text>, renewal: Renewal) {
   steps_stay(schedule, leaving, parent)
   first = schedule.step_up(parent) else return
   steps_stay(schedule, leaving, schedule.unfinished[first.to])
+}
+
+// Each renewal of `after` is one of `before`, or is newer than them all and has no needless wait.
+internal spec fn Schedule.follows(self, before: Schedule) -> Bool {
+  @policy == before.policy and every id, renewal in @unfinished {
+    if before.unfinished.get(id) is some(earlier) {
+      renewal.is_same_as(earlier)
+    } else {
+      renewal.number == before.next_number
+        and (@awaited_parent(renewal) is none or before.requires_parent(renewal.item))
+    }
+  }
+}
+
+proof fn soonest_never_grows(before: Schedule, after: Schedule, id: Text) {
+  require after.follows(before) and before.unfinished.has(id) and after.unfinished.has(id)
+  decreases after.unfinished[id].number
+  claim after.soonest(after.unfinished[id]) <= before.soonest(before.unfinished[id])
+
+  parent = after.awaited_parent(after.unfinished[id]) else return
+  soonest_never_grows(before, after, parent.item.id)
+}
+
+internal proof fn waits_stay_required(before: Schedule, after: Schedule) {
+  require after.follows(before) and before.has_no_needless_wait()
+  claim after.has_no_needless_wait()
+
+  prove every id, renewal in after.unfinished {
+    if before.unfinished.get(id) is some(earlier) {
+      after.soonest(renewal) <= before.soonest(earlier)
+    }
+  } by {
+    soonest_never_grows(before, after, id)
+  }
 }
