@@ -257,6 +257,7 @@ pub fn Schedule.remove(edit self, ids: [Text]) fails Refusal {
     }
   }
 
+  // These steps show that the renewals that stay still have the right shortcuts.
   prove every id, renewal in @unfinished {
     if not leaving.has(id) and @step_up(renewal) is some(step) { not leaving.has(step.to) }
   } by {

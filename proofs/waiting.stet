@@ -3,6 +3,7 @@
 
 part of renewals
 
+// A shortcut that can still be taken joins the step to the parent with the next two.
 spec fn Schedule.has_right_shortcut(self, renewal: Renewal) -> Bool {
   step = renewal.shortcut else return true
   if @registered_before(renewal, step.to) is none { return true }
@@ -50,7 +51,7 @@ proof fn steps_stay(schedule: Schedule, leaving: Set<Text>, renewal: Renewal) {
   steps_stay(schedule, leaving, schedule.unfinished[first.to])
 }
 
-// Each renewal of `after` is one of `before`, or is newer than them all and has no needless wait.
+// Each renewal is one that `before` had, or is newer than them all and has no needless wait.
 internal spec fn Schedule.follows(self, before: Schedule) -> Bool {
   @policy == before.policy and every id, renewal in @unfinished {
     if before.unfinished.get(id) is some(earlier) {
