@@ -4,7 +4,7 @@
 None.
 
 ## Rules that must always hold
-1. No slot is given more renewals than its capacity, counting retries.
+1. No slot is given more renewals than its capacity, counting retries. If a new policy lowers its capacity below what it has already released, it's given no more.
 2. Every item either has a slot that leaves an open slot for each of its retries before it expires, or appears in the at-risk list.
 3. A child is never released while its parent's required renewal is unfinished.
 4. Nothing is released before its earliest useful time.
@@ -12,6 +12,10 @@ None.
 6. No renewal is dropped until it succeeds or I remove it.
 7. Renewals go as late as is safe, except that a safe one may be booked early in a nearly full schedule where many items are at risk or being retried. No margin is lost by that.
 8. A child never waits for a renewal that can't come in time for it, if that parent expires no sooner than the child does.
+9. Saving and restoring, between any two calls and with the same policy, changes no later answer.
+10. Under any new policy, restoring never repeats a running attempt, frees a waiting child, or gives a slot back a place that it has used.
+11. A damaged text is refused whole, and never restored in part. Whatever text it's given, restoring never crashes, and never gives a schedule that breaks one of these rules.
+12. A text that one version of the package saves opens in every later version.
 
 ## Other rules
 - A child can only wait for the renewal that its parent had unfinished when the child was registered, and README.md says when that one is required. So a parent's next renewal doesn't hold up children that waited for its last one.
@@ -30,3 +34,6 @@ None.
 - An item can't be removed while an attempt at it is running, or without the children that wait for it.
 - A slot's capacity can't be set below what it has released, and a forgotten slot stays closed.
 - Equally urgent items take turns, and so do all those that can no longer be renewed in time. One that has never been tried gets the earlier slot, and otherwise the one that was tried longer ago. After that it's the earlier expiry, and then the one that was registered first.
+- A text is checked for damage first, then for its version, and then for its slot length. So one whose version number was changed is "damaged", and "unknown version" means that another version of the package really wrote it.
+- A text with a right checksum is still "damaged" if it holds what the rules forbid, such as a child that's running while it waits, or a slot, time or count that no calls could reach.
+- A slot that has released more than a new policy's capacity keeps its whole count. So it can't be given its own capacity below that count, and a later policy with a higher capacity only gives it the difference.
