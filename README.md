@@ -40,6 +40,7 @@ demo/main.stet plays through the last day of 2,000 certificates, with failures a
 | `release(now)` | Returns the attempts to make now. |
 | `report_success(attempt)`, `report_failure(attempt)` | Ends an attempt. A late or repeated report is refused. |
 | `status(id)` | Says whether an item is waiting, waiting for its parent, running or renewed. |
+| `running()` | Lists the attempts that haven't been reported, each with the start of the slot that released it. The earliest slot is first, and within a slot the one that was registered first. |
 | `remove(ids)` | Forgets items, including renewed ones, whose ids are kept until then. |
 | `set_capacity(time, n)` | Gives one slot its own capacity, from the next `plan` or `release`. A capacity of 0 closes it. |
 | `forget_slots_before(time)` | Frees the counts of past slots, for a program that runs for long with short slots. |

@@ -11,6 +11,9 @@ pub data Attempt {
   number: Int,
 }
 
+// An attempt that hasn't been reported, and the start of the slot that released it.
+pub data Running { attempt: Attempt, slot_starts: Moment }
+
 // Returns the attempts to make now, and counts them against the capacity of the current slot. Call
 // it at least once in each slot, near the start. Calling it again never repeats an attempt.
 pub fn Schedule.release(edit self, now: Moment) -> List<Attempt> {
@@ -133,6 +136,18 @@ spec fn is_next_attempt(before: Renewal, after: Renewal, slot: Int, gap: Int) ->
 
 spec fn is_untouched(before: Schedule, after: Schedule, id: Text) -> Bool {
   after.status(id) == before.status(id) and after.unfinished.get(id) == before.unfinished.get(id)
+}
+
+// Returns the attempts that haven't been reported, from the earliest slot to the latest. Those from
+// one slot are in the order of their registration.
+pub fn Schedule.running(self) -> List<Running> {
+  var found = List<(Int, Attempt)>()
+  for _, renewal in @unfinished {
+    if renewal.stage is :running(slot) { found.push((slot, renewal.latest_attempt())) }
+  }
+
+  found.sort_by(((slot, attempt)) => (slot, attempt.renewal))
+  found.map(((slot, attempt)) => Running { attempt, slot_starts: @calendar.start(slot) })
 }
 
 // Finishes a renewal, which frees the children that were waiting for it.

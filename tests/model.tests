@@ -2,7 +2,7 @@
 // kept from the caller's side. Many attempts may be out at once, and they end in any order.
 
 import random
-import renewals { Attempt, Booking, Item, Plan, Policy, Schedule, Status }
+import renewals { Attempt, Booking, Item, Plan, Policy, Running, Schedule, Status }
 
 // Times are in minutes, and most of them fall inside a slot.
 const slot_minutes = 10
@@ -67,6 +67,16 @@ fn Model.status(self, id: Str) -> Status? {
     :out(attempt, _) => :running(attempt)
     :waiting => if @is_held(record) { :waiting_for_parent } else { :waiting }
   }
+}
+
+// The records are in the order of their registration, which a stable sort keeps within a slot.
+fn Model.running(self) -> List<Running> {
+  running = @records.filter_map(record => {
+    :out(attempt, slot) = record.outcome else return none
+    Running { attempt, slot_starts: minute(slot * slot_minutes) }
+  })
+
+  running.sorted_by(each => each.slot_starts)
 }
 
 fn Model.register(edit self, edit schedule: Schedule, item: Item) {
@@ -307,6 +317,7 @@ fn run(seed: Int, closes_runs: Bool, forgets: Bool = false) -> Int {
     }
 
     expect every n in 0..10 { schedule.status("{n}") == model.status("{n}") }
+    expect schedule.running() == model.running()
     model.check(schedule.plan(minute(model.now)))
   }
 

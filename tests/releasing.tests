@@ -1,4 +1,4 @@
-import renewals { Attempt, Policy, Schedule }
+import renewals { Attempt, Policy, Running, Schedule }
 import ./helpers { booked, child, hour, hourly, ids, item, release_one, warned }
 
 test "a renewal is released once, when its slot comes" {
@@ -118,4 +118,20 @@ test "once an expired item is renewed, those that made way for it go as late as 
   schedule.report_success(release_one(edit schedule, 0))
   expect schedule.status("old") == :renewed and schedule.release(hour(1)).is_empty()
   expect booked(schedule.plan(hour(1))) == "a@2 b@3"
+}
+
+test "running attempts are listed by their slots, even if the clock was set back" {
+  var schedule = hourly(5)
+  for id in ["done", "a", "b", "c"] { schedule.register(item(id, 6, 9)) }
+  expect schedule.running().is_empty()
+  [done, a, b, c] = schedule.release(hour(6) + 20m) else panic("all four are due")
+  schedule.report_success(done)
+  schedule.report_failure(b)
+  schedule.register(item("sooner", 0, 8))
+  sooner = release_one(edit schedule, 5)
+  expect schedule.running() == [
+    Running { attempt: sooner, slot_starts: hour(5) },
+    Running { attempt: a, slot_starts: hour(6) },
+    Running { attempt: c, slot_starts: hour(6) },
+  ]
 }
