@@ -2,7 +2,7 @@
 
 part proofs/calendar
 
-import ./slot_set { SlotSet }
+import ./slot_set { Run, SlotSet }
 
 pub type SlotLength = Duration where it > 0s
 
@@ -12,7 +12,10 @@ pub type Capacity = Int where it >= 1
 // The fewest slots from one attempt to the next.
 pub type Gap = Int where it >= 1
 
-type Usage { capacity: Int, released: Int } where 0 <= released <= capacity
+// A slot with no capacity of its own has the usual one, which may since have been lowered below
+// what the slot has released.
+pub data Usage { own_capacity: Size? = none, released: Int }
+  where 0 <= released <= (own_capacity else released)
 
 // Slot 0 starts at the Unix epoch. Past slots keep their counts, so a clock that's set back can't
 // spend a slot's capacity twice.
@@ -35,6 +38,61 @@ pub fn Calendar.new(slot_length: SlotLength, capacity: Capacity) -> Calendar {
 
   Calendar { slot_length, usual_capacity: capacity, usage: Map(), closed: SlotSet.new() }
 }
+
+// A calendar, apart from what its policy says. This is part of the format of a saved schedule.
+pub data SavedCalendar {
+  // This is none if no slot has been forgotten.
+  first_kept: Int?,
+  // Where a closure began, if it lasted up to `first_kept` and its slots are forgotten. Deadlines
+  // that have passed are counted back across it, and they decide which parent is more urgent.
+  closed_since: Int?,
+  usage: Map<Int, Usage>,
+}
+
+pub fn Calendar.save(self) -> SavedCalendar {
+  SavedCalendar {
+    first_kept: if @first_kept == Int.min_value() { none } else { @first_kept },
+    closed_since: if @closed.runs.first() is some(run) and run.first < @first_kept {
+      run.first
+    } else {
+      none
+    },
+    usage: @usage,
+  }
+}
+
+// Returns none if no calendar could have saved this.
+pub fn Calendar.restore(
+  saved: SavedCalendar,
+  slot_length: SlotLength,
+  capacity: Capacity,
+) -> Calendar? {
+  blank = Calendar.new(slot_length, capacity)
+  if saved.first_kept is some(slot) and not blank.has_slot(slot) { return none }
+  first_kept = saved.first_kept else Int.min_value()
+  if saved.usage.any((slot, _) => slot < first_kept or not blank.has_slot(slot)) { return none }
+
+  var closed = SlotSet.new()
+  if saved.closed_since is some(first) {
+    if first >= first_kept or not blank.has_slot(first) { return none }
+    closed = SlotSet.of(Run { first, last: first_kept - 1 })
+  }
+
+  // In any other order, adding a slot would shift all the runs after it.
+  for slot in saved.usage.keys().sorted() {
+    if saved.usage[slot].own_capacity == 0 { closed.add(slot) }
+  }
+
+  Calendar { slot_length, usual_capacity: capacity, first_kept, usage: saved.usage, closed }
+}
+
+// Whether any Moment is in this slot.
+pub fn Calendar.has_slot(self, slot: Int) -> Bool {
+  @slot_at(first_moment) <= slot <= @slot_at(last_moment)
+}
+
+const first_moment = Moment.epoch() - 1us * Int.max_value()
+const last_moment = Moment.epoch() + 1us * Int.max_value()
 
 pub fn Calendar.slot_at(self, time: Moment) -> Int {
   claim @start_micros(result) <= time.micros() < @start_micros(result + 1)
@@ -68,8 +126,10 @@ pub fn Calendar.start(self, slot: Int) -> Moment {
 pub spec fn Calendar.start_micros(self, slot: Int) -> Int { slot * @slot_length.micros() }
 
 pub fn Calendar.capacity(self, slot: Int) -> Int {
-  if slot < @first_kept { 0 } else { @usage.get(slot)?.capacity else @usual_capacity }
+  if slot < @first_kept { 0 } else { @own_capacity(slot) else @usual_capacity }
 }
+
+pub fn Calendar.own_capacity(self, slot: Int) -> Size? { @usage.get(slot)?.own_capacity }
 
 pub fn Calendar.released(self, slot: Int) -> Int {
   if slot < @first_kept { 0 } else { @usage.get(slot)?.released else 0 }
@@ -79,7 +139,7 @@ pub fn Calendar.released(self, slot: Int) -> Int {
 pub fn Calendar.room(self, slot: Int) -> Int {
   claim result >= 0
 
-  @capacity(slot) - @released(slot)
+  max(@capacity(slot) - @released(slot), 0)
 }
 
 pub spec fn Calendar.is_closed(self, slot: Int) -> Bool {
@@ -190,7 +250,7 @@ pub fn Calendar.set_capacity(edit self, slot: Int, capacity: Size) {
       and @capacity(other) == if other == slot { capacity } else { (old self).capacity(other) }
   }
 
-  @usage[slot] = Usage { capacity, released: @released(slot) }
+  @usage[slot] = Usage { own_capacity: capacity, released: @released(slot) }
   if capacity == 0 { @closed.add(slot) } else { @closed.remove(slot) }
 }
 
@@ -201,7 +261,7 @@ pub fn Calendar.count_release(edit self, slot: Int) {
       and @released(other) == (old self).released(other) + Int(other == slot)
   }
 
-  @usage[slot] = Usage { capacity: @capacity(slot), released: @released(slot) + 1 }
+  @usage[slot] = Usage { own_capacity: @own_capacity(slot), released: @released(slot) + 1 }
 }
 
 pub fn Calendar.forget_before(edit self, slot: Int) {

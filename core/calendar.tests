@@ -30,6 +30,57 @@ test "a forgotten slot takes no memory, and has no room" {
   expect hours.usage.size == 1 and hours.room(8) == 0 and hours.room(9) == 2
 }
 
+fn Calendar.restored(self, capacity: Capacity) -> Calendar {
+  Calendar.restore(@save(), @slot_length, capacity) else panic("a saved calendar restores")
+}
+
+test "a new usual capacity applies to each slot that has none of its own" {
+  var hours = Calendar.new(1h, 3)
+  hours.set_capacity(2, 3)
+  for slot in [0, 1, 1, 2, 2] { hours.count_release(slot) }
+  hours.forget_before(1)
+
+  lowered = hours.restored(1)
+  expect [0, 1, 2, 3].map(slot => lowered.room(slot)) == [0, 0, 1, 1]
+  expect lowered.released(1) == 2 and lowered.last_retry(0, retries: 1, gap: 1) == 1
+  raised = lowered.restored(5)
+  expect [0, 1, 2, 3].map(slot => raised.room(slot)) == [0, 3, 1, 5]
+}
+
+type Near = Int where 0 <= it <= 6
+type Edit = close(Near) | open(Near) | forget(Near) | release(Near)
+
+test "a calendar is restored exactly, even a closure that's partly forgotten" (edits: [Edit]) {
+  var hours = Calendar.new(1h, 2)
+  for slot in 0..4 { hours.set_capacity(slot, 0) }
+  for change in edits {
+    match change {
+      :close(slot) => if hours.room(slot) == 2 { hours.set_capacity(slot, 0) }
+      :open(slot) => if slot >= hours.first_kept { hours.set_capacity(slot, 2) }
+      :forget(slot) => hours.forget_before(slot)
+      :release(slot) => if hours.room(slot) > 0 { hours.count_release(slot) }
+    }
+
+    expect hours.restored(2) == hours
+  }
+}
+
+test "a calendar isn't restored with a slot that it couldn't have" {
+  closed = Usage { own_capacity: 0, released: 0 }
+  good = SavedCalendar { first_kept: 5, closed_since: 2, usage: Map.of_pairs([(5, closed)]) }
+  expect Calendar.restore(good, 1h, 1) is not none
+
+  bad = each(
+    SavedCalendar { ..good, first_kept: 6 },
+    SavedCalendar { ..good, first_kept: none },
+    SavedCalendar { ..good, first_kept: Int.max_value(), usage: Map() },
+    SavedCalendar { ..good, closed_since: 5 },
+    SavedCalendar { ..good, closed_since: Int.min_value() },
+    SavedCalendar { ..good, usage: Map.of_pairs([(Int.max_value(), closed)]) },
+  )
+  expect Calendar.restore(bad, 1h, 1) is none
+}
+
 fn Calendar.walk_retries(self, slot: Int, retries: Int, gap: Int) -> Int {
   var at = slot
   for _ in 0..retries {

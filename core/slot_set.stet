@@ -18,6 +18,12 @@ pub fn SlotSet.new() -> SlotSet {
   SlotSet { runs: [] }
 }
 
+pub fn SlotSet.of(run: Run) -> SlotSet {
+  claim every slot: Int { result.has(slot) == (run.first <= slot <= run.last) }
+
+  SlotSet { runs: [run] }
+}
+
 // Returns the index of the run that has this slot, or else of the first run after it.
 pub fn SlotSet.index_from(self, slot: Int) -> Int {
   claim 0 <= result <= @runs.size
