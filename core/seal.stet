@@ -1,0 +1,18 @@
+// Puts a text's size and checksum in front of it, so that damage is noticed. The size shows
+// anything that's been cut or added. A CRC-32 shows any change within four bytes in a row, and so
+// any change of one character that keeps the size.
+//
+// Every version of the saved format is sealed this way, so that one that's newer can be told from
+// one that's damaged.
+
+import crc
+
+pub fn seal(content: Str) -> Text { "{content.size} {crc.crc32(0, content)} {content}" }
+
+// Returns what was sealed, or none if the text isn't exactly what `seal` returns for that.
+pub fn unseal(text: Str) -> Str? {
+  (size, after_size) = text.cut(' ')
+  (checksum, after_checksum) = (try after_size).cut(' ')
+  content = try after_checksum
+  if size == "{content.size}" and checksum == "{crc.crc32(0, content)}" { content } else { none }
+}
