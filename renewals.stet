@@ -6,10 +6,12 @@
 
 pub module
 
-part waiting, planning, releasing, terms, proofs/waiting, proofs/planning
+part waiting, planning, releasing, saving, restoring, terms, proofs/waiting, proofs/planning
 
-import ./core/calendar { Calendar }
+import json { Json }
+import ./core/calendar { Calendar, SavedCalendar }
 import ./core/planner { Task }
+import ./core/seal
 
 pub type SlotLength = calendar.SlotLength
 pub type Capacity = calendar.Capacity
@@ -89,7 +91,7 @@ type Renewal {
 
 fn Renewal.failures(self) -> Int { @attempts - Int(@stage is :running(_)) }
 
-// A case's number is the slot that released the latest attempt.
+// A case's number is the slot that released the latest attempt. This is part of the saved format.
 type Stage = untried | running(Int) | failed(Int)
 
 pub type Schedule {
@@ -218,14 +220,18 @@ pub fn Schedule.register(edit self, take item: Item) fails Refusal {
     if @status(parent) is none { fail :unknown_item(parent) }
   }
 
-  id = copy item.id
   needs_parent = @must_wait(item)
-  var renewal = Renewal { item, number: @next_number, needs_parent }
+  @add(Renewal { item, number: @next_number, needs_parent })
+}
+
+// Adds a renewal that's newer than all the others.
+fn Schedule.add(edit self, take renewal: Renewal) {
+  id = copy renewal.item.id
   renewal.shortcut = @find_shortcut(renewal)
   @renewed.swap_remove(id)
   @last_plan.swap_remove(id)
+  @next_number = renewal.number + 1
   @unfinished[id] = renewal
-  @next_number += 1
 }
 
 // Forgets items, whether or not they're renewed. A parent can only go together with the children
