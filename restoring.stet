@@ -1,4 +1,5 @@
-// Builds a schedule from what was saved.
+// Builds a schedule from what was saved. A right checksum doesn't show that `save` wrote a text, so
+// what it holds is checked against the rules too.
 
 part of renewals
 
@@ -25,19 +26,77 @@ pub fn Schedule.restore(text: Str) -> Schedule fails RestoreRefusal {
   saved.to_schedule(policy) else fail :damaged
 }
 
+// No calls get near these. They leave room for the sums that later calls work out.
+const max_count = 1 << 55
+const max_planned_slot = 1 << 60
+
 // Adds the renewals in the order of their registration, so that each finds its parents in place.
+// Returns none if no calls could have led to what was saved.
 fn Saved.to_schedule(self, policy: Policy) -> Schedule? {
+  if @next_number > max_count { return none }
   calendar = try Calendar.restore(@calendar, policy.slot_length, policy.capacity)
   var schedule = Schedule { policy, calendar, renewed: @renewed }
+
+  // The renewals that have waited for one that's finished, directly or through their parents.
+  var freed = Set<Text>()
   ids = @unfinished.keys()
   var in_order = copy ids
   in_order.sort_by_int(id => @unfinished[id].number)
   for id in in_order {
-    schedule.add(try @unfinished[id].to_renewal(id))
-    if @unfinished[id].planned is some(slot) { schedule.last_plan[id] = slot }
+    renewal = try @unfinished[id].to_renewal(id)
+    if renewal.number >= @next_number or not schedule.could_add(renewal, freed) { return none }
+    if schedule.is_freed(renewal, freed) { freed.add(id) }
+    schedule.add(renewal)
+    if @unfinished[id].planned is some(slot) {
+      if slot > max_planned_slot { return none }
+      schedule.last_plan[id] = slot
+    }
   }
 
   schedule.next_number = @next_number
   schedule.unfinished = Map.of(ids, id => (id, schedule.unfinished[id]))
-  schedule
+  if schedule.has_counted_attempts() { schedule } else { none }
+}
+
+// Whether this renewal could have been registered after all those that are here.
+fn Schedule.could_add(self, renewal: Renewal, freed: Set<Text>) -> Bool {
+  renewal.number >= @next_number
+    and @status(renewal.item.id) is none
+    and renewal.item.earliest <= renewal.item.expires
+    and renewal.item.parent != renewal.item.id
+    and @has_possible_stage(renewal)
+    and @has_possible_wait(renewal, freed)
+}
+
+fn Schedule.has_possible_stage(self, renewal: Renewal) -> Bool {
+  match renewal.stage {
+    :untried => renewal.attempts == 0
+    :running(slot) | :failed(slot) => 1 <= renewal.attempts <= max_count
+      and @calendar.has_slot(slot)
+      and slot >= @calendar.first_slot_from(renewal.item.earliest)
+  }
+}
+
+// A wait that was required stays so. One that wasn't can only look required later if the parent's
+// soonest slot has come forward, because a renewal above it has finished.
+fn Schedule.has_possible_wait(self, child: Renewal, freed: Set<Text>) -> Bool {
+  id = child.item.parent else return not child.needs_parent
+  parent = @unfinished.get(id) else return true
+  if child.needs_parent { return child.stage == :untried and @must_wait(child.item) }
+  if freed.has(id) { parent.item.expires >= child.item.expires } else { not @must_wait(child.item) }
+}
+
+fn Schedule.is_freed(self, renewal: Renewal, freed: Set<Text>) -> Bool {
+  parent = @awaited_parent(renewal) else return renewal.needs_parent
+  freed.has(parent.item.id)
+}
+
+// Whether each renewal's latest attempt is counted in its slot, unless that has been forgotten.
+fn Schedule.has_counted_attempts(self) -> Bool {
+  var counts = Map<Int, Int>()
+  for _, renewal in @unfinished {
+    if renewal.stage is :running(slot) | :failed(slot) { counts.increment(slot) }
+  }
+
+  counts.all((slot, count) => slot < @calendar.first_kept or count <= @calendar.released(slot))
 }

@@ -73,6 +73,20 @@ test "after a restart, each child waits for the same renewal of its parent, or f
   expect schedule.remove(["ca"]) fails :has_waiting_child("ca")
 }
 
+test "a child that didn't have to wait still doesn't, though its parent could now go in time" {
+  var schedule = Schedule.new(usual)
+  schedule.register(item("root", 100, 104))
+  schedule.register(child("middle", "root", 0, 300))
+  schedule.register(child("ca", "middle", 0, 200))
+  schedule.register(child("leaf", "ca", 0, 48))
+  [root, leaf] = schedule.release(hour(101)) else panic("both are due")
+  schedule.report_success(root)
+  schedule.report_failure(leaf)
+  restart(edit schedule)
+  schedule.register(child("twin", "ca", 0, 48))
+  expect schedule.status("leaf") == :waiting and schedule.status("twin") == :waiting_for_parent
+}
+
 test "the running list is the same after a restart" {
   var schedule = Schedule.new(usual)
   for (id, expires) in [("x", 49), ("y", 48), ("z", 48), ("w", 49)] {
