@@ -8,22 +8,30 @@ pub type RestoreRefusal =
   | damaged
   // Another version of this package wrote the text, in this version of the format.
   | unknown_version(Int)
+  // The new policy's slots aren't this long, as the saved one's were.
+  | different_slot_length(Duration)
 
 RestoreRefusal is Shown {
   fn text(self) -> Text {
     match self {
       :damaged => "the saved schedule is damaged"
       :unknown_version(version) => "the schedule was saved in an unknown format, version {version}"
+      :different_slot_length(length) => "the schedule was saved with slots of {length}"
     }
   }
 }
 
 // Returns the schedule that `save` returned this text for. Its running attempts are still running,
-// and `running` lists them.
-pub fn Schedule.restore(text: Str) -> Schedule fails RestoreRefusal {
+// and `running` lists them. A new policy replaces the saved one, and needs the same slot length.
+pub fn Schedule.restore(text: Str, policy: Policy? = none) -> Schedule fails RestoreRefusal {
   saved = Saved.read(text)
-  policy = saved.policy() else fail :damaged
-  saved.to_schedule(policy) else fail :damaged
+  saved_policy = saved.policy() else fail :damaged
+  chosen = policy else saved_policy
+  if chosen.slot_length != saved_policy.slot_length {
+    fail :different_slot_length(saved_policy.slot_length)
+  }
+
+  saved.to_schedule(chosen) else fail :damaged
 }
 
 // No calls get near these. They leave room for the sums that later calls work out.

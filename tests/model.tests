@@ -16,7 +16,7 @@ type Record {
   item: Item,
   awaits: Int?,
   outcome: Outcome = :waiting,
-  not_before_slot: Int? = none,
+  last_tried: Int? = none,
   failures: Int = 0,
 }
 
@@ -39,6 +39,8 @@ fn Model.capacity(self, slot: Int) -> Int {
 }
 
 fn Model.retries(self, record: Record) -> Int { record.item.retries else @policy.retries }
+
+fn Model.after_gap(self, record: Record) -> Int? { (try record.last_tried) + @policy.retry_gap }
 
 // Returns the slot of the last attempt, if the one in `slot` and all but the last retry fail.
 fn Model.last_attempt(self, slot: Int, retries: Int) -> Int {
@@ -150,7 +152,7 @@ fn Model.release(edit self, edit schedule: Schedule) {
     record = @records[index]
     expect record.outcome == :waiting and not @is_held(record) and not @attempts.has(attempt)
     expect attempt.number == record.failures + 1
-    expect record.item.earliest <= minute(@now) and slot >= (record.not_before_slot else slot)
+    expect record.item.earliest <= minute(@now) and slot >= (@after_gap(record) else slot)
     @records[index].outcome = :out(attempt, slot)
     @attempts.push(attempt)
     @released.increment(slot)
@@ -171,7 +173,7 @@ fn Model.report(edit self, edit schedule: Schedule, attempt: Attempt, has_succee
 
   expect is_allowed
   edit record = @records[@latest[attempt.id]]
-  if record.outcome is :out(_, slot) { record.not_before_slot = slot + @policy.retry_gap }
+  if record.outcome is :out(_, slot) { record.last_tried = slot }
   record.failures += Int(not has_succeeded)
   record.outcome = if has_succeeded { :done } else { :waiting }
 }
@@ -256,7 +258,7 @@ fn Model.load(self, slot: Int, plan: Plan) -> Int {
 // has passed.
 fn Model.first_slot(self, record: Record) -> Int {
   if record.outcome is :out(_, released_in) { return released_in }
-  var slot = max(max(@slot(), @first_kept), record.not_before_slot else @slot())
+  var slot = max(max(@slot(), @first_kept), @after_gap(record) else @slot())
   while minute(slot * slot_minutes) < record.item.earliest { slot += 1 }
   slot
 }
@@ -274,17 +276,20 @@ fn Model.lacks_time(self, record: Record) -> Bool {
   minute((slot + @retries(record) * @policy.retry_gap + 1) * slot_minutes) > record.item.expires
 }
 
-// Returns how many attempts were released.
-fn run(seed: Int, closes_runs: Bool, forgets: Bool = false) -> Int {
-  var rng = random.new(seed)
-  policy = Policy {
+fn draw_policy(edit rng: random.Rng) -> Policy {
+  Policy {
     slot_length: 1m * slot_minutes,
     capacity: 1 + rng.below(3),
     retries: rng.below(3),
     retry_gap: 1 + rng.below(2),
     spare_percent: rng.below(100),
   }
+}
 
+// Returns how many attempts were released.
+fn run(seed: Int, closes_runs: Bool, forgets: Bool = false, redeploys: Bool = false) -> Int {
+  var rng = random.new(seed)
+  policy = draw_policy(edit rng)
   var schedule = Schedule.new(policy), model = Model { policy, now: -100 }
   for _ in 0..120 {
     id = "{rng.below(10)}"
@@ -316,6 +321,12 @@ fn run(seed: Int, closes_runs: Bool, forgets: Bool = false) -> Int {
       else => model.forget_slots_before(edit schedule, model.now - 20 + rng.below(50))
     }
 
+    // The model has each slot's count and own capacity apart, so only its policy has to change.
+    if redeploys and rng.below(3) == 0 {
+      model.policy = draw_policy(edit rng)
+      schedule = Schedule.restore(schedule.save(), model.policy)
+    }
+
     expect every n in 0..10 { schedule.status("{n}") == model.status("{n}") }
     expect schedule.running() == model.running()
     model.check(schedule.plan(minute(model.now)))
@@ -342,4 +353,13 @@ test "the rules hold in runs that forget slots" {
   }
 
   expect released > 1000
+}
+
+test "the rules hold in runs that restart with new policies" {
+  var released = 0
+  for seed in 0..400 {
+    released += run(seed, closes_runs: seed % 2 == 0, forgets: seed % 4 < 2, redeploys: true)
+  }
+
+  expect released > 2000
 }
