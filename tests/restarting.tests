@@ -1,5 +1,5 @@
 import renewals { Item, Policy, Running, Schedule }
-import ./helpers { booked, child, hour, ids, item, release_one, warned }
+import ./helpers { booked, child, close, hour, ids, item, release_one, warned }
 
 const usual = Policy { slot_length: 1h, capacity: 10, spare_percent: 0 }
 
@@ -60,6 +60,20 @@ test "closed, forgotten and used slots survive a restart" {
   expect release_one(edit schedule, 44).id == "a"
   restart(edit schedule)
   expect schedule.set_capacity(hour(44), 0) fails :below_released(1)
+}
+
+// The parents' deadlines are counted back across the closure. Without it, "b" would go first.
+test "a closure that's partly forgotten has the same effect after a restart" {
+  var schedule = Schedule.new(Policy { ..usual, capacity: 1, retry_gap: 3 })
+  close(edit schedule, 5, 10)
+  schedule.forget_slots_before(hour(10))
+  schedule.register(item("a", 0, 17))
+  schedule.register(item("b", 0, 20))
+  schedule.register(child("a1", "a", 0, 14))
+  schedule.register(child("b1", "b", 0, 19))
+  expect booked(schedule.plan(hour(10))) == "a@11 b@12 a1@13 b1@14"
+  restart(edit schedule)
+  expect booked(schedule.plan(hour(10))) == "a@11 b@12 a1@13 b1@14"
 }
 
 test "after a restart, each child waits for the same renewal of its parent, or for none" {
