@@ -1,6 +1,7 @@
-// Plans and releases large schedules of several shapes, and prints how long each took, with every
-// slot open and with a year of closed nights and weekends. Then it times registering under a long
-// chain. The number of items is the first argument, and is 100,000 by default.
+// Plans, releases, saves and restores large schedules of several shapes, and prints how long each
+// took, with every slot open and with a year of closed nights and weekends. Then it times
+// registering under a long chain. The number of items is the first argument, and is 100,000 by
+// default.
 
 import renewals { Item, Policy, Schedule }
 
@@ -67,10 +68,28 @@ fn time_schedule(shape: Shape, count: Int, has_office_hours: Bool) {
   Console.print(
     "{name}: plan {(planned - started).ms()} ms, release {(released - planned).ms()} ms"
   )
+
+  now = plan.bookings[0].starts
+  restored = time_restart(schedule)
+  if restored.plan(now) != schedule.plan(now) or restored.running().size != attempts.size {
+    panic("{shape} has changed in a restart")
+  }
+}
+
+fn time_restart(schedule: Schedule) -> Schedule {
+  started = Clock.monotonic()
+  text = schedule.save()
+  saved = Clock.monotonic()
+  restored = Schedule.restore(text)
+  times = "save {(saved - started).ms()} ms, restore {(Clock.monotonic() - saved).ms()} ms"
+  Console.print("  {times}, {text.size / 1_000_000} MB")
+  if restored.save() != text { panic("the restored schedule saves another text") }
+  restored
 }
 
 // Registers a chain, and as many children under its last link. Whether each of those waits depends
-// on the top of the chain, which is renewed halfway through.
+// on the top of the chain, which is renewed halfway through. The chain is restored before the
+// children come, so they're only quick if its shortcuts were found again.
 fn time_registering(count: Int) {
   var schedule = Schedule.new(Policy { slot_length: 1h, capacity: 10, retries: 0 })
   started = Clock.monotonic()
@@ -80,6 +99,9 @@ fn time_registering(count: Int) {
     schedule.register(Item { ..link, id: "link {n}", parent: "link {n - 1}" })
   }
 
+  linked = Clock.monotonic()
+  schedule = time_restart(schedule)
+  restarted = Clock.monotonic()
   leaf = Item { ..link, expires: hour(2 * count), parent: "link {count - 1}" }
   for n in 0..count {
     if n == count / 2 {
@@ -92,7 +114,8 @@ fn time_registering(count: Int) {
     }
   }
 
-  Console.print("registering under a chain: {(Clock.monotonic() - started).ms()} ms")
+  taken = (linked - started) + (Clock.monotonic() - restarted)
+  Console.print("registering under a chain: {taken.ms()} ms")
 }
 
 fn main() {
