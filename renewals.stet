@@ -226,6 +226,9 @@ pub fn Schedule.register(edit self, take item: Item) fails Refusal {
 
 // Adds a renewal that's newer than all the others.
 fn Schedule.add(edit self, take renewal: Renewal) {
+  proved require renewal.number >= @next_number and not @unfinished.has(renewal.item.id)
+  proved require renewal.stage == :untried or @awaited_parent(renewal) is none
+
   id = copy renewal.item.id
   renewal.shortcut = @find_shortcut(renewal)
   @renewed.swap_remove(id)

@@ -50,7 +50,13 @@ fn Saved.to_schedule(self, policy: Policy) -> Schedule? {
   ids = @unfinished.keys()
   var in_order = copy ids
   in_order.sort_by_int(id => @unfinished[id].number)
-  for id in in_order {
+  for done, id in in_order {
+    invariant every other: Text {
+      schedule.unfinished.has(other) == in_order[..done].has(other)
+    }
+
+    invariant schedule.next_number <= @next_number
+
     renewal = try @unfinished[id].to_renewal(id)
     if renewal.number >= @next_number or not schedule.could_add(renewal, freed) { return none }
     if schedule.is_freed(renewal, freed) { freed.add(id) }
@@ -62,8 +68,19 @@ fn Saved.to_schedule(self, policy: Policy) -> Schedule? {
   }
 
   schedule.next_number = @next_number
-  schedule.unfinished = Map.of(ids, id => (id, schedule.unfinished[id]))
+  schedule.reorder(ids)
   if schedule.has_counted_attempts() { schedule } else { none }
+}
+
+fn Schedule.reorder(edit self, ids: [Text]) {
+  proved require every id: Text { ids.has(id) == @unfinished.has(id) }
+
+  @unfinished = Map.of(ids, id => (id, @unfinished[id]))
+
+  // These steps show that the shortcuts are still right.
+  prove every id: Text { @unfinished.get(id) == (old @unfinished).get(id) }
+  prove every _, renewal in @unfinished { @step_up(renewal) == (old self).step_up(renewal) }
+  prove every _, renewal in @unfinished { (old self).has_right_shortcut(renewal) }
 }
 
 // Whether this renewal could have been registered after all those that are here.

@@ -69,7 +69,7 @@ fn Schedule.to_saved(self) -> Saved {
     calendar: @calendar.save(),
     next_number: @next_number,
     unfinished,
-    renewed: @renewed,
+    renewed: copy @renewed,
   }
 }
 

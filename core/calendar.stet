@@ -57,7 +57,7 @@ pub fn Calendar.save(self) -> SavedCalendar {
     } else {
       none
     },
-    usage: @usage,
+    usage: copy @usage,
   }
 }
 
@@ -79,7 +79,14 @@ pub fn Calendar.restore(
   }
 
   // In any other order, adding a slot would shift all the runs after it.
-  for slot in saved.usage.keys().sorted() {
+  slots = saved.usage.keys().sorted()
+  for done, slot in slots {
+    invariant every other: Int {
+      other < first_kept
+        or closed.has(other)
+          == (slots[..done].has(other) and saved.usage.get(other)?.own_capacity == 0)
+    }
+
     if saved.usage[slot].own_capacity == 0 { closed.add(slot) }
   }
 
