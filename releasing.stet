@@ -141,8 +141,27 @@ spec fn is_untouched(before: Schedule, after: Schedule, id: Text) -> Bool {
 // Returns the attempts that haven't been reported, from the earliest slot to the latest. Those from
 // one slot are in the order of their registration.
 pub fn Schedule.running(self) -> List<Running> {
+  claim every id: Text {
+    result.count(each => each.attempt.id == id) == Int(@is_running(id))
+  }
+
+  claim every each in result {
+    @status(each.attempt.id) == :running(each.attempt)
+      and @unfinished.get(each.attempt.id)?.stage is some(:running(slot))
+      and each.slot_starts == @calendar.start(slot)
+  }
+
   var found = List<(Int, Attempt)>()
   for _, renewal in @unfinished {
+    invariant every id: Text {
+      found.count(((_, attempt)) => attempt.id == id) == Int(@is_running(id) and not _rest.has(id))
+    }
+
+    invariant every (slot, attempt) in found {
+      @status(attempt.id) == :running(attempt)
+        and @unfinished.get(attempt.id)?.stage == :running(slot)
+    }
+
     if renewal.stage is :running(slot) { found.push((slot, renewal.latest_attempt())) }
   }
 

@@ -6,7 +6,8 @@
 
 pub module
 
-part waiting, planning, releasing, saving, restoring, terms, proofs/waiting, proofs/planning
+part waiting, planning, releasing, saving, restoring, terms
+part proofs/waiting, proofs/planning, proofs/saving
 
 import json { Json }
 import ./core/calendar { Calendar, SavedCalendar }

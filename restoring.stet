@@ -24,6 +24,8 @@ RestoreRefusal is Shown {
 // Returns the schedule that `save` returned this text for. Its running attempts are still running,
 // and `running` lists them. A new policy replaces the saved one, and needs the same slot length.
 pub fn Schedule.restore(text: Str, policy: Policy? = none) -> Schedule fails RestoreRefusal {
+  claim if succeeds { result.has_no_needless_wait() }
+
   saved = Saved.read(text)
   saved_policy = saved.policy() else fail :damaged
   chosen = policy else saved_policy
@@ -41,6 +43,13 @@ const max_planned_slot = 1 << 60
 // Adds the renewals in the order of their registration, so that each finds its parents in place.
 // Returns none if no calls could have led to what was saved.
 fn Saved.to_schedule(self, policy: Policy) -> Schedule? {
+  claim if result is some(restored) { @describes(restored) }
+  claim if result is some(restored) {
+    restored.policy == policy and restored.calendar.usual_capacity == policy.capacity
+  }
+
+  claim if result is some(restored) { restored.has_no_needless_wait() }
+
   if @next_number > max_count { return none }
   calendar = try Calendar.restore(@calendar, policy.slot_length, policy.capacity)
   var schedule = Schedule { policy, calendar, renewed: @renewed }
@@ -56,19 +65,31 @@ fn Saved.to_schedule(self, policy: Policy) -> Schedule? {
     }
 
     invariant schedule.next_number <= @next_number
+    invariant every other, added in schedule.unfinished {
+      @unfinished.get(other) is some(saved) and saved.describes(added)
+    }
+
+    invariant every other: Text { schedule.renewed.has(other) == @renewed.has(other) }
+    invariant schedule.has_no_needless_wait()
 
     renewal = try @unfinished[id].to_renewal(id)
     if renewal.number >= @next_number or not schedule.could_add(renewal, freed) { return none }
     if schedule.is_freed(renewal, freed) { freed.add(id) }
+    spec before = schedule
     schedule.add(renewal)
     if @unfinished[id].planned is some(slot) {
       if slot > max_planned_slot { return none }
       schedule.last_plan[id] = slot
     }
+
+    prove schedule.follows(before)
+    proof waits_stay_required(before, schedule)
   }
 
+  spec unordered = schedule
   schedule.next_number = @next_number
   schedule.reorder(ids)
+  proof waits_stay_required(unordered, schedule)
   if schedule.has_counted_attempts() { schedule } else { none }
 }
 

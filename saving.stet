@@ -45,6 +45,8 @@ pub fn Schedule.save(self) -> Text {
 }
 
 fn Schedule.to_saved(self) -> Saved {
+  claim result.describes(self) and result.policy() == @policy
+
   var unfinished = Map<Text, SavedRenewal>()
   for id, renewal in @unfinished {
     unfinished[id] = SavedRenewal {

@@ -34,6 +34,25 @@ spec fn Renewal.is_same_as(self, other: Renewal) -> Bool {
   @item == other.item and @number == other.number and @needs_parent == other.needs_parent
 }
 
+// It has the same items as `before`, with the same attempts and waits, and will number its next
+// renewal the same. Each slot has the same count, and the same capacity if that's its own.
+internal spec fn Schedule.carries_on(self, before: Schedule) -> Bool {
+  @next_number == before.next_number
+    and (every id: Text { @status(id) == before.status(id) })
+    and (every id, renewal in before.unfinished {
+      @unfinished.get(id) is some(restored)
+        and restored.is_same_as(renewal)
+        and restored.stage == renewal.stage
+        and restored.attempts == renewal.attempts
+    })
+    and @calendar.slot_length == before.calendar.slot_length
+    and @calendar.first_kept == before.calendar.first_kept
+    and every slot: Int {
+      @calendar.released(slot) == before.calendar.released(slot)
+        and @calendar.own_capacity(slot) == before.calendar.own_capacity(slot)
+    }
+}
+
 // Counts the bookings in a slot, apart from running attempts, which it has already released.
 spec fn Schedule.booked_in(self, bookings: [Booking], slot: Int) -> Int {
   bookings.count(booking => booking.slot == slot and not @is_running(booking.id))

@@ -49,7 +49,14 @@ pub data SavedCalendar {
   usage: Map<Int, Usage>,
 }
 
+pub spec fn SavedCalendar.describes(self, calendar: Calendar) -> Bool {
+  calendar.first_kept == (@first_kept else Int.min_value())
+    and every slot: Int { calendar.usage.get(slot) == @usage.get(slot) }
+}
+
 pub fn Calendar.save(self) -> SavedCalendar {
+  claim result.describes(self)
+
   SavedCalendar {
     first_kept: if @first_kept == Int.min_value() { none } else { @first_kept },
     closed_since: if @closed.runs.first() is some(run) and run.first < @first_kept {
@@ -67,6 +74,12 @@ pub fn Calendar.restore(
   slot_length: SlotLength,
   capacity: Capacity,
 ) -> Calendar? {
+  claim if result is some(calendar) {
+    saved.describes(calendar)
+      and calendar.slot_length == slot_length
+      and calendar.usual_capacity == capacity
+  }
+
   blank = Calendar.new(slot_length, capacity)
   if saved.first_kept is some(slot) and not blank.has_slot(slot) { return none }
   first_kept = saved.first_kept else Int.min_value()

@@ -16,3 +16,11 @@ pub fn unseal(text: Str) -> Str? {
   content = try after_checksum
   if size == "{content.size}" and checksum == "{crc.crc32(0, content)}" { content } else { none }
 }
+
+pub proof fn sealed_text_opens(content: Str) { claim unseal(seal(content)) == content }
+
+// So a text that's cut short or has anything put after it is refused.
+pub proof fn no_other_length_opens(text: Str, longer: Str) {
+  require longer.starts_with(text) and longer.size > text.size
+  claim unseal(text) is none or unseal(longer) is none
+}

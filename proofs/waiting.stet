@@ -57,7 +57,8 @@ internal spec fn Schedule.follows(self, before: Schedule) -> Bool {
     if before.unfinished.get(id) is some(earlier) {
       renewal.is_same_as(earlier)
     } else {
-      renewal.number == before.next_number
+      renewal.number >= before.next_number
+        and renewal.number == @next_number - 1
         and (@awaited_parent(renewal) is none or before.requires_parent(renewal.item))
     }
   }
