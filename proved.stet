@@ -11,6 +11,7 @@ pub type Call =
   | release(Moment)
   | report_success(Attempt)
   | report_failure(Attempt)
+  | restart(Policy?)
 
 // Makes a call, which may be refused, and returns the attempts that it released.
 fn make(edit schedule: Schedule, call: Call) -> List<Attempt> {
@@ -22,9 +23,23 @@ fn make(edit schedule: Schedule, call: Call) -> List<Attempt> {
     :forget_slots_before(time) => schedule.forget_slots_before(time)
     :report_success(attempt) => schedule.report_success(attempt) catch _ {}
     :report_failure(attempt) => schedule.report_failure(attempt) catch _ {}
+    :restart(policy) => restart(edit schedule, policy)
   }
 
   []
+}
+
+// Saves a schedule and goes on with what's restored, unless that's refused.
+fn restart(edit schedule: Schedule, policy: Policy?) {
+  claim schedule.carries_on(old schedule)
+  claim if policy is none {
+    every slot: Int {
+      schedule.calendar.room(slot) == (old schedule).calendar.room(slot)
+    }
+  }
+
+  proof renewals.restart_carries_on(schedule, policy)
+  schedule = Schedule.restore(schedule.save(), policy) catch _ { return }
 }
 
 // Registers a child, and then makes any calls at all, up to one that reports its parent's success
@@ -57,6 +72,7 @@ pub fn after_any_calls(policy: Policy, calls: [Call]) -> Schedule {
 
     spec before = schedule
     _ = make(edit schedule, call)
+    if call is :restart(_) { continue }
     prove schedule.follows(before)
     proof renewals.waits_stay_required(before, schedule)
   }
@@ -64,8 +80,8 @@ pub fn after_any_calls(policy: Policy, calls: [Call]) -> Schedule {
   schedule
 }
 
-// Makes any calls at all, up to one that changes this slot's capacity, and returns how many
-// attempts were released at times in the slot. The times may come in any order.
+// Makes any calls at all, up to one that sets this slot's capacity or gives a new policy, and
+// returns how many attempts were released at times in the slot. The times may come in any order.
 pub fn count_released(edit schedule: Schedule, slot: Int, calls: [Call]) -> Int {
   claim result <= (old schedule).calendar.room(slot)
 
@@ -74,6 +90,7 @@ pub fn count_released(edit schedule: Schedule, slot: Int, calls: [Call]) -> Int 
     invariant count + schedule.calendar.room(slot) <= (old schedule).calendar.room(slot)
 
     if call is :set_capacity(time, _) and schedule.calendar.slot_at(time) == slot { break }
+    if call is :restart(some(_)) { break }
     is_in_slot = call is :release(now) and schedule.calendar.slot_at(now) == slot
     attempts = make(edit schedule, call)
     if is_in_slot { count += attempts.size }
@@ -102,4 +119,21 @@ pub fn count_failures(edit schedule: Schedule, item: Item, calls: [Call]) -> Int
   }
 
   count
+}
+
+// Makes any calls at all, up to one that reports this attempt. Returns whether its item was
+// released again.
+pub fn is_attempt_repeated(edit schedule: Schedule, attempt: Attempt, calls: [Call]) -> Bool {
+  spec is_running = (old schedule).status(attempt.id) == :running(attempt)
+
+  claim if is_running { not result }
+
+  for call in calls {
+    invariant if is_running { schedule.status(attempt.id) == :running(attempt) }
+
+    if call == :report_success(attempt) or call == :report_failure(attempt) { break }
+    if make(edit schedule, call).any(other => other.id == attempt.id) { return true }
+  }
+
+  false
 }

@@ -107,6 +107,7 @@ pub type Schedule {
 }
   claim every id, renewal in @unfinished { renewal.item.id == id and renewal.number < @next_number }
   claim @calendar.slot_length == @policy.slot_length
+  claim @calendar.usual_capacity == @policy.capacity
   claim every id, _ in @unfinished { not @renewed.has(id) }
   claim every id, a in @unfinished {
     every other, b in @unfinished { id == other or a.number != b.number }

@@ -43,11 +43,7 @@ const max_planned_slot = 1 << 60
 // Adds the renewals in the order of their registration, so that each finds its parents in place.
 // Returns none if no calls could have led to what was saved.
 fn Saved.to_schedule(self, policy: Policy) -> Schedule? {
-  claim if result is some(restored) { @describes(restored) }
-  claim if result is some(restored) {
-    restored.policy == policy and restored.calendar.usual_capacity == policy.capacity
-  }
-
+  claim if result is some(restored) { @describes(restored) and restored.policy == policy }
   claim if result is some(restored) { restored.has_no_needless_wait() }
 
   if @next_number > max_count { return none }

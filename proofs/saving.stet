@@ -43,9 +43,7 @@ proof fn described_alike(saved: Saved, before: Schedule, after: Schedule) {
 internal proof fn restart_carries_on(before: Schedule, policy: Policy?) {
   claim if before.save() returns text {
     if Schedule.restore(text, policy) returns after {
-      after.carries_on(before)
-        and after.policy == (policy else before.policy)
-        and after.calendar.usual_capacity == after.policy.capacity
+      after.carries_on(before) and after.policy == (policy else before.policy)
     }
   }
 
