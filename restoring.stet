@@ -25,6 +25,9 @@ RestoreRefusal is Shown {
 // and `running` lists them. A new policy replaces the saved one, and needs the same slot length.
 pub fn Schedule.restore(text: Str, policy: Policy? = none) -> Schedule fails RestoreRefusal {
   claim if succeeds { result.has_no_needless_wait() }
+  claim if seal.unseal(text) is none { fails :damaged }
+  claim never panics
+  claim terminates
 
   saved = Saved.read(text)
   saved_policy = saved.policy() else fail :damaged

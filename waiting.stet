@@ -36,10 +36,12 @@ fn Schedule.soonest_slot(self, renewal: Renewal) -> Int {
   loop {
     invariant @unfinished.get(id) is some(at)
       and @soonest(renewal) == max(soonest, @soonest(at) + climbed)
+    invariant 0 <= climbed <= renewal.number - @unfinished[id].number
     decreases @unfinished[id].number
 
     at = @unfinished[id]
     proof step_is_sound(self, at)
+    proof step_is_short(self, at)
     step =
       @step_up(at) else return max(soonest, @calendar.first_slot_from(at.item.earliest) + climbed)
     soonest = max(soonest, step.soonest + climbed)
@@ -62,7 +64,10 @@ fn Schedule.step_up(self, renewal: Renewal) -> Step? {
 // Joins the step to the parent with the next two, if those are equally long. Shortcuts then have
 // lengths of 3, 7, 15 and so on, and a chain of n renewals is climbed in about log n steps.
 fn Schedule.find_shortcut(self, renewal: Renewal) -> Step? {
-  first = try @step_up(try @awaited_parent(renewal))
+  parent = try @awaited_parent(renewal)
+  first = try @step_up(parent)
+  proof step_is_short(self, parent)
+  proof step_is_short(self, @unfinished[first.to])
   second = try @step_up(@unfinished[first.to])
   if first.length != second.length { return none }
   own = @calendar.first_slot_from(renewal.item.earliest)

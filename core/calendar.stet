@@ -158,6 +158,7 @@ pub fn Calendar.released(self, slot: Int) -> Int {
 // Returns how many more renewals the slot can release.
 pub fn Calendar.room(self, slot: Int) -> Int {
   claim result >= 0
+  claim result == 0 or @released(slot) + result == @capacity(slot)
 
   max(@capacity(slot) - @released(slot), 0)
 }

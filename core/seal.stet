@@ -24,3 +24,14 @@ pub proof fn no_other_length_opens(text: Str, longer: Str) {
   require longer.starts_with(text) and longer.size > text.size
   claim unseal(text) is none or unseal(longer) is none
 }
+
+// A change to the size or the checksum themselves is left to the tests.
+pub proof fn no_changed_content_opens(text: Str, changed: Str, at: Int) {
+  require unseal(text) is some(content) and text.size - content.size <= at < text.size
+  require changed.size == text.size and changed[at] != text[at]
+  require changed.bytes == text.bytes.with_item_at(at, changed[at])
+  claim unseal(changed) is none
+
+  sealed = unseal(text) else return
+  crc.crc32_shows_change(0, sealed, at - (text.size - sealed.size), changed[at])
+}

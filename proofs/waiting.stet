@@ -33,6 +33,22 @@ proof fn step_is_sound(schedule: Schedule, renewal: Renewal) {
   step_is_sound(schedule, schedule.unfinished[first.to])
 }
 
+// A step passes no more renewals than there are, so its sums can't overflow.
+proof fn step_is_short(schedule: Schedule, renewal: Renewal) {
+  require schedule.unfinished.get(renewal.item.id) == renewal
+  decreases renewal.number
+  claim if schedule.step_up(renewal) is some(step) {
+    schedule.registered_before(renewal, step.to) is some(above)
+      and step.length <= renewal.number - above.number
+      and -(1 << 60) <= step.soonest <= (1 << 60) + step.length
+  }
+
+  parent = schedule.awaited_parent(renewal) else return
+  step_is_short(schedule, parent)
+  first = schedule.step_up(parent) else return
+  step_is_short(schedule, schedule.unfinished[first.to])
+}
+
 // If every renewal that stays keeps its parent, then it also keeps the one that its step leads to.
 proof fn steps_stay(schedule: Schedule, leaving: Set<Text>, renewal: Renewal) {
   require schedule.unfinished.get(renewal.item.id) == renewal and not leaving.has(renewal.item.id)
