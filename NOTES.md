@@ -34,6 +34,6 @@ None.
 - An item can't be removed while an attempt at it is running, or without the children that wait for it.
 - A slot's capacity can't be set below what it has released, and a forgotten slot stays closed.
 - Equally urgent items take turns, and so do all those that can no longer be renewed in time. One that has never been tried gets the earlier slot, and otherwise the one that was tried longer ago. After that it's the earlier expiry, and then the one that was registered first.
-- A text is checked for damage first, then for its version, and then for its slot length. So one whose version number was changed is "damaged", and "unknown version" means that another version of the package really wrote it.
+- A text's size and checksum are checked before its version and its slot length. So one whose version number was changed is "damaged", and "unknown version" means that another version of the package really wrote it.
 - A text with a right checksum is still "damaged" if it holds what the rules forbid, such as a child that's running while it waits, or a slot, time or count that no calls could reach.
 - A slot that has released more than a new policy's capacity keeps its whole count. So it can't be given its own capacity below that count, and a later policy with a higher capacity only gives it the difference.

@@ -44,8 +44,78 @@ demo/main.stet plays through the last day of 2,000 certificates, with failures a
 | `remove(ids)` | Forgets items, including renewed ones, whose ids are kept until then. |
 | `set_capacity(time, n)` | Gives one slot its own capacity, from the next `plan` or `release`. A capacity of 0 closes it. |
 | `forget_slots_before(time)` | Frees the counts of past slots, for a program that runs for long with short slots. |
+| `save()` | Returns the whole schedule as one text, for you to store. It changes nothing. |
+| `Schedule.restore(text)`, `Schedule.restore(text, policy)` | Returns the schedule that was saved, with its own policy or a new one. |
 
-A call that's refused fails with a `Refusal`, and changes nothing. A Schedule reads no clock and saves nothing. After a restart, register the unfinished items again, each with its `parent` only if it was still waiting for it, and use `set_capacity` to take what was already released off the current slot.
+A call that's refused fails with a `Refusal`, or for `restore` a `RestoreRefusal`, and changes nothing. A Schedule reads no clock and touches no file.
+
+## Restarts
+A restored schedule answers every call as the saved one would have. But **it can only know what was saved.** Registrations, reports and capacities that came after the save are lost, and an attempt that was released after it will be released again. So:
+- **Save after `release`, and store the text before you make any of its attempts.** If it can't be stored, don't make them. A crash then never repeats an attempt.
+- **After restoring, settle each attempt in `running()`.** It may have succeeded, failed or never begun, so find out and report it. One that never began counts as a failure, and is retried. While you can't tell, or it may still be under way, leave it running: it's listed as `unreported`, and isn't repeated.
+- **Restore only the latest text, and in one program at a time.** Two copies of a schedule would each release the same attempts.
+
+This program is demo/restart.stet, whose test crashes it at many points.
+
+```stet
+import io
+import acme/renewals { Attempt, Item, Policy, Schedule }
+
+const policy = Policy { slot_length: 1h, capacity: 100 }
+
+fn renew(attempt: Attempt) -> Bool {  // Your own work goes here.
+  Console.print("renewing {attempt.id}, attempt {attempt.number}")
+  io.save("receipt-{attempt.renewal}", attempt.id)
+  true
+}
+
+// Ask whoever does the renewing whether this attempt went through.
+fn has_succeeded(attempt: Attempt) -> Bool { io.exists("receipt-{attempt.renewal}") }
+
+fn report(edit schedule: Schedule, attempt: Attempt, is_success: Bool) {
+  if is_success { schedule.report_success(attempt) } else { schedule.report_failure(attempt) }
+}
+
+fn start() -> Schedule {
+  if not io.exists("schedule.txt") { return Schedule.new(policy) }
+  var schedule = Schedule.restore(io.read_text("schedule.txt"), policy)
+
+  // The last run may have stopped before, during or after any of these.
+  for running in schedule.running() {
+    report(edit schedule, running.attempt, has_succeeded(running.attempt))
+  }
+
+  schedule
+}
+
+fn tick(edit schedule: Schedule, now: Moment) {
+  attempts = schedule.release(now)
+  io.save("schedule.txt", schedule.save())  // This has to succeed before any attempt is made.
+  for attempt in attempts { report(edit schedule, attempt, renew(attempt)) }
+  io.save("schedule.txt", schedule.save())  // This only leaves less to settle.
+}
+
+// The first run renews both items, and later runs find nothing to do.
+fn main() {
+  now = Clock.now()
+  var schedule = start()
+  for id in ["web", "mail"] {
+    if schedule.status(id) is none {
+      schedule.register(Item { id, earliest: now - 24h, expires: now + 3h })
+    }
+  }
+
+  tick(edit schedule, now)
+}
+```
+
+**A new policy** needs the same slot length. It changes no failures, running attempts or waits.
+- Its capacity applies to every slot, past ones too, except those that are forgotten or that you gave their own. What a slot has released stays counted. If that's the new capacity or more, the slot is full, but isn't closed.
+- Its retries apply to each item that has none of its own, its gap counts from an item's last attempt, and its spare share applies from the next plan.
+
+**A bad text** is refused whole, as `damaged`, `unknown_version` or `different_slot_length`. Store the text exactly, since even an added newline is damage. Its checksum is against accidents, and doesn't stop someone who can write to your store from putting another valid schedule there. Ids are readable in it. It names its format's version, and later versions of the package will open it.
+
+With 100,000 items, even in one chain, the text is about 15 MB. Saving takes about 0.03 s, and restoring 0.1 to 0.2 s (test/scale.stet). The text holds nothing for each removed item or forgotten slot.
 
 ## When a child waits
 A child waits for the renewal that its parent has unfinished, even if that costs the child its margin or its expiry, with a warning. But that renewal isn't required if both of these are true:
@@ -67,14 +137,14 @@ This is settled once, when the child is registered. So the child still doesn't w
 `plan` and `release` each plan afresh, which takes 0.1 to 0.3 s for 100,000 items (test/scale.stet). With thousands of them at risk it takes longer, up to 2.5 s where they're in large families. So call them a few times in a slot, and not once for each item. A year of closed nights and weekends adds little to that. The cost is a step for each closure that an item's retries cross, so margins that span months, such as 1,000 retries, take up to 0.7 s even with none at risk. `register` takes about a microsecond, even under a chain of 100,000 parents.
 
 ## What's proved
-These hold for any run of calls, with times in any order.
+These hold for any run of calls, with times in any order, and with restarts between them.
 
 **Waiting**
 - A child waits from its registration exactly if its parent has a renewal that's required, as "When a child waits" defines it. One that isn't waiting never starts to.
 - A child is never left waiting for a renewal whose soonest slot is the child's last slot or later, if that parent expires no sooner than the child does.
 
 **Releases**
-- No slot releases more attempts than its capacity, counting retries.
+- No slot releases more attempts than its capacity, counting retries. One whose capacity a new policy has lowered to its count or below releases no more.
 - `release` returns exactly the waiting renewals that a plan at that time books in the current slot.
 - If a renewal is free to go, and it's a retry or would lack its margin in the next slot, then `release` returns it or fills the slot with others.
 - A child is never released until its parent's required renewal is reported as a success.
@@ -93,9 +163,16 @@ These hold for any run of calls, with times in any order.
 - An item is listed, once, exactly if it fails one of those two rules, has expired, or has an attempt that's unreported after the retry gap.
 - Each warning's reason and `misses_expiry` are true of the plan that it's in. So `no_capacity` means that the item is running without its margin, or that every slot that it could have, and that leaves its margin, is closed or full.
 
-It's also proved exactly when each call is refused.
+**Restarts**
+- If a saved text is restored, under any policy, each item has the same status, attempts, failures and wait as before. Each slot has the same count, and keeps its own capacity or stays forgotten. The policy is the new one, or else the saved one.
+- So no restart repeats a running attempt, frees a waiting child, or gives a slot back a place that it has used.
+- `running` lists each running attempt once, with the start of its slot, and nothing else.
+- Whatever text it's given, `restore` finishes without a panic, unless memory runs out. No child in its result is in a needless wait.
+- A saved text is refused if it's cut short, has anything put after it, or has one byte changed after its size and checksum.
 
-**Where the proofs stop.** They're about calls that return. That `register`, `plan` and `release` finish without a panic is only tested, up to 100,000 items and with the most extreme times. Nor do the proofs say who gets scarce capacity, or that a renewal goes as late as its deadline allows.
+It's also proved exactly when each call but `restore` is refused.
+
+**Where the proofs stop.** They're about calls that return. That `register`, `plan`, `release`, `running` and `save` finish without a panic is only tested, up to 100,000 items and with the most extreme times. Nor do the proofs say who gets scarce capacity, or that a renewal goes as late as its deadline allows.
 
 **Only tested:** those two choices, the spare places, an attempt's `number`, which `Refusal` is given, and whether a warning says `parent` or `no_capacity` when both are true. The tests use a model whose runs close and forget slots. For small cases they also search every plan, with and without closed slots and spare places, and they check crowds at the default 10%. They find that:
 - Without parents, nothing is at risk if any plan protects everything, and no plan renews more items before they expire.
@@ -106,5 +183,11 @@ It's also proved exactly when each call is refused.
 - In a new plan with nothing at risk, no renewal could move to a later slot and stay safe, except by taking a spare place. Without parents, it only takes one if it has no other room in time.
 - In other plans, the same goes for a safe first attempt with no children, unless the schedule is nearly full and many items are at risk or being retried. NOTES.md has an example.
 - A plan with nothing at risk stays that way, as long as `release` is called in every slot, even one with no bookings, and its attempts succeed.
+
+**Only tested, for restarts:**
+- A text that `save` wrote is always accepted, and saves as the same text again.
+- With the same policy, every later plan, attempt and refusal is exactly the same. The tests compare a schedule that's often restarted with one that never is. With new policies, they use the model.
+- `running` is in order, any other change or addition of one character is refused, each refusal has the right reason, and a text in version 1 still opens.
+- A text with a right checksum is refused if its past breaks a rule, as when a slot hasn't counted an attempt or a child has skipped a required wait. `restore` checks that on every call.
 
 Under tight capacity, the plan isn't always the best one. Once some item has to be at risk, more may be than need be. With parents, finding the best plan is NP-hard, so an item may be at risk, or even miss its expiry, although some other plan would protect it. It's listed either way.
