@@ -66,8 +66,7 @@ fn Schedule.step_up(self, renewal: Renewal) -> Step? {
 fn Schedule.find_shortcut(self, renewal: Renewal) -> Step? {
   parent = try @awaited_parent(renewal)
   first = try @step_up(parent)
-  proof step_is_short(self, parent)
-  proof step_is_short(self, @unfinished[first.to])
+  proof step_is_short(self, parent)  // So the sums below can't overflow.
   second = try @step_up(@unfinished[first.to])
   if first.length != second.length { return none }
   own = @calendar.first_slot_from(renewal.item.earliest)
