@@ -55,7 +55,7 @@ A restored schedule answers every call as the saved one would have. But **it can
 - **After restoring, settle each attempt in `running()`.** It may have succeeded, failed or never begun, so find out and report it. One that never began counts as a failure, and is retried. While you can't tell, or it may still be under way, leave it running: it's listed as `unreported`, and isn't repeated.
 - **Restore only the latest text, and in one program at a time.** Two copies of a schedule would each release the same attempts.
 
-This program is demo/restart.stet, whose test crashes it at many points.
+This program is demo/restart.stet, whose test crashes it at many points. If your package.stet has `limits`, let it edit schedule.txt and receipt-*.
 
 ```stet
 import io
