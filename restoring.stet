@@ -24,7 +24,10 @@ RestoreRefusal is Shown {
 // Returns the schedule that `save` returned this text for. Its running attempts are still running,
 // and `running` lists them. A new policy replaces the saved one, and needs the same slot length.
 pub fn Schedule.restore(text: Str, policy: Policy? = none) -> Schedule fails RestoreRefusal {
-  claim if succeeds { Saved.read(text).describes(result) and result.has_no_needless_wait() }
+  claim if succeeds {
+    Saved.read(text).describes(result) and result.has_no_needless_wait()
+  }
+
   claim if seal.unseal(text) is none { fails :damaged }
   claim never panics
   claim terminates
