@@ -1,7 +1,8 @@
 # Notes
 
 ## Open questions
-None.
+1. Should a change of expiry alter who waits? The ticket doesn't say, and a wait used to be settled only at registration. But whether a parent's renewal is required depends on both expiries, so keeping the old waits would break rules 3 and 8. For now they're settled again, for the changed items and all below them. Take "ca", renewable from hour 100 and expiring at 800. Its child stops waiting if it's changed from hour 200 to 48, and starts if it's changed from 48 to 200.
+2. Should a child that has already been released start to wait after such a change? For now it doesn't, so its retries can go before its parent's renewal. A running attempt has to stay running, and a child that keeps failing has never started to wait.
 
 ## Rules that must always hold
 1. No slot is given more renewals than its capacity, counting retries. If a new policy lowers its capacity below what it has already released, it's given no more.
@@ -16,6 +17,9 @@ None.
 10. Under any new policy, restoring never repeats a running attempt, frees a waiting child, or gives a slot back a place that it has used.
 11. A damaged text is refused whole, and never restored in part. Whatever text it's given, restoring never crashes, and never gives a schedule that breaks one of these rules.
 12. A text that one version of the package saves opens in every later version.
+13. After a change of expiry, every plan and warning goes by the new expiry.
+14. A change of expiry never loses a failure or a running attempt.
+15. A change of expiry that's refused changes nothing, for any item in its list.
 
 ## Other rules
 - A child can only wait for the renewal that its parent had unfinished when the child was registered, and README.md says when that one is required. So a parent's next renewal doesn't hold up children that waited for its last one.
@@ -30,10 +34,12 @@ None.
 - A forgotten slot is closed for a margin, since no retry can go there. For a first slot it counts as time that has passed, so a waiting item that needed it has "too little time".
 - An attempt that's never reported is never repeated, since it may have succeeded. It's listed as at risk once the retry gap has passed, whether or not those slots are open, and `status` returns it so that it can be reported.
 - A renewal that has used up its retries, or has expired, is still retried until it succeeds or is removed.
-- A registration is refused if the item has an unfinished renewal, its `earliest` is after its expiry, or its parent is itself or isn't registered. To change an item, remove it and register it again.
+- A registration is refused if the item has an unfinished renewal, its `earliest` is after its expiry, or its parent is itself or isn't registered. To change anything but its expiry, remove it and register it again.
+- Giving an item the expiry that it already has isn't a change, and settles no wait again.
+- A change to a renewed item is refused as "already renewed", whatever its earliest time was.
 - An item can't be removed while an attempt at it is running, or without the children that wait for it.
 - A slot's capacity can't be set below what it has released, and a forgotten slot stays closed.
 - Equally urgent items take turns, and so do all those that can no longer be renewed in time. One that has never been tried gets the earlier slot, and otherwise the one that was tried longer ago. After that it's the earlier expiry, and then the one that was registered first.
 - A text's size and checksum are checked before its version and its slot length. So one whose version number was changed is "damaged", and "unknown version" means that another version of the package really wrote it.
-- A text with a right checksum is still "damaged" if it holds what the rules forbid, such as a child that's running while it waits, or a slot, time or count that no calls could reach.
+- A text with a right checksum is still "damaged" if it holds what the rules forbid, such as a child that's running while it waits, or a slot, time or count that no calls could reach. A child that has been released isn't checked against its parent's dates, since either expiry may have changed since then.
 - A slot that has released more than a new policy's capacity keeps its whole count. So it can't be given its own capacity below that count, and a later policy with a higher capacity only gives it the difference.
