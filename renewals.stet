@@ -6,7 +6,7 @@
 
 pub module
 
-part waiting, planning, releasing, saving, restoring, terms
+part waiting, changing, planning, releasing, saving, restoring, terms
 part proofs/waiting, proofs/planning, proofs/saving
 
 import json { Json }
@@ -50,6 +50,7 @@ pub data Item {
 // A call that's refused changes nothing. A Text here is the id of the item that it's about.
 pub type Refusal =
   | already_registered(Text)
+  | already_renewed(Text)
   | earliest_after_expiry(Text)
   | own_parent(Text)
   | unknown_item(Text)
@@ -63,6 +64,7 @@ Refusal is Shown {
   fn text(self) -> Text {
     match self {
       :already_registered(id) => "{id} already has an unfinished renewal"
+      :already_renewed(id) => "{id} is already renewed"
       :earliest_after_expiry(id) => "the earliest renewal of {id} is after its expiry"
       :own_parent(id) => "{id} can't be its own parent"
       :unknown_item(id) => "{id} isn't registered"

@@ -23,6 +23,12 @@ pub fn warned(plan: Plan) -> Text {
   plan.at_risk.map(w => "{w.id}:{w.risk.name}{if w.misses_expiry { "!" } else { "" }}").join(" ")
 }
 
+// Returns the bookings and the warnings of a plan at hour 0.
+pub fn planned(schedule: Schedule) -> (Text, Text) {
+  plan = schedule.plan(hour(0))
+  (booked(plan), warned(plan))
+}
+
 pub fn ids(attempts: [Attempt]) -> Text { attempts.map(attempt => attempt.id).join(" ") }
 
 // Releases what's due, which has to be exactly one attempt.
@@ -34,4 +40,10 @@ pub fn release_one(edit schedule: Schedule, at: Int) -> Attempt {
 // Closes the slots from `first` to `last`.
 pub fn close(edit schedule: Schedule, first: Int, last: Int) {
   for at in first..=last { schedule.set_capacity(hour(at), 0) }
+}
+
+pub fn restart(edit schedule: Schedule) {
+  text = schedule.save()
+  schedule = Schedule.restore(text)
+  expect schedule.save() == text
 }

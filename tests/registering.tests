@@ -36,6 +36,7 @@ test "a parent can only be removed along with its waiting children" {
 test "a refusal says what's wrong, and with which item" {
   refusals: List<Refusal> = [
     :already_registered("a"),
+    :already_renewed("a"),
     :earliest_after_expiry("a"),
     :own_parent("a"),
     :unknown_item("a"),
@@ -48,6 +49,7 @@ test "a refusal says what's wrong, and with which item" {
 
   expect refusals.map(refusal => "{refusal}") == [
     "a already has an unfinished renewal",
+    "a is already renewed",
     "the earliest renewal of a is after its expiry",
     "a can't be its own parent",
     "a isn't registered",

@@ -4,19 +4,13 @@
 import random
 import renewals { Item, Schedule }
 import ./best { World, random_world }
-import ./helpers { booked, child, close, hour, hourly, ids, item, release_one, warned }
+import ./helpers { booked, child, close, hour, hourly, ids, item, planned, release_one, warned }
 
 fn with_leaf_under(ca: Item) -> Schedule {
   var schedule = hourly(10)
   schedule.register(ca)
   schedule.register(child("leaf", "ca", 0, 48))
   schedule
-}
-
-// Returns the bookings and the warnings of a plan at hour 0.
-fn planned(schedule: Schedule) -> (Text, Text) {
-  plan = schedule.plan(hour(0))
-  (booked(plan), warned(plan))
 }
 
 test "a child doesn't wait for next year's renewal of its parent" {

@@ -1,13 +1,7 @@
 import renewals { Item, Policy, Running, Schedule }
-import ./helpers { booked, child, close, hour, ids, item, release_one, warned }
+import ./helpers { booked, child, close, hour, ids, item, release_one, restart, warned }
 
 const usual = Policy { slot_length: 1h, capacity: 10, spare_percent: 0 }
-
-fn restart(edit schedule: Schedule) {
-  text = schedule.save()
-  schedule = Schedule.restore(text)
-  expect schedule.save() == text
-}
 
 fn ca_and_leaf() -> Schedule {
   var schedule = Schedule.new(usual)
