@@ -84,7 +84,7 @@ pub type Status = waiting | waiting_for_parent | running(Attempt) | renewed
 type Renewal {
   item: Item,
   number: Size,
-  // Whether it required a renewal of its parent when it was registered.
+  // Whether it required a renewal of its parent, as of its registration or a change of expiry.
   needs_parent: Bool,
   // A way past several of the renewals that it waits for, which keeps `register` quick.
   shortcut: Step? = none,

@@ -125,12 +125,14 @@ fn Schedule.has_possible_stage(self, renewal: Renewal) -> Bool {
   }
 }
 
-// A wait that was required stays so. One that wasn't can only look required later if the parent's
-// soonest slot has come forward, because a renewal above it has finished.
+// Every wait is required. A child that doesn't wait can only look as if it should if it was
+// released before an expiry changed, or if its parent's soonest slot has come forward, because a
+// renewal above it has finished.
 fn Schedule.has_possible_wait(self, child: Renewal, freed: Set<Text>) -> Bool {
   id = child.item.parent else return not child.needs_parent
   parent = @unfinished.get(id) else return true
-  if child.needs_parent { return child.stage == :untried and @must_wait(child.item) }
+  if child.stage != :untried { return not child.needs_parent }
+  if child.needs_parent { return @must_wait(child.item) }
   if freed.has(id) { parent.item.expires >= child.item.expires } else { not @must_wait(child.item) }
 }
 
