@@ -2,7 +2,7 @@
 // kept from the caller's side. Many attempts may be out at once, and they end in any order.
 
 import random
-import renewals { Attempt, Booking, Item, Plan, Policy, Running, Schedule, Status }
+import renewals { Attempt, Booking, Item, Plan, Policy, Refusal, Running, Schedule, Status }
 
 // Times are in minutes, and most of them fall inside a slot.
 const slot_minutes = 10
@@ -11,9 +11,11 @@ fn minute(n: Int) -> Moment { Moment.epoch() + 1m * n }
 
 type Outcome = waiting | out(Attempt, Int) | done
 
-// One registration. `awaits` is the index of its parent's, if that was required at the time.
+// One registration. `under` is the index of its parent's, if that was unfinished at the time, and
+// `awaits` is the same if that's required.
 type Record {
   item: Item,
+  under: Int?,
   awaits: Int?,
   outcome: Outcome = :waiting,
   last_tried: Int? = none,
@@ -30,6 +32,9 @@ type Model {
   released: Map<Int, Int> = Map(),
   attempts: List<Attempt> = [],
   first_kept: Int = Int.min_value(),
+  // How many waits a change of expiry has begun and ended.
+  waits_begun: Int = 0,
+  waits_ended: Int = 0,
 }
 
 fn Model.slot(self) -> Int { @now.floor_div(slot_minutes) }
@@ -91,9 +96,10 @@ fn Model.register(edit self, edit schedule: Schedule, item: Item) {
   }
 
   expect is_allowed
+  under = if item.parent is some(id) { @unfinished(id) } else { none }
   awaits = @required_by(item)
   @latest[item.id] = @records.size
-  @records.push(Record { item, awaits })
+  @records.push(Record { item, under, awaits })
 }
 
 fn Model.required_by(self, child: Item) -> Int? {
@@ -108,6 +114,45 @@ fn Model.soonest(self, record: Record) -> Int {
   if @is_held(record) and record.awaits is some(parent) { slot = @soonest(@records[parent]) + 1 }
   while minute(slot * slot_minutes) < record.item.earliest { slot += 1 }
   slot
+}
+
+fn Model.change_expiry(edit self, edit schedule: Schedule, ids: [Text], expires: Moment) {
+  refusals = ids.filter_map(id => @refusal_of_change(id, expires))
+  before = schedule.save()
+  schedule.change_expiry(ids, expires) catch e {
+    expect refusals.first() == e and schedule.save() == before
+    return
+  }
+
+  expect refusals.is_empty()
+  changed = ids.map(id => @latest[id]).filter(index => @records[index].item.expires != expires)
+  for index in changed { @records[index].item.expires = expires }
+  for index in 0..@records.size {
+    record = @records[index]
+    if @unfinished(record.item.id) != index { continue }
+    if record.outcome != :waiting or record.failures > 0 { continue }
+    if @above(index) is some(parent) and @descends_from(index, changed) {
+      @records[index].awaits = @required_by(record.item)
+      @waits_begun += Int(record.awaits is none and @records[index].awaits == parent)
+      @waits_ended += Int(record.awaits == parent and @records[index].awaits is none)
+    }
+  }
+}
+
+fn Model.refusal_of_change(self, id: Text, expires: Moment) -> Refusal? {
+  if not @latest.has(id) { return :unknown_item(id) }
+  index = @unfinished(id) else return :already_renewed(id)
+  if @records[index].item.earliest > expires { :earliest_after_expiry(id) } else { none }
+}
+
+// Returns the record that this one was registered under, unless that's done or removed.
+fn Model.above(self, index: Int) -> Int? {
+  parent = try @records[index].under
+  if @unfinished(@records[parent].item.id) == parent { parent } else { none }
+}
+
+fn Model.descends_from(self, index: Int, others: [Int]) -> Bool {
+  others.has(index) or (@above(index) is some(parent) and @descends_from(parent, others))
 }
 
 fn Model.remove(edit self, edit schedule: Schedule, id: Text) {
@@ -288,6 +333,10 @@ fn draw_policy(edit rng: random.Rng) -> Policy {
 
 // Returns how many attempts were released.
 fn run(seed: Int, closes_runs: Bool, forgets: Bool = false, redeploys: Bool = false) -> Int {
+  run_model(seed, closes_runs, forgets, redeploys, changes: false).attempts.size
+}
+
+fn run_model(seed: Int, closes_runs: Bool, forgets: Bool, redeploys: Bool, changes: Bool) -> Model {
   var rng = random.new(seed)
   policy = draw_policy(edit rng)
   var schedule = Schedule.new(policy), model = Model { policy, now: -100 }
@@ -321,6 +370,12 @@ fn run(seed: Int, closes_runs: Bool, forgets: Bool = false, redeploys: Bool = fa
       else => model.forget_slots_before(edit schedule, model.now - 20 + rng.below(50))
     }
 
+    if changes and rng.below(2) == 0 {
+      var ids = List.filled_by(rng.below(4), _ => "{rng.below(10)}")
+      if rng.below(4) > 0 { ids.retain(other => model.unfinished(other) is not none) }
+      model.change_expiry(edit schedule, ids, minute(model.now - 40 + rng.below(140)))
+    }
+
     // The model has each slot's count and own capacity apart, so only its policy has to change.
     if redeploys and rng.below(3) == 0 {
       model.policy = draw_policy(edit rng)
@@ -332,7 +387,7 @@ fn run(seed: Int, closes_runs: Bool, forgets: Bool = false, redeploys: Bool = fa
     model.check(schedule.plan(minute(model.now)))
   }
 
-  model.attempts.size
+  model
 }
 
 test "the rules hold whatever a caller does" (seed: Int) {
@@ -362,4 +417,49 @@ test "the rules hold in runs that restart with new policies" {
   }
 
   expect released > 2000
+}
+
+test "the rules hold whatever expiries a caller changes" (seed: Int) {
+  _ = run_model(seed, closes_runs: true, forgets: true, redeploys: each(false, true), changes: true)
+}
+
+test "those changes begin and end plenty of waits" {
+  var begun = 0, ended = 0
+  for seed in 0..800 {
+    model =
+      run_model(seed, closes_runs: false, forgets: false, redeploys: seed % 2 == 0, changes: true)
+    begun += model.waits_begun
+    ended += model.waits_ended
+  }
+
+  expect begun > 100 and ended > 100
+}
+
+// Deep families have shortcuts, and waits that depend on a renewal far above them.
+test "waits stay right as deep families are changed and renewed, and every text restores" {
+  for seed in 0..150 {
+    var rng = random.new(seed)
+    policy = draw_policy(edit rng)
+    var schedule = Schedule.new(policy), model = Model { policy, now: 0 }
+    for n in 0..40 {
+      model.register(edit schedule, Item {
+        id: "{n}",
+        earliest: minute(rng.below(300)),
+        expires: minute(300 + rng.below(600)),
+        parent: if n > 0 { "{max(n - 1 - rng.below(2), 0)}" } else { none },
+      })
+
+      ids = List.filled_by(1 + rng.below(2), _ => "{rng.below(n + 1)}")
+      model.change_expiry(edit schedule, ids, minute(100 + rng.below(500)))
+      model.now += rng.below(40)
+      model.release(edit schedule)
+      if rng.choice(model.running()) is some(running) {
+        model.report(edit schedule, running.attempt, has_succeeded: rng.below(3) > 0)
+      }
+
+      restored = Schedule.restore(schedule.save())
+      if rng.below(4) == 0 { schedule = restored }
+      expect every other in 0..=n { schedule.status("{other}") == model.status("{other}") }
+    }
+  }
 }

@@ -45,7 +45,7 @@ fn draw_item(edit rng: random.Rng, now: Int, last_id: Text) -> Item {
 }
 
 // Returns how many attempts were released.
-fn run(seed: Int) -> Int {
+fn run(seed: Int, changes: Bool = false) -> Int {
   var rng = random.new(seed)
   policy = Policy {
     slot_length: 1h,
@@ -92,6 +92,12 @@ fn run(seed: Int) -> Int {
       }
     }
 
+    if changes and rng.below(2) == 0 {
+      ids = List.filled_by(1 + rng.below(2), _ => "{rng.below(id_count)}")
+      expires = hour(now - 3 + rng.below(16))
+      twins.call(schedule => schedule.change_expiry(ids, expires))
+    }
+
     if rng.below(2) == 0 {
       text = twins.restarted.save()
       twins.restarted = Schedule.restore(text, if rng.below(2) == 0 { policy } else { none })
@@ -104,6 +110,10 @@ fn run(seed: Int) -> Int {
 }
 
 test "restarts change no answer, whatever a caller does" (seed: Int) { _ = run(seed) }
+
+test "restarts change no answer when expiries change too" (seed: Int) {
+  _ = run(seed, changes: true)
+}
 
 test "those runs release plenty of attempts" {
   var released = 0
