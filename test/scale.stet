@@ -1,5 +1,5 @@
-// Plans, releases, saves and restores large schedules of several shapes, and prints how long each
-// took, with every slot open and with a year of closed nights and weekends. Then it times
+// Plans, releases, saves, restores and changes large schedules of several shapes, and prints how
+// long each took, with every slot open and with a year of closed nights and weekends. Then it times
 // registering under a long chain. The number of items is the first argument, and is 100,000 by
 // default.
 
@@ -74,6 +74,26 @@ fn time_schedule(shape: Shape, count: Int, has_office_hours: Bool) {
   if restored.plan(now) != schedule.plan(now) or restored.running().size != attempts.size {
     panic("{shape} has changed in a restart")
   }
+
+  time_changes(edit schedule, count, now, past: if shape == :scattered { 499 } else { 0 })
+}
+
+// Expires every item at hour `past`, which ends every wait. Then it extends them all, and then one.
+fn time_changes(edit schedule: Schedule, count: Int, now: Moment, past: Int) {
+  ids = List.filled_by(count, n => "item {n}")
+  running = schedule.running()
+  var times = List<Text>()
+  for (size, expires) in [(count, past), (count, 5 * count + 9000), (1, 6 * count + 9000)] {
+    started = Clock.monotonic()
+    schedule.change_expiry(ids[..size], hour(expires))
+    times.push("{size} in {(Clock.monotonic() - started).ms()} ms")
+    at_risk = if expires == past { count } else { 0 }
+    if schedule.plan(now).at_risk.size != at_risk or schedule.running() != running {
+      panic("a change of expiry has led to the wrong plan")
+    }
+  }
+
+  Console.print("  change {times.join(", ")}")
 }
 
 fn time_restart(schedule: Schedule) -> Schedule {
