@@ -6,38 +6,102 @@ part of renewals
 // still the same renewal, with the same attempts. A refusal names the first id that can't have it.
 // A change may alter who waits. Each looks at every item, so change many at once where you can.
 pub fn Schedule.change_expiry(edit self, ids: [Text], expires: Moment) fails Refusal {
+  claim succeeds == every id in ids { (old self).refusal_of_change(id, expires) is none }
+  claim every i, id in ids {
+    if (old self).refusal_of_change(id, expires) is some(refusal)
+        and every j in 0..i { (old self).refusal_of_change(ids[j], expires) is none } {
+      fails given and given == refusal
+    }
+  }
+
+  claim if fails or every id in ids { (old @unfinished).get(id)?.item.expires == expires } {
+    identical(self, old self)
+  }
+
+  claim if succeeds { @has_new_expiry(old self, ids, expires) }
+  claim if succeeds and (old self).has_no_needless_wait() {
+    @has_no_needless_wait()
+      and every _, renewal in @unfinished { @has_settled_wait(renewal, old self, ids, expires) }
+  }
+
+  // No running attempt is lost, and no child is freed from a renewal that it still requires.
+  claim every id: Text {
+    (old self).status(id) is some(:waiting | :waiting_for_parent)
+      or @status(id) == (old self).status(id)
+  }
+
+  claim every id, renewal in @unfinished {
+    if (old self).status(id) == :waiting_for_parent and @requires_parent(renewal.item) {
+      @status(id) == :waiting_for_parent
+    }
+  }
+
   for id in ids {
     if @renewed.has(id) { fail :already_renewed(id) }
     renewal = @unfinished.get(id) else fail :unknown_item(id)
     if renewal.item.earliest > expires { fail :earliest_after_expiry(id) }
   }
 
-  changed = Set.of(ids.filter(id => @unfinished[id].item.expires != expires))
-  if changed.is_empty() { return }
-  for id in changed { @unfinished[id].item.expires = expires }
-  @settle_waits(changed)
+  if ids.any(id => @unfinished[id].item.expires != expires) {
+    @apply_change(ids, expires)
+    proof settled_waits_are_required(old self, self, ids, expires)
+  }
 }
 
-// Decides again whether these renewals, and all those below them, wait for their parents. A wait
-// depends on those above it, and so does a shortcut, so the renewals are added to an empty schedule
-// in the order of their registration.
-fn Schedule.settle_waits(edit self, changed: Set<Text>) {
-  var settled = Schedule.new(@policy), affected = Set<Text>()
-  ids = @unfinished.keys()
-  var in_order = copy ids
+// Sets the expiries, and decides again whether the changed renewals and all those below them wait
+// for their parents. A wait depends on those above it, and so does a shortcut, so the renewals are
+// added to an empty schedule in the order of their registration.
+fn Schedule.apply_change(edit self, ids: [Text], expires: Moment) {
+  claim @has_new_expiry(old self, ids, expires)
+  claim every _, renewal in @unfinished { @has_settled_wait(renewal, old self, ids, expires) }
+
+  given = Set.of(ids)
+  var settled = Schedule.new(@policy), affected = Set<Text>(), in_order = @unfinished.keys()
   in_order.sort_by_int(id => @unfinished[id].number)
-  for id in in_order {
+  prove every id: Text { in_order.has(id) == @unfinished.has(id) }
+  prove every j in 0..in_order.size {
+    every i in 0..j {
+      @unfinished[in_order[i]].number < @unfinished[in_order[j]].number
+    }
+  }
+
+  for done, id in in_order {
+    invariant settled.policy == @policy and settled.next_number <= @next_number
+    invariant every i, other in in_order { settled.unfinished.has(other) == (i < done) }
+    invariant every other, before in @unfinished {
+      settled.unfinished.has(other) == (before.number < settled.next_number)
+    }
+
+    invariant every other, added in settled.unfinished {
+      @unfinished.get(other) is some(before) and added.is_changed_from(before, ids, expires)
+    }
+
+    invariant every other: Text {
+      affected.has(other)
+        == (settled.unfinished.has(other) and @is_affected(@unfinished[other], ids, expires))
+    }
+
+    invariant every _, added in settled.unfinished {
+      settled.has_settled_wait(added, self, ids, expires)
+    }
+
     var renewal = @unfinished[id]
-    if changed.has(id) or (renewal.item.parent is some(parent) and affected.has(parent)) {
+    is_changed = given.has(id) and renewal.item.expires != expires
+    if is_changed { renewal.item.expires = expires }
+    if is_changed or (renewal.item.parent is some(parent) and affected.has(parent)) {
       affected.add(id)
       if settled.could_wait(renewal) { renewal.needs_parent = settled.must_wait(renewal.item) }
     }
 
+    spec shorter = settled
     settled.add(renewal)
+    proof soonest_slots_stay(shorter, settled)
   }
 
-  settled.reorder(ids)
+  spec unordered = settled
+  settled.reorder(@unfinished.keys())
   @unfinished = settled.unfinished
+  proof soonest_slots_stay(unordered, self)
 }
 
 // It has never been released, and the renewal that it was registered under is still unfinished.

@@ -5,6 +5,7 @@ import ./renewals { Attempt, Item, Policy, Schedule }
 // Everything that can change a schedule.
 pub type Call =
   | register(Item)
+  | change_expiry(List<Text>, Moment)
   | remove(List<Text>)
   | set_capacity(Moment, Size)
   | forget_slots_before(Moment)
@@ -18,6 +19,7 @@ fn make(edit schedule: Schedule, call: Call) -> List<Attempt> {
   match call {
     :release(now) => return schedule.release(now)
     :register(item) => schedule.register(item) catch _ {}
+    :change_expiry(ids, expires) => schedule.change_expiry(ids, expires) catch _ {}
     :remove(ids) => schedule.remove(ids) catch _ {}
     :set_capacity(time, capacity) => schedule.set_capacity(time, capacity) catch _ {}
     :forget_slots_before(time) => schedule.forget_slots_before(time)
@@ -43,7 +45,8 @@ fn restart(edit schedule: Schedule, policy: Policy?) {
 }
 
 // Registers a child, and then makes any calls at all, up to one that reports its parent's success
-// or removes the child. Returns whether the child was released.
+// or removes the child, or a change of expiry that frees it, which `change_expiry` only does if the
+// parent's renewal is no longer required. Returns whether the child was released.
 pub fn is_child_released_early(edit schedule: Schedule, child: Item, calls: [Call]) -> Bool {
   spec is_required = (old schedule).requires_parent(child)
 
@@ -57,6 +60,7 @@ pub fn is_child_released_early(edit schedule: Schedule, child: Item, calls: [Cal
     if call is :report_success(attempt) and attempt.id == parent { break }
     if call is :remove(ids) and ids.has(child.id) { break }
     if make(edit schedule, call).any(attempt => attempt.id == child.id) { return true }
+    if call is :change_expiry(_, _) and schedule.status(child.id) == :waiting { break }
   }
 
   false
@@ -72,7 +76,7 @@ pub fn after_any_calls(policy: Policy, calls: [Call]) -> Schedule {
 
     spec before = schedule
     _ = make(edit schedule, call)
-    if call is :restart(_) { continue }
+    if call is :restart(_) | :change_expiry(_, _) { continue }
     prove schedule.follows(before)
     proof renewals.waits_stay_required(before, schedule)
   }

@@ -7,7 +7,7 @@
 pub module
 
 part waiting, changing, planning, releasing, saving, restoring, terms
-part proofs/waiting, proofs/planning, proofs/saving
+part proofs/waiting, proofs/changing, proofs/planning, proofs/saving
 
 import json { Json }
 import ./core/calendar { Calendar, SavedCalendar }
@@ -125,14 +125,14 @@ pub type Schedule {
   claim every pub method except [forget_slots_before] {
     @calendar.first_kept == (old @calendar).first_kept
   }
-  claim every pub method {
+  claim every pub method except [change_expiry] {
     every id: Text {
       if @unfinished.has(id) and (old @unfinished).has(id) {
         @unfinished[id].is_same_as((old @unfinished)[id])
       }
     }
   }
-  claim every pub method except [release, report_failure] {
+  claim every pub method except [change_expiry, release, report_failure] {
     every id: Text {
       if @unfinished.has(id) and (old @unfinished).has(id) {
         @unfinished[id] == (old @unfinished)[id]
@@ -142,7 +142,14 @@ pub type Schedule {
   claim every pub method except [release, set_capacity, forget_slots_before] {
     identical(@calendar, old @calendar)
   }
-  claim every pub method except [register, remove, release, report_success, report_failure] {
+  claim every pub method except [
+    register,
+    change_expiry,
+    remove,
+    release,
+    report_success,
+    report_failure,
+  ] {
     every id: Text { @status(id) == (old self).status(id) }
   }
 

@@ -34,6 +34,66 @@ spec fn Renewal.is_same_as(self, other: Renewal) -> Bool {
   @item == other.item and @number == other.number and @needs_parent == other.needs_parent
 }
 
+spec fn Schedule.refusal_of_change(self, id: Text, expires: Moment) -> Refusal? {
+  status = @status(id) else return :unknown_item(id)
+  if status == :renewed { return :already_renewed(id) }
+  if @unfinished[id].item.earliest > expires { :earliest_after_expiry(id) } else { none }
+}
+
+// It has the same items as `before`, and just these have been given this expiry.
+spec fn Schedule.has_new_expiry(self, before: Schedule, ids: [Text], expires: Moment) -> Bool {
+  @policy == before.policy
+    and @next_number == before.next_number
+    and identical(@renewed, before.renewed)
+    and (every id: Text { @unfinished.has(id) == before.unfinished.has(id) })
+    and every id, renewal in @unfinished {
+      before.unfinished.get(id) is some(earlier) and renewal.is_changed_from(earlier, ids, expires)
+    }
+}
+
+spec fn Renewal.is_changed_from(self, before: Renewal, ids: [Text], expires: Moment) -> Bool {
+  @item == (if ids.has(before.item.id) { Item { ..before.item, expires } } else { before.item })
+    and @number == before.number
+    and @stage == before.stage
+    and @attempts == before.attempts
+}
+
+// Returns the renewal that its parent had when it was registered, if that's still unfinished.
+spec fn Schedule.registered_under(self, child: Renewal) -> Renewal? {
+  parent = try @unfinished.get(try child.item.parent)
+  if parent.number < child.number { parent } else { none }
+}
+
+// The change would give a different expiry to this renewal, or to one above it.
+spec fn Schedule.is_affected(self, renewal: Renewal, ids: [Text], expires: Moment) -> Bool {
+  decreases renewal.number
+  claim if result and @unfinished.get(renewal.item.id) == renewal {
+    any id in ids { @unfinished.get(id)?.item.expires != expires }
+  }
+
+  (ids.has(renewal.item.id) and renewal.item.expires != expires)
+    or (@registered_under(renewal) is some(parent) and @is_affected(parent, ids, expires))
+}
+
+// An untried child that the change affected waits exactly if its parent's renewal is now required.
+// Any other renewal waits as it did before.
+spec fn Schedule.has_settled_wait(
+  self,
+  child: Renewal,
+  before: Schedule,
+  ids: [Text],
+  expires: Moment,
+) -> Bool {
+  earlier = before.unfinished.get(child.item.id) else return false
+  if child.stage == :untried
+      and before.is_affected(earlier, ids, expires)
+      and @registered_under(child) is some(parent) {
+    child.needs_parent == @is_required(parent, child.item)
+  } else {
+    child.needs_parent == earlier.needs_parent
+  }
+}
+
 // It has the same items as `before`, with the same attempts and waits, and will number its next
 // renewal the same. Each slot has the same count, and the same capacity if that's its own.
 internal spec fn Schedule.carries_on(self, before: Schedule) -> Bool {
