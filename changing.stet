@@ -101,6 +101,7 @@ fn Schedule.apply_change(edit self, ids: [Text], expires: Moment) {
   spec unordered = settled
   settled.reorder(@unfinished.keys())
   @unfinished = settled.unfinished
+  prove every id: Text { @unfinished.get(id) == unordered.unfinished.get(id) }
   proof soonest_slots_stay(unordered, self)
 }
 
