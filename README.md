@@ -36,6 +36,7 @@ demo/main.stet plays through the last day of 2,000 certificates, with failures a
 | Call | What it does |
 |-|-|
 | `register(item)` | Asks for one renewal. Register a parent before its children. Once an item is renewed, register it again with its new expiry. |
+| `change_expiry(ids, expires)` | Gives unfinished items one new expiry, from the next `plan` or `release`. |
 | `plan(now)` | Returns each renewal's slot in `bookings`, and the `at_risk` list. It changes nothing. |
 | `release(now)` | Returns the attempts to make now. |
 | `report_success(attempt)`, `report_failure(attempt)` | Ends an attempt. A late or repeated report is refused. |
@@ -49,8 +50,17 @@ demo/main.stet plays through the last day of 2,000 certificates, with failures a
 
 A call that's refused fails with a `Refusal`, or for `restore` a `RestoreRefusal`, and changes nothing. A Schedule reads no clock and touches no file.
 
+## Changing an expiry
+`schedule.change_expiry(["web", "mail"], now + 96h)` gives both items that expiry, and they're then booked and warned about by it. It may be earlier or later than theirs, or already past. An id that's given twice counts once, and an empty list changes nothing.
+
+Each is still the same renewal, with its `earliest`, its parent, its own retries, its failures and its place in the order of registration. So a retry still goes in the first slot with room, even after an extension. A running attempt stays running, and you report it as before. **A change can make a child start or stop waiting,** as "When a child waits" explains.
+
+The whole change is refused for the first id in your list that isn't registered (`unknown_item`), is already renewed (`already_renewed`), or would have its `earliest` after its expiry (`earliest_after_expiry`).
+
+A change looks at every item, so change many at once where you can. With 100,000 items, even in one chain, it takes up to about 0.1 s, whether it changes one of them or all (test/scale.stet).
+
 ## Restarts
-A restored schedule answers every call as the saved one would have. But **it can only know what was saved.** Registrations, reports and capacities that came after the save are lost, and an attempt that was released after it will be released again. So:
+A restored schedule answers every call as the saved one would have. But **it can only know what was saved.** Registrations, changes of expiry, reports and capacities that came after the save are lost, and an attempt that was released after it will be released again. So:
 - **Save after `release`, and store the text before you make any of its attempts.** If it can't be stored, don't make them. A crash then never repeats an attempt.
 - **After restoring, settle each attempt in `running()`.** It may have succeeded, failed or never begun, so find out and report it. One that never began counts as a failure, and is retried. While you can't tell, or it may still be under way, leave it running: it's listed as `unreported`, and isn't repeated.
 - **Restore only the latest text, and in one program at a time.** Two copies of a schedule would each release the same attempts.
@@ -126,7 +136,11 @@ A child's *last slot* is the last that ends by its expiry. A renewal's *soonest 
 
 So a 48-hour certificate doesn't wait for next year's renewal of its issuer. It's treated as if its parent were already renewed: its status is `waiting`, it doesn't pull the parent forward, it's never at risk for `parent`, and it doesn't stop the parent being removed.
 
-This is settled once, when the child is registered. So the child still doesn't wait if it keeps failing until the parent's time has come.
+This is settled when the child is registered, and time doesn't alter it. So the child still doesn't wait if it keeps failing until the parent's time has come.
+
+Only `change_expiry` settles it again, by the same rule, for each item whose expiry it alters and all those below it, parents first. So that certificate starts to wait if it's extended past its issuer's renewal, and stops if it's cut back to 48 hours. There are two limits:
+- A child that has already been released never starts to wait, so its retries can go before its parent's renewal.
+- A child can only wait for the renewal that its parent had unfinished when the child was registered.
 
 ## How it plans
 - **The margin** is an open slot for each of `retries` (2 by default, and an item can have its own). Each retry takes the first open slot that's at least `retry_gap` slots (1 by default) after the attempt before it. A closed slot counts toward that gap, and a slot that's full of other renewals still counts as open. Only slots that lie wholly between an item's `earliest` and its expiry count as in time, so choose slots that are short beside that window, and long enough for an attempt.
@@ -140,14 +154,20 @@ This is settled once, when the child is registered. So the child still doesn't w
 These hold for any run of calls, with times in any order, and with restarts between them.
 
 **Waiting**
-- A child waits from its registration exactly if its parent has a renewal that's required, as "When a child waits" defines it. One that isn't waiting never starts to.
+- A child waits from its registration exactly if its parent has a renewal that's required, as "When a child waits" defines it. One that isn't waiting never starts to, except by a change of expiry.
+- After a change to its own expiry or one above it, a child that has never been released waits exactly if the renewal that it was registered under is unfinished and now required. No other wait changes.
 - A child is never left waiting for a renewal whose soonest slot is the child's last slot or later, if that parent expires no sooner than the child does.
+
+**Changes of expiry**
+- An accepted change gives just the listed items the new expiry, which is then the one that everything below goes by. Every item keeps its `earliest`, parent, retries, failures, running attempt and place in the order of registration, and every slot keeps its count and capacity.
+- A refusal names the first id that can't be changed, with the right reason.
+- A change that's refused, or that alters no expiry, changes nothing at all.
 
 **Releases**
 - No slot releases more attempts than its capacity, counting retries. One whose capacity a new policy has lowered to its count or below releases no more.
 - `release` returns exactly the waiting renewals that a plan at that time books in the current slot.
 - If a renewal is free to go, and it's a retry or would lack its margin in the next slot, then `release` returns it or fills the slot with others.
-- A child is never released until its parent's required renewal is reported as a success.
+- A child is never released until its parent's required renewal is reported as a success, or a change of expiry makes it no longer required.
 - Nothing is released before its `earliest`, before the retry gap has passed, while an attempt at it is running, or once it's renewed.
 - A renewal stays unfinished until its running attempt is reported as a success, or it's removed.
 
@@ -164,7 +184,7 @@ These hold for any run of calls, with times in any order, and with restarts betw
 - Each warning's reason and `misses_expiry` are true of the plan that it's in. So `no_capacity` means that the item is running without its margin, or that every slot that it could have, and that leaves its margin, is closed or full.
 
 **Restarts**
-- If a saved text is restored, under any policy, each item has the same status, attempts, failures and wait as before. Each slot has the same count, and keeps its own capacity or stays forgotten. The policy is the new one, or else the saved one.
+- If a saved text is restored, under any policy, each item has the same expiry, status, attempts, failures and wait as before. Each slot has the same count, and keeps its own capacity or stays forgotten. The policy is the new one, or else the saved one.
 - So no restart repeats a running attempt, frees a waiting child, or gives a slot back a place that it has used.
 - `running` lists each running attempt once, with the start of its slot, and nothing else.
 - Whatever text it's given, `restore` finishes without a panic, unless memory runs out. No child in its result is in a needless wait.
@@ -172,9 +192,9 @@ These hold for any run of calls, with times in any order, and with restarts betw
 
 It's also proved exactly when each call but `restore` is refused.
 
-**Where the proofs stop.** They're about calls that return. That `register`, `plan`, `release`, `running` and `save` finish without a panic is only tested, up to 100,000 items and with the most extreme times. Nor do the proofs say who gets scarce capacity, or that a renewal goes as late as its deadline allows.
+**Where the proofs stop.** They're about calls that return. That `register`, `change_expiry`, `plan`, `release`, `running` and `save` finish without a panic is only tested, up to 100,000 items and with the most extreme times. Nor do the proofs say who gets scarce capacity, or that a renewal goes as late as its deadline allows.
 
-**Only tested:** those two choices, the spare places, an attempt's `number`, which `Refusal` is given, and whether a warning says `parent` or `no_capacity` when both are true. The tests use a model whose runs close and forget slots. For small cases they also search every plan, with and without closed slots and spare places, and they check crowds at the default 10%. They find that:
+**Only tested:** those two choices, the spare places, an attempt's `number`, which `Refusal` is given by calls other than `change_expiry`, and whether a warning says `parent` or `no_capacity` when both are true. The tests use a model whose runs close and forget slots, and change expiries. For small cases they also search every plan, with and without closed slots and spare places, and they check crowds at the default 10%. They find that:
 - Without parents, nothing is at risk if any plan protects everything, and no plan renews more items before they expire.
 - A shortage doesn't put items at risk that are over before it. With parents there are rare exceptions.
 - With room for all and no failures, an item is renewed in time if it has a slot in time and its parent expires no sooner.
@@ -188,6 +208,6 @@ It's also proved exactly when each call but `restore` is refused.
 - A text that `save` wrote is always accepted, and saves as the same text again.
 - With the same policy, every later plan, attempt and refusal is exactly the same. The tests compare a schedule that's often restarted with one that never is. With new policies, they use the model.
 - `running` is in order, any other change or addition of one character is refused, each refusal has the right reason, and a text in version 1 still opens.
-- A text with a right checksum is refused if its past breaks a rule, as when a slot hasn't counted an attempt or a child has skipped a required wait. `restore` checks that on every call.
+- A text with a right checksum is refused if its past breaks a rule, as when a slot hasn't counted an attempt or a child that has never been released has skipped a required wait. `restore` checks that on every call.
 
 Under tight capacity, the plan isn't always the best one. Once some item has to be at risk, more may be than need be. With parents, finding the best plan is NP-hard, so an item may be at risk, or even miss its expiry, although some other plan would protect it. It's listed either way.
