@@ -151,11 +151,11 @@ Only `change_expiry` settles it again, by the same rule, for each item whose exp
 `plan` and `release` each plan afresh, which takes 0.1 to 0.3 s for 100,000 items (test/scale.stet). With thousands of them at risk it takes longer, up to 2.5 s where they're in large families. So call them a few times in a slot, and not once for each item. A year of closed nights and weekends adds little to that. The cost is a step for each closure that an item's retries cross, so margins that span months, such as 1,000 retries, take up to 0.7 s even with none at risk. `register` takes about a microsecond, even under a chain of 100,000 parents.
 
 ## What's proved
-These hold for any run of calls, with times in any order, and with restarts between them.
+These hold for any run of calls, with times in any order, and with restarts between them. A restart here restores a text that was saved after the last call. Restoring an older one can repeat attempts and reuse a slot's places, as "Restarts" above explains.
 
 **Waiting**
-- A child waits from its registration exactly if its parent has a renewal that's required, as "When a child waits" defines it. One that isn't waiting never starts to, except by a change of expiry.
-- After a change to its own expiry or one above it, a child that has never been released waits exactly if the renewal that it was registered under is unfinished and now required. No other wait changes.
+- A newly registered child waits exactly if its parent then has a renewal that's required, as "When a child waits" defines it. One that isn't waiting never starts to, except by a change of expiry.
+- When a child's expiry or an ancestor's is changed, the child waits exactly if it has never been released, and the parent's renewal that it was registered under is unfinished and now required. No other wait changes.
 - A child is never left waiting for a renewal whose soonest slot is the child's last slot or later, if that parent expires no sooner than the child does.
 
 **Changes of expiry**
@@ -165,9 +165,9 @@ These hold for any run of calls, with times in any order, and with restarts betw
 
 **Releases**
 - No slot releases more attempts than its capacity, counting retries. One whose capacity a new policy has lowered to its count or below releases no more.
-- `release` returns exactly the waiting renewals that a plan at that time books in the current slot.
+- `release` returns exactly the renewals that a plan at that time books in the current slot, apart from those already running.
 - If a renewal is free to go, and it's a retry or would lack its margin in the next slot, then `release` returns it or fills the slot with others.
-- A child is never released until its parent's required renewal is reported as a success, or a change of expiry makes it no longer required.
+- A child is never released until its parent's required renewal is reported as a success, or a change of expiry makes it no longer required. This leaves out a renewal that was registered after the child, or that only became required after the child's first attempt. The child can go before either of those, with no warning.
 - Nothing is released before its `earliest`, before the retry gap has passed, while an attempt at it is running, or once it's renewed.
 - A renewal stays unfinished until its running attempt is reported as a success, or it's removed.
 
@@ -175,30 +175,30 @@ These hold for any run of calls, with times in any order, and with restarts betw
 - Every unfinished renewal is booked exactly once, even if it's at risk, and the bookings fit the capacity that each slot has left.
 - A running attempt has the slot that released it. No other booking is in the past, before its `earliest`, within the retry gap, or in or before the slot of a parent that it waits for.
 - A retry, or a renewal that lacks its margin, passes over no slot with room, except to wait for its parent's retries.
-- The function that works out deadlines returns the last open slot from which a given number of retries fit by a given slot. That the planner asks it for no more room than a renewal needs is only tested.
+- Deadlines are worked out exactly, as the last open slot that leaves room for a given number of retries. That the planner asks for no more room than a renewal needs is only tested.
 
 **Warnings**
 - Every unfinished renewal either has a slot that leaves an open slot for each of its retries before it expires, or is in the at-risk list.
-- A waiting child is either booked after an open slot for each retry that its parent has left, or is in the at-risk list. The parent's count of failures is the number of its `report_failure` calls that were accepted.
+- A child that's waiting for its parent is either booked after an open slot for each retry that its parent has left, or is in the at-risk list. The parent's count of failures is the number of its `report_failure` calls that were accepted.
 - An item is listed, once, exactly if it fails one of those two rules, has expired, or has an attempt that's unreported after the retry gap.
 - Each warning's reason and `misses_expiry` are true of the plan that it's in. So `no_capacity` means that the item is running without its margin, or that every slot that it could have, and that leaves its margin, is closed or full.
 
 **Restarts**
-- If a saved text is restored, under any policy, each item has the same expiry, status, attempts, failures and wait as before. Each slot has the same count, and keeps its own capacity or stays forgotten. The policy is the new one, or else the saved one.
+- If `restore` accepts a saved text, under any policy, each item has the same expiry, status, attempts, failures and wait as before. Each slot has the same count, and keeps its own capacity or stays forgotten. The policy is the new one, or else the saved one.
 - So no restart repeats a running attempt, frees a waiting child, or gives a slot back a place that it has used.
 - `running` lists each running attempt once, with the start of its slot, and nothing else.
-- Whatever text it's given, `restore` finishes without a panic, unless memory runs out. No child in its result is in a needless wait.
+- Whatever text it's given, `restore` finishes without a panic, unless memory runs out. No child in its result waits for a renewal that isn't required.
 - A saved text is refused if it's cut short, has anything put after it, or has one byte changed after its size and checksum.
 
 It's also proved exactly when each call but `restore` is refused.
 
-**Where the proofs stop.** They're about calls that return. That `register`, `change_expiry`, `plan`, `release`, `running` and `save` finish without a panic is only tested, up to 100,000 items and with the most extreme times. Nor do the proofs say who gets scarce capacity, or that a renewal goes as late as its deadline allows.
+**Where the proofs stop.** They're about calls that return. Only `restore` is proved to finish without a panic, and for the other calls that's only tested. An open slot may be full, so an item that isn't at risk isn't promised a place for its retries. Nor do the proofs say who gets scarce capacity, or that a renewal goes as late as its deadline allows.
 
 **Only tested:** those two choices, the spare places, an attempt's `number`, which `Refusal` is given by calls other than `change_expiry`, and whether a warning says `parent` or `no_capacity` when both are true. The tests use a model whose runs close and forget slots, and change expiries. For small cases they also search every plan, with and without closed slots and spare places, and they check crowds at the default 10%. They find that:
 - Without parents, nothing is at risk if any plan protects everything, and no plan renews more items before they expire.
-- A shortage doesn't put items at risk that are over before it. With parents there are rare exceptions.
-- With room for all and no failures, an item is renewed in time if it has a slot in time and its parent expires no sooner.
-- A waiting child that no amount of capacity could save costs no other item its expiry.
+- A shortage doesn't put items at risk that are over before it. There are rare exceptions with parents, and a known bug without them (REVIEWS.md, bug 2).
+- With room for all and no failures, an item is renewed in time if it has a slot in time and its parent expires no sooner. A child that's registered or changed at the last moment can still expire while it waits for its parent.
+- A waiting child that no amount of capacity could save costs no other item its expiry. With closed slots it can, which is a known bug (REVIEWS.md, bug 1).
 - Items that keep failing take turns with the others, so all that aren't waiting for them are renewed in the end.
 - In a new plan with nothing at risk, no renewal could move to a later slot and stay safe, except by taking a spare place. Without parents, it only takes one if it has no other room in time.
 - In other plans, the same goes for a safe first attempt with no children, unless the schedule is nearly full and many items are at risk or being retried. NOTES.md has an example.
