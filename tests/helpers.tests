@@ -47,3 +47,13 @@ pub fn restart(edit schedule: Schedule) {
   schedule = Schedule.restore(text)
   expect schedule.save() == text
 }
+
+// Registers `count` copies of an item, whose ids are its own followed by a number.
+pub fn register_batch(edit schedule: Schedule, count: Int, like: Item) {
+  for n in 0..count { schedule.register(Item { ..like, id: "{like.id}{n}" }) }
+}
+
+// Returns the ids that a plan says will miss their expiry, sorted.
+pub fn missing(plan: Plan) -> List<Text> {
+  plan.at_risk.filter(warning => warning.misses_expiry).map(warning => warning.id).sorted()
+}

@@ -1,0 +1,46 @@
+// In a shortage, the items that expire should be the ones that the plans warned about.
+
+import renewals { Item, Schedule }
+import ./helpers { child, hour, hourly, item, missing, register_batch, restart }
+
+// Releases at each of these hours, with every attempt succeeding. Returns the ids of the items that
+// were renewed too late, sorted.
+fn renewed_late(edit schedule: Schedule, hours: [Int], restarts: Bool) -> List<Text> {
+  var late = List<Text>()
+  for at in hours {
+    if restarts { restart(edit schedule) }
+    attempts = schedule.release(hour(at))
+    if attempts.is_empty() { continue }
+    expired = schedule.plan(hour(at)).at_risk.filter(warning => warning.risk == :expired)
+    for attempt in attempts {
+      if expired.any(warning => warning.id == attempt.id) { late.push(attempt.id) }
+      schedule.report_success(attempt)
+    }
+  }
+
+  late.sorted()
+}
+
+// Nothing can go before hour 1000, so a few of the hours before it stand for them all.
+fn check_first_warning(edit schedule: Schedule, restarts: Bool) {
+  warned = missing(schedule.plan(hour(0)))
+  hours = List.filled_by(3, at => at) + List.filled_by(15, at => 995 + at)
+  expect warned.size == 100
+  expect renewed_late(edit schedule, hours, restarts) == warned
+  expect schedule.plan(hour(1010)).bookings.is_empty()
+}
+
+test "the batch that was warned about still gives way once its parent is renewed" {
+  var schedule = hourly(100)
+  schedule.register(item("ca", 1000, 8760))
+  register_batch(edit schedule, 400, child("leaf", "ca", 1000, 1006))
+  register_batch(edit schedule, 299, item("web", 1000, 1006))
+  check_first_warning(edit schedule, restarts: each(false, true))
+}
+
+test "the batch that was warned about still gives way once its margin is gone" {
+  var schedule = hourly(100)
+  register_batch(edit schedule, 300, Item { ..item("daring", 1000, 1003), retries: 0 })
+  register_batch(edit schedule, 200, item("usual", 1000, 1004))
+  check_first_warning(edit schedule, restarts: each(false, true))
+}
