@@ -28,7 +28,7 @@ pub fn random_world(seed: Int, most: Int, hours: Int, has_parents: Bool) -> Worl
 
 // Returns a random world as it is, and again with some slots closed and perhaps a longer gap. Then
 // it returns both with one or two places kept spare in each slot.
-fn variants(seed: Int, most: Int, hours: Int, has_parents: Bool) -> List<World> {
+pub fn variants(seed: Int, most: Int, hours: Int, has_parents: Bool) -> List<World> {
   world = random_world(seed, most, hours, has_parents)
   var rng = random.new(-1 - seed), closed = List<Int>()
   for slot in 0..2 * hours {

@@ -1,6 +1,7 @@
 // In a shortage, the items that expire should be the ones that the plans warned about.
 
 import renewals { Item, Schedule }
+import ./best { World, variants }
 import ./helpers { child, hour, hourly, item, missing, register_batch, restart }
 
 // Releases at each of these hours, with every attempt succeeding. Returns the ids of the items that
@@ -43,4 +44,47 @@ test "the batch that was warned about still gives way once its margin is gone" {
   register_batch(edit schedule, 300, Item { ..item("daring", 1000, 1003), retries: 0 })
   register_batch(edit schedule, 200, item("usual", 1000, 1004))
   check_first_warning(edit schedule, restarts: each(false, true))
+}
+
+// Who will have expired in the end, going by the latest plan, and who has been renewed too late.
+type Forecast { expiring: List<Text>, late: List<Text> = [] }
+
+fn Forecast.update(edit self, schedule: Schedule, at: Int) {
+  expiring = @late + missing(schedule.plan(hour(at)))
+  expect expiring.all(id => @expiring.has(id)) or expiring.size < @expiring.size
+  @expiring = expiring
+}
+
+// Releases all that each plan books in its slot, with every attempt succeeding, and checks the plan
+// after every call. Returns how many things expired.
+fn follow_plans(world: World) -> Int {
+  var schedule = world.schedule(), at = 0
+  var forecast = Forecast { expiring: missing(schedule.plan(hour(0))) }
+  while not schedule.plan(hour(at)).bookings.is_empty() {
+    attempts = schedule.release(hour(at))
+    forecast.update(schedule, at)
+    for attempt in attempts {
+      schedule.report_success(attempt)
+      if at >= world.things[attempt.renewal].expires { forecast.late.push(attempt.id) }
+      forecast.update(schedule, at)
+    }
+
+    if attempts.is_empty() {
+      at += 1
+      forecast.update(schedule, at)
+    }
+  }
+
+  forecast.late.size
+}
+
+test "an item that's booked in time isn't later left to expire, unless fewer then expire in all" {
+  var shortages = 0
+  for seed in 0..600 {
+    for world in variants(seed, 14, 5, has_parents: seed % 4 > 0) {
+      shortages += Int(follow_plans(world) > 0)
+    }
+  }
+
+  expect shortages > 500
 }
