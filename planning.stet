@@ -276,7 +276,7 @@ fn Schedule.assign_slots(self, current: Int) -> Map<Text, Int> {
     }
   }
 
-  chosen = planner.assign_slots(tasks, @calendar, @policy.spare_percent)
+  chosen = planner.assign_slots(tasks, @calendar, @policy.spare_percent, current)
   var slots = Map<Text, Int>()
   for index, slot in chosen {
     invariant every i in 0..index { slots.get(renewals[i].item.id) == chosen[i] }

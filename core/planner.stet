@@ -118,17 +118,30 @@ fn Task.goal(self, slot: Int) -> Int {
 // A way to decide who gets scarce capacity. `blended` follows whichever of the first two did better
 // in each stretch of time, so that a shortage in one doesn't cost margins in another. With parents,
 // no quick way always finds the best plan, so `as_before` keeps a good plan from being lost when
-// it's too late to find another.
+// it's too late to find another. It also lets the same tasks expire as the last plan did.
 type Priority = margins | expiries | blended | as_before
 
-// Returns the task as the first pass should see it. `blended` is its slot by that priority.
-fn Task.ranked_by(self, priority: Priority, blended: Int?) -> Task {
+// Returns the tasks as the first pass should see them. `blended` has their slots by that priority.
+fn ranked_by(tasks: [Task], priority: Priority, blended: [Int]) -> List<Task> {
   match priority {
-    :margins => self
-    :expiries => Task { ..self, deadline: @last_chance, retries: 0 }
-    :blended => @pinned_to(blended)
-    :as_before => @pinned_to(@previous)
+    :margins => copy tasks
+    :expiries => tasks.map(task => Task { ..task, deadline: task.last_chance, retries: 0 })
+    :blended => pinned(tasks, blended)
+    :as_before => as_before(tasks)
   }
+}
+
+// Those that the last plan gave up aren't held to their slots, so they still go last, in turns.
+fn as_before(tasks: [Task]) -> List<Task> {
+  is_lost = find_lost(tasks, tasks.map(task => task.promised_slot() else task.ready))
+  List.filled_by(tasks.size, index => {
+    task = tasks[index]
+    if is_lost[index] { task.given_up() } else { task.pinned_to(task.previous) }
+  })
+}
+
+fn pinned(tasks: [Task], slots: [Int]) -> List<Task> {
+  List.filled_by(tasks.size, index => tasks[index].pinned_to(slots[index]))
 }
 
 fn Task.pinned_to(self, wanted: Int?) -> Task {
@@ -139,25 +152,106 @@ fn Task.pinned_to(self, wanted: Int?) -> Task {
   }
 }
 
+// Keeps a task from competing for a slot in time.
+fn Task.given_up(self) -> Task {
+  if @is_running { self } else { Task { ..self, ready: max(@ready, @last_chance + 1) } }
+}
+
+// Returns whether each task misses its expiry in these slots, along with all its descendants.
+fn find_lost(tasks: [Task], slots: [Int]) -> List<Bool> {
+  var is_lost = List.filled_by(tasks.size, index => slots[index] > tasks[index].last_chance)
+  for index, task in reverse tasks {
+    if task.parent is some(parent) and not is_lost[index] { is_lost[parent] = false }
+  }
+
+  is_lost
+}
+
 // What one priority led to.
 type Candidate {
   // The slot that the first pass gave each task.
   packed: List<Int>,
   timetable: Timetable,
   // The harm that each task comes to in that timetable.
-  harms: List<Int>,
+  harms: List<Harm>,
   is_settled: Bool,
+}
+
+// Packs the tasks as they're ranked, and runs one round.
+fn Candidate.new(
+  ranked: [Task],
+  tasks: [Task],
+  calendar: Calendar,
+  spare: SparePercent,
+) -> Candidate {
+  proved require is_well_formed(tasks) and is_ranking_of(ranked, tasks)
+  claim result.timetable.is_usable(tasks, calendar)
+
+  var timetable = pack_early(ranked, calendar)
+  packed = copy timetable.slots
+  is_settled = timetable.run_round(tasks, calendar, spare)
+  harms = timetable.harms(tasks, calendar)
+  Candidate { packed, timetable, harms, is_settled }
 }
 
 // A nearly full schedule can have so few free places to pass around that each round moves only a
 // few tasks, and a crowd would take thousands.
 const max_rounds = 8
 
-// Returns the slot of each task. It tries each priority until one protects every task, and
-// otherwise takes the one that does the least harm.
-pub fn assign_slots(tasks: [Task], calendar: Calendar, spare: SparePercent = 0) -> List<Int> {
+// Returns the slot of each task. `current` is the slot that the plan is made in.
+pub fn assign_slots(
+  tasks: [Task],
+  calendar: Calendar,
+  spare: SparePercent = 0,
+  current: Int = Int.min_value(),
+) -> List<Int> {
   proved require is_well_formed(tasks)
   claim keeps_the_rules(tasks, result, calendar) and hurries(tasks, result, calendar)
+
+  slots = choose(tasks, calendar, spare).settle(tasks, calendar, spare)
+  if not makes_fleeting_promise(tasks, slots, calendar, current) { return slots }
+
+  later = in_next_slot(tasks, current)
+  next = choose(later, calendar, spare).settle(later, calendar, spare)
+  if saves_the_same(tasks, next, slots) { return slots }
+  Candidate.new(pinned(tasks, next), tasks, calendar, spare).settle(tasks, calendar, spare)
+}
+
+// Whether these slots save a task that the last plan gave up, when the current slot is done with
+// releasing. Nothing will remember them then, so the next slot's plan has to find them for itself.
+fn makes_fleeting_promise(tasks: [Task], slots: [Int], calendar: Calendar, current: Int) -> Bool {
+  calendar.released(current) > 0
+    and (every index, task in tasks { task.is_running or slots[index] > current })
+    and any index, task in tasks {
+      task.previous is some(previous) and slots[index] <= task.last_chance < previous
+    }
+}
+
+// Returns the tasks as the next slot will find them, if the running ones succeed.
+fn in_next_slot(tasks: [Task], current: Int) -> List<Task> {
+  tasks.map(task => {
+    if task.is_running { return task }
+    is_freed = task.parent is some(parent) and tasks[parent].is_running
+    Task {
+      ..task,
+      ready: max(task.ready, current + 1),
+      parent: if is_freed { none } else { task.parent },
+    }
+  })
+}
+
+// Whether `slots` has every task in time that `others` has.
+fn saves_the_same(tasks: [Task], slots: [Int], others: [Int]) -> Bool {
+  every index, task in tasks {
+    slots[index] <= task.last_chance or others[index] > task.last_chance
+  }
+}
+
+// Tries each priority until one protects every task, and otherwise takes the one that does the
+// least harm.
+fn choose(tasks: [Task], calendar: Calendar, spare: SparePercent) -> Candidate {
+  proved require is_well_formed(tasks)
+  claim result.timetable.is_usable(tasks, calendar)
 
   var candidates = List<Candidate>()
   for priority in Priority.all {
@@ -167,32 +261,40 @@ pub fn assign_slots(tasks: [Task], calendar: Calendar, spare: SparePercent = 0) 
     blended = if priority == :blended { blend(candidates[0], candidates[1]) } else { [] }
     if candidates.any(candidate => candidate.packed == blended) { continue }
 
-    ranked = List.filled_by(tasks.size, i => tasks[i].ranked_by(priority, blended.get(i)))
-    var timetable = pack_early(ranked, calendar)
-    packed = copy timetable.slots
-    is_settled = timetable.run_round(tasks, calendar, spare)
-    harms = timetable.harms(tasks, calendar)
-    is_harmless = harms.sum() == 0
-    candidates.push(Candidate { packed, timetable, harms, is_settled })
+    candidate = Candidate.new(ranked_by(tasks, priority, blended), tasks, calendar, spare)
+    is_harmless = candidate.harms.all(harm => harm == :unharmed)
+    candidates.push(candidate)
     if is_harmless { break }
   }
 
-  position = candidates.find_min_by(candidate => candidate.harms.sum())
+  position = candidates.find_min_by(candidate => total(candidate.harms))
     else panic("there's at least one priority")
-  var best = candidates.remove(position)
+  candidates.remove(position)
+}
+
+// Runs the remaining rounds, and returns the slot of each task.
+fn Candidate.settle(
+  take self,
+  tasks: [Task],
+  calendar: Calendar,
+  spare: SparePercent,
+) -> List<Int> {
+  proved require is_well_formed(tasks) and @timetable.is_usable(tasks, calendar)
+  claim keeps_the_rules(tasks, result, calendar) and hurries(tasks, result, calendar)
+
   for _ in 1..max_rounds {
-    if best.is_settled { break }
-    best.is_settled = best.timetable.run_round(tasks, calendar, spare)
+    if @is_settled { break }
+    @is_settled = @timetable.run_round(tasks, calendar, spare)
   }
 
-  best.timetable.slots
+  @timetable.slots
 }
 
 // Returns a packing that follows `a`, except in the stretches where `b` does less harm.
 fn blend(a: Candidate, b: Candidate) -> List<Int> {
   var packed = copy a.packed
   for stretch in stretches(a.packed, b.packed) {
-    if stretch.sum(index => b.harms[index]) < stretch.sum(index => a.harms[index]) {
+    if total(stretch.map(index => b.harms[index])) < total(stretch.map(index => a.harms[index])) {
       for index in stretch { packed[index] = b.packed[index] }
     }
   }
@@ -215,18 +317,44 @@ fn stretches(a: [Int], b: [Int]) -> List<List<Int>> {
   found
 }
 
-// Returns the harm that each task comes to. Lacking a margin counts for 1, and missing an expiry
-// for more than all the margins together.
-fn Timetable.harms(edit self, tasks: [Task], calendar: Calendar) -> List<Int> {
+// A task misses its expiry `unwarned` if the plan that was last acted on had it in time.
+type Harm = unharmed | lacks_margin | misses_expiry | misses_unwarned
+
+// Of two plans, the one with the smaller total is better. So a task that was booked in time is only
+// given up if fewer then expire, and never to win back margins.
+fn total(harms: [Harm]) -> (Int, Int, Int) {
+  (
+    harms.count(harm => harm is :misses_expiry | :misses_unwarned),
+    harms.count(harm => harm == :misses_unwarned),
+    harms.count(harm => harm == :lacks_margin),
+  )
+}
+
+// Returns its slot in the plan that was last acted on, unless it has since failed or missed that.
+fn Task.promised_slot(self) -> Int? {
+  slot = try @previous
+  if slot >= @ready { slot } else { none }
+}
+
+fn Task.harm(self, slot: Int, is_too_close: Bool) -> Harm {
+  if slot <= @last_chance {
+    return if slot > @deadline or is_too_close { :lacks_margin } else { :unharmed }
+  }
+
+  was_in_time = @promised_slot() is some(promised) and promised <= @last_chance
+  if was_in_time { :misses_unwarned } else { :misses_expiry }
+}
+
+// Returns the harm that each task comes to.
+fn Timetable.harms(edit self, tasks: [Task], calendar: Calendar) -> List<Harm> {
   claim @slots == old @slots
   claim if (old self).is_usable(tasks, calendar) { @is_usable(tasks, calendar) }
 
-  var harms = List<Int>()
+  var harms = List<Harm>()
   for index, task in tasks {
     slot = @slots[index]
     is_too_close = task.parent is some(parent) and slot <= @last_retry(tasks, parent, calendar)
-    lacks_margin = slot > task.deadline or is_too_close
-    harms.push(Int(slot > task.last_chance) * (tasks.size + 1) + Int(lacks_margin))
+    harms.push(task.harm(slot, is_too_close))
   }
 
   harms

@@ -1,7 +1,7 @@
 // In a shortage, the items that expire should be the ones that the plans warned about.
 
 import renewals { Item, Schedule }
-import ./best { World, variants }
+import ./best { Thing, World, variants }
 import ./helpers { child, hour, hourly, item, missing, register_batch, restart }
 
 // Releases at each of these hours, with every attempt succeeding. Returns the ids of the items that
@@ -87,4 +87,20 @@ test "an item that's booked in time isn't later left to expire, unless fewer the
   }
 
   expect shortages > 500
+}
+
+test "a plan that's made while a parent is running promises no more than the next slot's will" {
+  things = [
+    Thing { earliest: 0, expires: 8, retries: 2, parent: none },
+    Thing { earliest: 1, expires: 4, retries: 2, parent: none },
+    Thing { earliest: 0, expires: 10, retries: 0, parent: none },
+    Thing { earliest: 0, expires: 3, retries: 1, parent: 2 },
+    Thing { earliest: 4, expires: 8, retries: 0, parent: 0 },
+    Thing { earliest: 0, expires: 9, retries: 0, parent: none },
+    Thing { earliest: 0, expires: 4, retries: 1, parent: none },
+    Thing { earliest: 0, expires: 6, retries: 3, parent: 4 },
+    Thing { earliest: 1, expires: 7, retries: 2, parent: none },
+  ]
+
+  _ = follow_plans(World { capacity: 1, things, gap: 2, closed: [1, 7, 8] })
 }

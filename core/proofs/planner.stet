@@ -18,6 +18,19 @@ spec fn Timetable.is_usable(self, tasks: [Task], calendar: Calendar) -> Bool {
     and @knows_last_retries(tasks, calendar)
 }
 
+// Any slots that the ranked tasks may have are also allowed for the real ones.
+spec fn is_ranking_of(ranked: [Task], tasks: [Task]) -> Bool {
+  ranked.size == tasks.size and every index, task in tasks {
+    ranked[index].parent == task.parent
+      and ranked[index].is_running == task.is_running
+      and if task.is_running {
+        ranked[index].ready == task.ready
+      } else {
+        ranked[index].ready >= task.ready
+      }
+  }
+}
+
 spec fn Timetable.counts_within_room(self, tasks: [Task], calendar: Calendar) -> Bool {
   @slots.size == tasks.size
     and @counts_each_slot()
