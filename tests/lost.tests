@@ -1,0 +1,31 @@
+// A waiting child that can't be saved shouldn't take anything else down with it.
+
+import renewals { Capacity, Schedule }
+import ./helpers { booked, child, close, hour, hourly, ids, item, missing }
+
+// Registers `count` each of web, ca and leaf, and closes the slots from `closes` to 62.
+fn before_weekend(capacity: Capacity, count: Int, closes: Int) -> Schedule {
+  var schedule = hourly(capacity)
+  close(edit schedule, closes, 62)
+  for n in 0..count { schedule.register(item("web{n}", 0, 30)) }
+  for n in 0..count { schedule.register(item("ca{n}", 0, 8760)) }
+  for n in 0..count { schedule.register(child("leaf{n}", "ca{n}", 0, 40)) }
+  schedule
+}
+
+test "a parent doesn't take the last open slot for a child that couldn't follow in time" {
+  var schedule = before_weekend(capacity: 1, count: 1, closes: 1)
+  plan = schedule.plan(hour(0))
+  expect booked(plan) == "web0@0 ca0@63 leaf0@64" and missing(plan) == ["leaf0"]
+  expect ids(schedule.release(hour(0))) == "web0"
+}
+
+test "nor does a crowd of such parents" {
+  var schedule = before_weekend(capacity: 100, count: 100, closes: 1)
+  expect ids(schedule.release(hour(0))) == List.filled_by(100, n => "web{n}").join(" ")
+}
+
+test "a parent still goes at once if an open slot is left for its child" {
+  schedule = before_weekend(capacity: 2, count: 1, closes: 2)
+  expect booked(schedule.plan(hour(0))) == "web0@0 ca0@0 leaf0@1"
+}
