@@ -2,7 +2,7 @@
 
 import random
 import renewals { Item, Plan, Policy, Schedule }
-import ./helpers { hour }
+import ./helpers { hour, missing }
 
 // An item, in hours. A parent is the index of an earlier one.
 pub data Thing { earliest: Int, expires: Int, retries: Int, parent: Int? }
@@ -69,11 +69,11 @@ pub fn World.awaited(self, thing: Thing) -> Int? {
   if is_sure_to_miss and @things[parent].expires >= thing.expires { none } else { parent }
 }
 
-// Returns the first slot from `now` on that a thing could have if there were room everywhere.
-fn World.soonest(self, index: Int, now: Int = 0) -> Int {
+// Returns the first slot that a thing could have if every slot were open and had room.
+fn World.soonest(self, index: Int) -> Int {
   thing = @things[index]
-  parent = @awaited(thing) else return max(thing.earliest, now)
-  max(thing.earliest, @soonest(parent, now) + 1)
+  parent = @awaited(thing) else return thing.earliest
+  max(thing.earliest, @soonest(parent) + 1)
 }
 
 // Returns the slot of a thing's last retry, if its first attempt is in `slot`.
@@ -167,9 +167,7 @@ fn World.has_places_for_all(self) -> Bool {
 }
 
 fn World.is_safe_from(self, thing: Thing, first: Int) -> Bool {
-  var slot = first
-  while @closed.has(slot) { slot += 1 }
-  @last_retry(thing, slot) < thing.expires
+  @last_retry(thing, @first_open(first)) < thing.expires
 }
 
 test "the default spare places never put a crowd at risk" {
@@ -188,34 +186,54 @@ test "without parents, no plan renews more items before they expire" {
   for seed in 0..2000 {
     for world in variants(seed, 6, 4, has_parents: false) {
       var slots = List<Int>()
-      expect world.things.size - world.count_missed() == world.most_in_time(0, edit slots)
+      expect world.things.size - world.missed().size == world.most_in_time(0, edit slots)
     }
   }
 }
 
-fn World.count_missed(self, now: Int = 0) -> Int {
-  @schedule().plan(hour(now)).at_risk.count(warning => warning.misses_expiry)
+fn World.missed(self, now: Int = 0) -> List<Text> { missing(@schedule().plan(hour(now))) }
+
+fn World.first_open(self, from: Int) -> Int {
+  var slot = from
+  while @closed.has(slot) { slot += 1 }
+  slot
+}
+
+// Returns the first slot from `now` on that a thing could have if no open slot were ever full.
+fn World.soonest_open(self, index: Int, now: Int) -> Int {
+  thing = @things[index]
+  from = if @awaited(thing) is some(parent) { @soonest_open(parent, now) + 1 } else { now }
+  @first_open(max(thing.earliest, from))
+}
+
+// Gives each thing in turn a child that expires just too soon to be saved. Returns how many of
+// those waited, which they only do if their parent expires first or could once have gone in time.
+pub fn check_lost_children(world: World, now: Int, retries: Int) -> Int {
+  missed = world.missed(now) + ["{world.things.size}"]
+  var waited = 0
+  for parent in 0..world.things.size {
+    expires = world.first_open(world.soonest_open(parent, now) + 1)
+    lost = Thing { earliest: 0, expires, retries, parent }
+    if world.awaited(lost) is none { continue }
+    expect World { ..world, things: world.things + [lost] }.missed(now).all(id => missed.has(id))
+    waited += 1
+  }
+
+  waited
 }
 
 test "a child that no plan could renew in time costs no other item its expiry" {
-  var lost_children = 0
+  set_time_limit(120s)
+  var lost_children = [0, 0, 0, 0]
   for seed in 0..2000 {
-    world = random_world(seed, 8, 5, has_parents: true)
-
-    // Such a child only waits if its parent expires first, or could once have gone in time.
-    for now in 0..4 {
-      missed = world.count_missed(now)
-      for parent in 0..world.things.size {
-        expires = world.soonest(parent, now) + 1
-        lost = Thing { earliest: 0, expires, retries: seed % 3, parent }
-        if world.awaited(lost) is none { continue }
-        expect World { ..world, things: world.things + [lost] }.count_missed(now) <= missed + 1
-        lost_children += 1
+    for kind, world in variants(seed, 8, 5, has_parents: true) {
+      for now in 0..4 {
+        lost_children[kind] += check_lost_children(world, now, retries: seed % 3)
       }
     }
   }
 
-  expect lost_children > 8000
+  expect lost_children.all(count => count > 8000)
 }
 
 // Adds more things than fit from `earliest` to hour 60, and one that has to give up its margin for
