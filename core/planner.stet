@@ -127,16 +127,17 @@ fn ranked_by(tasks: [Task], priority: Priority, blended: [Int]) -> List<Task> {
     :margins => copy tasks
     :expiries => tasks.map(task => Task { ..task, deadline: task.last_chance, retries: 0 })
     :blended => pinned(tasks, blended)
-    :as_before => as_before(tasks)
+    :as_before => following(tasks, tasks.map(task => task.promised_slot()))
   }
 }
 
-// Those that the last plan gave up aren't held to their slots, so they still go last, in turns.
-fn as_before(tasks: [Task]) -> List<Task> {
-  is_lost = find_lost(tasks, tasks.map(task => task.promised_slot() else task.ready))
+// Returns the tasks ranked so that the same ones expire as in these slots. Those aren't pinned, so
+// they still go last, in turns.
+fn following(tasks: [Task], slots: [Int?]) -> List<Task> {
+  is_lost =
+    find_lost(tasks, List.filled_by(tasks.size, index => slots[index] else tasks[index].ready))
   List.filled_by(tasks.size, index => {
-    task = tasks[index]
-    if is_lost[index] { task.given_up() } else { task.pinned_to(task.previous) }
+    if is_lost[index] { tasks[index].given_up() } else { tasks[index].pinned_to(slots[index]) }
   })
 }
 
@@ -208,13 +209,47 @@ pub fn assign_slots(
   proved require is_well_formed(tasks)
   claim keeps_the_rules(tasks, result, calendar) and hurries(tasks, result, calendar)
 
-  slots = choose(tasks, calendar, spare).settle(tasks, calendar, spare)
+  slots = arrange(tasks, calendar, spare)
   if not makes_fleeting_promise(tasks, slots, calendar, current) { return slots }
 
-  later = in_next_slot(tasks, current)
-  next = choose(later, calendar, spare).settle(later, calendar, spare)
+  next = arrange(in_next_slot(tasks, current), calendar, spare)
   if saves_the_same(tasks, next, slots) { return slots }
   Candidate.new(pinned(tasks, next), tasks, calendar, spare).settle(tasks, calendar, spare)
+}
+
+// A child that's lost makes no task urgent, but it still draws its parent forward, and that can tip
+// the choice between plans. So if others expire too, the plan without it has the last word.
+fn arrange(tasks: [Task], calendar: Calendar, spare: SparePercent) -> List<Int> {
+  proved require is_well_formed(tasks)
+  claim keeps_the_rules(tasks, result, calendar) and hurries(tasks, result, calendar)
+
+  slots = choose(tasks, calendar, spare).settle(tasks, calendar, spare)
+  others = without_lost_children(tasks, slots, calendar) else return slots
+  without = choose(others, calendar, spare).settle(others, calendar, spare)
+  if saves_the_same(tasks, slots, without) { return slots }
+  Candidate.new(following(tasks, without.map(slot => some(slot))), tasks, calendar, spare)
+    .settle(tasks, calendar, spare)
+}
+
+// Replaces each child that no plan could save with a running task, which takes no place. Returns
+// none if there's no such child, or these slots save every task that could be saved.
+fn without_lost_children(tasks: [Task], slots: [Int], calendar: Calendar) -> List<Task>? {
+  if every index, task in tasks { task.parent is none or slots[index] <= task.last_chance } {
+    return none
+  }
+
+  soonest = soonest_slots(tasks, calendar)
+  if saves_the_same(tasks, slots, soonest) { return none }
+
+  var others = copy tasks
+  for index, is_lost in find_lost(tasks, soonest) {
+    if is_lost and tasks[index].parent is not none {
+      slot = soonest[index]
+      others[index] = Task { ready: slot, deadline: slot, last_chance: slot, is_running: true }
+    }
+  }
+
+  if others == tasks { none } else { others }
 }
 
 // Whether these slots save a task that the last plan gave up, when the current slot is done with
@@ -444,23 +479,26 @@ fn urgency(task: Task, need: Need, slot: Int) -> Int {
   if slot <= task.last_chance { min(task.last_chance, inherited) } else { inherited }
 }
 
-// Returns the first slot that each task could have after its ancestors, given room everywhere.
-fn soonest_slots(tasks: [Task]) -> List<Int> {
-  var slots = tasks.map(task => task.ready)
+// Returns the first slot with room that each task could have, if only its ancestors went before it.
+fn soonest_slots(tasks: [Task], calendar: Calendar) -> List<Int> {
+  var slots = tasks.map(task => task.ready), search = SlotSearch { step: 1 }
   for index, task in tasks {
+    if task.is_running { continue }
     if task.parent is some(parent) { slots[index] = max(task.ready, slots[parent] + 1) }
+    slots[index] = search.find(slots[index], Int.max_value(), at => calendar.room(at) > 0)
   }
 
   slots
 }
 
-// A deadline that a child can't meet, however soon its ancestors go, doesn't make them urgent.
+// A deadline that a child can't meet, however soon its ancestors go, doesn't make them urgent. Nor
+// are they urgent once no open slot is left for it to follow in.
 fn needs_of_descendants(
   tasks: [Task],
   children: Map<Int, List<Int>>,
   calendar: Calendar,
 ) -> List<Need> {
-  soonest = soonest_slots(tasks)
+  soonest = soonest_slots(tasks, calendar)
   var needs = List.filled(tasks.size, Need {})
   for parent, task in reverse tasks {
     family = children.get(parent) else continue
@@ -470,8 +508,10 @@ fn needs_of_descendants(
       need.due = task.precede(first_child, calendar)
     }
 
-    for child in family {
-      need.until = max(need.until, max(tasks[child].last_chance, needs[child].until) - 1)
+    for position, child in family {
+      if dues[position] == no_deadline { continue }
+      last = max(tasks[child].last_chance, needs[child].until)
+      need.until = max(need.until, calendar.latest_start(last, retries: 0, gap: 1) - 1)
     }
 
     needs[parent] = need

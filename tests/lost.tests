@@ -1,6 +1,7 @@
 // A waiting child that can't be saved shouldn't take anything else down with it.
 
 import renewals { Capacity, Schedule }
+import ./best { Thing, World, check_lost_children }
 import ./helpers { booked, child, close, hour, hourly, ids, item, missing }
 
 // Registers `count` each of web, ca and leaf, and closes the slots from `closes` to 62.
@@ -28,4 +29,15 @@ test "nor does a crowd of such parents" {
 test "a parent still goes at once if an open slot is left for its child" {
   schedule = before_weekend(capacity: 2, count: 1, closes: 2)
   expect booked(schedule.plan(hour(0))) == "web0@0 ca0@0 leaf0@1"
+}
+
+test "a lost child doesn't tip the choice of which other item expires" {
+  things = [
+    Thing { earliest: 0, expires: 30, retries: 1, parent: none },
+    Thing { earliest: 0, expires: 3, retries: 0, parent: none },
+    Thing { earliest: 0, expires: 30, retries: 2, parent: 0 },
+    Thing { earliest: 0, expires: 4, retries: 1, parent: 0 },
+  ]
+
+  expect check_lost_children(World { capacity: 1, things }, now: 2, retries: each(0..3)) > 0
 }
