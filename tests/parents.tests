@@ -1,5 +1,7 @@
-import renewals { Item }
-import ./helpers { booked, child, close, hour, hourly, ids, item, release_one, warned }
+import renewals { Item, Schedule }
+import ./helpers {
+  booked, child, close, hour, hourly, ids, item, planned, register_batch, release_one, warned,
+}
 
 test "a parent is brought forward, so that its retries fit before its children" {
   var schedule = hourly(1)
@@ -113,4 +115,26 @@ test "a parent takes an earlier free slot if its child needs that and the latest
   plan = schedule.plan(hour(0))
   expect booked(plan) == "other ca@0 ca@2 x@3 y@4 leaf@5"
   expect warned(plan) == "other ca:too_little_time x:parent"
+}
+
+fn with_distant_ca() -> Schedule {
+  var schedule = hourly(100)
+  schedule.register(item("root", 0, 8760))
+  schedule.register(child("ca", "root", 1000, 8760))
+  schedule
+}
+
+test "a grandchild that's at risk draws the root no further forward than its parent can go" {
+  var schedule = with_distant_ca()
+  schedule.register(child("leaf", "ca", 0, each(1003, 1100)))
+  schedule.change_expiry(["leaf"], hour(1003))
+  expect planned(schedule) == ("root@997 ca@1000 leaf@1001", "leaf:parent")
+  expect schedule.release(hour(0)).is_empty()
+  expect release_one(edit schedule, 997).id == "root"
+}
+
+test "nor does a crowd of them" {
+  var schedule = with_distant_ca()
+  register_batch(edit schedule, 5000, child("leaf", "ca", 0, 1048))
+  expect booked(schedule.plan(hour(0))).starts_with("root@997 ca@1000 ")
 }
