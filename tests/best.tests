@@ -266,6 +266,16 @@ test "a later shortage leaves safe items safe, even if its crowd may go among th
   }
 }
 
+// Returns a thing's expiry, or the slot of the first child that waits for it if that's sooner.
+fn World.needed_by(self, index: Int, slots: Map<Text, Int>) -> Int {
+  var needed_by = @things[index].expires
+  for other, child in @things {
+    if @awaited(child) == index { needed_by = min(needed_by, slots["{other}"]) }
+  }
+
+  needed_by
+}
+
 // Checks that no renewal could move to a later slot without taking a spare place. Returns false if
 // the plan has any at risk.
 fn check_lateness(world: World) -> Bool {
@@ -274,11 +284,7 @@ fn check_lateness(world: World) -> Bool {
 
   slots = Map.of(plan.bookings, booking => (booking.id, booking.slot))
   for index, thing in world.things {
-    var needed_by = thing.expires
-    for other, child in world.things {
-      if world.awaited(child) == index { needed_by = min(needed_by, slots["{other}"]) }
-    }
-
+    needed_by = world.needed_by(index, slots)
     expect world.last_retry(thing, slots["{index}"]) < needed_by
     for later in slots["{index}"] + 1..needed_by {
       if world.last_retry(thing, later) >= needed_by { break }
@@ -302,11 +308,12 @@ test "when nothing is at risk, no renewal could move to a later slot and stay sa
   for seed in 0..300 { _ = check_lateness(crowded_world(seed)) }
 }
 
-// Returns how many places, other than spare ones, are free in later slots that would be safe.
-fn World.free_places_after(self, thing: Thing, slot: Int, plan: Plan) -> Int {
+// Returns how many places, other than spare ones, are free in later slots from which a thing's
+// retries would end before `needed_by`.
+fn World.free_places_after(self, thing: Thing, slot: Int, needed_by: Int, plan: Plan) -> Int {
   var free = 0
-  for later in slot + 1..thing.expires {
-    if @last_retry(thing, later) >= thing.expires { break }
+  for later in slot + 1..needed_by {
+    if @last_retry(thing, later) >= needed_by { break }
     free += max(
       @unspared_capacity_of(later) - plan.bookings.count(booking => booking.slot == later),
       0,
@@ -316,15 +323,15 @@ fn World.free_places_after(self, thing: Thing, slot: Int, plan: Plan) -> Int {
   free
 }
 
-test "whatever else is at risk, a safe item without children has no later place that's free" {
+test "whatever else is at risk, a safe item has no later place that's free before its children" {
   for seed in 0..3000 {
     for world in variants(seed, 12, 8, has_parents: seed % 2 == 0) {
       plan = world.schedule().plan(hour(0))
-      for booking in plan.bookings {
-        index = booking.id.to_int() else panic("an id is a thing's index")
-        if plan.at_risk.any(warning => warning.id == booking.id) { continue }
-        if world.things.any(thing => world.awaited(thing) == index) { continue }
-        expect world.free_places_after(world.things[index], booking.slot, plan) == 0
+      slots = Map.of(plan.bookings, booking => (booking.id, booking.slot))
+      for index, thing in world.things {
+        if plan.at_risk.any(warning => warning.id == "{index}") { continue }
+        needed_by = world.needed_by(index, slots)
+        expect world.free_places_after(thing, slots["{index}"], needed_by, plan) == 0
       }
     }
   }
