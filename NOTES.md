@@ -28,6 +28,7 @@
 - Rule 7's exception takes so few free places that eight rounds of the planner's passes don't settle them. With a capacity of 1, nine items that expire at hour 21 and nine that have expired, one safe item is booked in slot 8 though slot 10 is free. Later plans correct it as the others are renewed.
 - With too little capacity, an item loses its margin before another is left to expire, but only in the stretch of time that's short of capacity. One that can no longer be renewed in time goes after those that can, unless a child that can is waiting for it.
 - A parent is only urgent for a child that it could still save. A plan judges that as if the parent could go at once, so it may overstate the urgency of one that has to queue, until the parent's slot comes.
+- A child that's at risk draws the items above it forward, but each only as far as its retries need before the slot that its own child can get.
 - A plan assumes that each attempt succeeds, so an item that keeps failing doesn't give way to untried ones that expire later. They may then be listed as at risk, and expire untried.
 - After a failure, an item is at risk if its next slot doesn't leave its whole margin, so that the warning comes while it still has retries.
 - An item that lacks its margin is at risk even while its attempt is running.

@@ -190,7 +190,7 @@ fn Candidate.new(
 
   var timetable = pack_early(ranked, calendar)
   packed = copy timetable.slots
-  is_settled = timetable.run_round(tasks, calendar, spare)
+  is_settled = timetable.run_round(tasks, calendar, spare, is_hopeful: true)
   harms = timetable.harms(tasks, calendar)
   Candidate { packed, timetable, harms, is_settled }
 }
@@ -317,9 +317,16 @@ fn Candidate.settle(
   proved require is_well_formed(tasks) and @timetable.is_usable(tasks, calendar)
   claim keeps_the_rules(tasks, result, calendar) and hurries(tasks, result, calendar)
 
+  var is_hopeful = any index, task in tasks {
+    task.parent is not none and @harms[index] != :unharmed
+  }
+
   for _ in 1..max_rounds {
-    if @is_settled { break }
-    @is_settled = @timetable.run_round(tasks, calendar, spare)
+    if @is_settled and not is_hopeful { break }
+
+    // Once the children have advanced all they can, their parents needn't be any earlier for them.
+    if @is_settled { is_hopeful = false }
+    @is_settled = @timetable.run_round(tasks, calendar, spare, is_hopeful)
   }
 
   @timetable.slots
@@ -757,14 +764,20 @@ fn pack_early(tasks: [Task], calendar: Calendar) -> Timetable {
 
 // Postpones and then advances, and returns whether that has settled the timetable. It hasn't if a
 // task advanced, since that frees a place for another, and it may no longer have to hurry itself.
-fn Timetable.run_round(edit self, tasks: [Task], calendar: Calendar, spare: SparePercent) -> Bool {
+fn Timetable.run_round(
+  edit self,
+  tasks: [Task],
+  calendar: Calendar,
+  spare: SparePercent,
+  is_hopeful: Bool,
+) -> Bool {
   proved require is_well_formed(tasks)
     and @is_valid(tasks, calendar)
     and @knows_last_retries(tasks, calendar)
   claim @is_usable(tasks, calendar)
 
   var goals = List.filled_by(tasks.size, index => tasks[index].goal(@slots[index]))
-  @postpone(tasks, edit goals, calendar, spare)
+  @postpone(tasks, edit goals, calendar, spare, is_hopeful)
   postponed = copy @slots
   @advance(tasks, goals, calendar)
   proof loads_count_starts(self, tasks, calendar)
@@ -778,13 +791,15 @@ fn Timetable.run_round(edit self, tasks: [Task], calendar: Calendar, spare: Spar
 }
 
 // Moves each task to the latest slot that has room and isn't after its goal. Children move before
-// their parent, whose goal then has to leave room for its retries before the first of them.
+// their parent, whose goal then has to leave room for its retries before the first of them. If
+// `is_hopeful`, that goes by the slot that a child might advance to, and not the one that it has.
 fn Timetable.postpone(
   edit self,
   tasks: [Task],
   edit goals: [Int],
   calendar: Calendar,
   spare: SparePercent,
+  is_hopeful: Bool,
 ) {
   proved require is_well_formed(tasks)
     and @is_valid(tasks, calendar)
@@ -831,7 +846,8 @@ fn Timetable.postpone(
     )
     @move(index, slot)
     if task.parent is some(parent) {
-      first_children[parent] = min(first_children[parent] else slot, min(goals[index], slot))
+      soonest = if is_hopeful { min(max(goals[index], task.ready), slot) } else { slot }
+      first_children[parent] = min(first_children[parent] else slot, soonest)
     }
   }
 }
