@@ -77,7 +77,7 @@ fn World.soonest(self, index: Int) -> Int {
 }
 
 // Returns the slot of a thing's last retry, if its first attempt is in `slot`.
-fn World.last_retry(self, thing: Thing, slot: Int) -> Int {
+pub fn World.last_retry(self, thing: Thing, slot: Int) -> Int {
   var at = slot
   for _ in 0..thing.retries {
     at += @gap

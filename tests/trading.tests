@@ -1,6 +1,8 @@
 // An item that can no longer be renewed in time goes before a retry that has time in hand.
 
-import renewals { Schedule }
+import random
+import renewals { Plan, Schedule }
+import ./best { Thing, World, variants }
 import ./helpers { booked, child, hour, hourly, item, release_one, warned }
 
 // "a" has failed at hour 45, and has then been given this expiry.
@@ -42,4 +44,105 @@ test "so does the parent that it waits for" {
   schedule.register(child("b", "ca", 0, 46))
   expect booked(schedule.plan(hour(46))) == "ca@46 b@47 a@48"
   expect tried(edit schedule, 3, failing: ["a"]) == "ca b a"
+}
+
+// Whether a retry could go in this slot with its whole margin, and with room for its retries before
+// each child that waits for it.
+fn could_move(
+  world: World,
+  schedule: Schedule,
+  plan: Plan,
+  index: Int,
+  failures: Int,
+  slot: Int,
+) -> Bool {
+  thing = world.things[index]
+  done = world.last_retry(Thing { ..thing, retries: max(thing.retries - failures, 0) }, slot)
+  world.last_retry(thing, slot) < thing.expires and plan.bookings.all(booking => {
+    is_waiting = world.things[index_of(booking.id)].parent == index
+      and schedule.status(booking.id) == :waiting_for_parent
+    not is_waiting or booking.slot > done
+  })
+}
+
+fn index_of(id: Str) -> Int { id.to_int() else panic("an id is a thing's index") }
+
+// Whether a thing has expired, or one that has is waiting for nothing but it and those in between.
+fn is_overdue(world: World, schedule: Schedule, index: Int, now: Int) -> Bool {
+  world.things[index].expires <= now or any other, thing in world.things {
+    thing.parent == index
+      and thing.earliest <= now
+      and schedule.status("{other}") == :waiting_for_parent
+      and is_overdue(world, schedule, other, now)
+  }
+}
+
+// `failed_in` has the slots in which each thing has failed. Returns how many retries that could
+// have gone now are booked after an overdue thing that does.
+fn check_trades(world: World, schedule: Schedule, failed_in: [List<Int>], now: Int) -> Int {
+  plan = schedule.plan(hour(now))
+  ready = List.filled_by(world.things.size, index => {
+    max(
+      world.things[index].earliest,
+      failed_in[index].last().map(slot => slot + world.gap) else now,
+    )
+  })
+
+  var passed = 0
+  for booking in plan.bookings {
+    index = index_of(booking.id)
+    if schedule.status(booking.id) != :waiting or not is_overdue(world, schedule, index, now) {
+      continue
+    }
+
+    for retry in plan.bookings {
+      other = index_of(retry.id)
+      if failed_in[other].is_empty() { continue }
+
+      // Two parents of expired things take turns.
+      if world.things[index].expires > now and world.things.any(thing => thing.parent == other) {
+        continue
+      }
+
+      if ready[index] <= retry.slot < booking.slot {
+        expect not could_move(world, schedule, plan, other, failed_in[other].size, booking.slot)
+      }
+
+      passed += Int(
+        ready[other] <= now
+          and booking.slot == now
+          and now < retry.slot < world.things[other].expires
+      )
+    }
+  }
+
+  passed
+}
+
+test "an expired item never waits behind a retry that could trade slots with it and stay safe" {
+  var passed = 0
+  for seed in 0..300 {
+    for drawn in variants(seed, 14, 4, has_parents: seed % 2 == 0) {
+      var world = copy drawn, schedule = drawn.schedule(), rng = random.new(seed)
+      var failed_in = List.filled(world.things.size, List<Int>())
+      for now in 0..16 {
+        passed += check_trades(world, schedule, failed_in, now)
+        for attempt in schedule.release(hour(now)) {
+          if rng.below(5) == 0 {
+            schedule.report_success(attempt)
+            continue
+          }
+
+          schedule.report_failure(attempt)
+          failed_in[attempt.renewal].push(now)
+          if rng.below(3) == 0 {
+            world.things[attempt.renewal].expires = now + rng.below(20)
+            schedule.change_expiry([attempt.id], hour(world.things[attempt.renewal].expires))
+          }
+        }
+      }
+    }
+  }
+
+  expect passed > 1000
 }
