@@ -22,6 +22,7 @@
 15. A change of expiry that's refused changes nothing, for any item in its list.
 16. If I release in every slot, every attempt succeeds in its slot and nothing else changes, an item that a plan books in time isn't later left to expire, unless fewer items then expire in all.
 17. A waiting child that no amount of capacity in the open slots could save costs no other item its expiry.
+18. An expired item that's free to go never waits behind a retry that could trade slots with it and put nothing at risk.
 
 ## Other rules
 - A child can only wait for the renewal that its parent had unfinished when the child was registered, and README.md says when that one is required. So a parent's next renewal doesn't hold up children that waited for its last one.

@@ -265,6 +265,7 @@ fn Schedule.assign_slots(self, current: Int) -> Map<Text, Int> {
       is_running: renewal.stage is :running(_),
       has_failed: renewal.failures() > 0,
       last_tried: if renewal.stage is :failed(slot) { slot } else { Int.min_value() },
+      retry_by: if renewal.stage is :failed(_) { @last_safe_slot(renewal) } else { none },
       parent,
       previous: @last_plan.get(renewal.item.id),
     }
@@ -366,6 +367,10 @@ fn Schedule.risk(self, renewal: Renewal, slots: Map<Text, Int>, now: Moment) -> 
 
 fn Schedule.has_margin(self, renewal: Renewal, slot: Int) -> Bool {
   @last_retry(slot, @retries(renewal)) <= @last_chance(renewal)
+}
+
+fn Schedule.last_safe_slot(self, renewal: Renewal) -> Int {
+  @calendar.latest_start(@last_chance(renewal), @retries(renewal), @policy.retry_gap)
 }
 
 fn Schedule.last_retry(self, slot: Int, retries: Size) -> Int {

@@ -6,9 +6,11 @@
 // moves, it repeats those two passes. A move only ever goes to a slot that has room, so it can't
 // spoil what the first pass found.
 
+part trading
 part proofs/planner
 
 import ./calendar { Calendar, Gap }
+import ./max_tree { MaxTree }
 
 pub type SparePercent = Int where 0 <= it <= 99
 
@@ -28,6 +30,8 @@ pub data Task {
   has_failed: Bool = false,
   // The slot of its last attempt, if it's waiting to be retried.
   last_tried: Int = Int.min_value(),
+  // The last open slot that leaves its whole margin, if it's waiting to be retried.
+  retry_by: Int? = none,
   // The index of the task that it waits for, which is lower than its own.
   parent: Int? = none,
   // Its slot in the plan that was last acted on.
@@ -307,7 +311,7 @@ fn choose(tasks: [Task], calendar: Calendar, spare: SparePercent) -> Candidate {
   candidates.remove(position)
 }
 
-// Runs the remaining rounds, and returns the slot of each task.
+// Runs the remaining rounds and the trades, and returns the slot of each task.
 fn Candidate.settle(
   take self,
   tasks: [Task],
@@ -321,12 +325,22 @@ fn Candidate.settle(
     task.parent is not none and @harms[index] != :unharmed
   }
 
-  for _ in 1..max_rounds {
-    if @is_settled and not is_hopeful { break }
+  var rounds = 1
+  loop {
+    invariant @timetable.is_usable(tasks, calendar)
 
-    // Once the children have advanced all they can, their parents needn't be any earlier for them.
-    if @is_settled { is_hopeful = false }
-    @is_settled = @timetable.run_round(tasks, calendar, spare, is_hopeful)
+    if rounds < max_rounds and (is_hopeful or not @is_settled) {
+      // Once the children have advanced all they can, their parents needn't be earlier for them.
+      if @is_settled { is_hopeful = false }
+      @is_settled = @timetable.run_round(tasks, calendar, spare, is_hopeful)
+      rounds += 1
+    } else {
+      // The trades come to an end, since each gives an earlier place to a task with a better claim.
+      traded = trade(tasks, @timetable.slots, calendar) else break
+      @timetable = pack_early(traded, calendar)
+      @timetable.hurry(tasks, @timetable.goals(tasks), calendar)
+      @is_settled = false
+    }
   }
 
   @timetable.slots
@@ -776,18 +790,30 @@ fn Timetable.run_round(
     and @knows_last_retries(tasks, calendar)
   claim @is_usable(tasks, calendar)
 
-  var goals = List.filled_by(tasks.size, index => tasks[index].goal(@slots[index]))
+  var goals = @goals(tasks)
   @postpone(tasks, edit goals, calendar, spare, is_hopeful)
   postponed = copy @slots
-  @advance(tasks, goals, calendar)
-  proof loads_count_starts(self, tasks, calendar)
+  @hurry(tasks, goals, calendar)
+  @slots == postponed
+}
 
-  // No move takes a task past its deadline, so one that's past it had its first slot as its goal.
-  prove every index, task in tasks {
+fn Timetable.goals(self, tasks: [Task]) -> List<Int> {
+  List.filled_by(tasks.size, index => tasks[index].goal(@slots[index]))
+}
+
+// Advances the tasks toward these goals, which leaves the timetable fit to be an answer.
+fn Timetable.hurry(edit self, tasks: [Task], goals: [Int], calendar: Calendar) {
+  proved require is_well_formed(tasks)
+    and @is_valid(tasks, calendar)
+    and @knows_last_retries(tasks, calendar)
+  proved require goals.size == tasks.size and every index, task in tasks {
     if task.has_failed or @slots[index] > task.deadline { goals[index] <= task.ready }
   }
 
-  @slots == postponed
+  claim @is_usable(tasks, calendar)
+
+  @advance(tasks, goals, calendar)
+  proof loads_count_starts(self, tasks, calendar)
 }
 
 // Moves each task to the latest slot that has room and isn't after its goal. Children move before

@@ -46,6 +46,54 @@ test "so does the parent that it waits for" {
   expect tried(edit schedule, 3, failing: ["a"]) == "ca b a"
 }
 
+// Each of these has failed, in this order, and has then been extended by a year.
+fn with_retries(ids: [Text]) -> Schedule {
+  var schedule = hourly(1)
+  for position, id in ids {
+    at = 46 - ids.size + position
+    schedule.register(item(id, 0, at + 3))
+    schedule.report_failure(release_one(edit schedule, at))
+    schedule.change_expiry([id], hour(8760))
+  }
+
+  schedule
+}
+
+test "the expired items keep their order, and so do the retries" {
+  var schedule = with_retries(["a", "b", "c"])
+  for id in ["x", "y"] { schedule.register(item(id, 0, 46)) }
+  expect booked(schedule.plan(hour(46))) == "x@46 y@47 a@48 b@49 c@50"
+}
+
+test "a retry gives way even if it has an expired child of its own" {
+  var schedule = with_retry(8760)
+  schedule.register(child("leaf", "a", 0, 45))
+  schedule.register(item("b", 0, 46))
+  expect booked(schedule.plan(hour(46))) == "b@46 a@47 leaf@48"
+}
+
+test "failing parents of expired items take turns, ahead of another retry" {
+  var schedule = with_retries(["a", "p", "q"])
+  schedule.change_expiry(["q"], hour(9000))
+  for id in ["p", "q"] { schedule.register(child("under {id}", id, 0, 46)) }
+  expect tried(edit schedule, 5, failing: ["p", "q"]) == "p q p q p"
+}
+
+test "a parent doesn't pass a retry for a child that can't go for weeks" {
+  var schedule = with_retry(8760)
+  schedule.register(item("ca", 0, 9000))
+  schedule.register(child("b", "ca", 1000, 1000))
+  expect booked(schedule.plan(hour(46))) == "a@46 ca@997 b@1000"
+}
+
+test "a retry keeps its slot if a child that's safe needs it to" {
+  var schedule = with_retry(8760)
+  schedule.register(child("leaf", "a", 0, 51))
+  schedule.register(item("b", 0, 46))
+  plan = schedule.plan(hour(46))
+  expect booked(plan) == "a@46 b@47 leaf@48" and warned(plan) == "b:expired!"
+}
+
 // Whether a retry could go in this slot with its whole margin, and with room for its retries before
 // each child that waits for it.
 fn could_move(
