@@ -98,11 +98,22 @@ fn Schedule.apply_change(edit self, ids: [Text], expires: Moment) {
     proof soonest_slots_stay(shorter, settled)
   }
 
+  @drop_overtaken_slots(ids, expires)
   spec unordered = settled
   settled.reorder(@unfinished.keys())
   @unfinished = settled.unfinished
   prove every id: Text { @unfinished.get(id) == unordered.unfinished.get(id) }
   proof soonest_slots_stay(unordered, self)
+}
+
+// The last plan mustn't seem to have warned about an item that it booked in time.
+fn Schedule.drop_overtaken_slots(edit self, ids: [Text], expires: Moment) {
+  last = @calendar.last_slot_by(expires)
+  for id in ids {
+    if @last_plan.get(id) is some(slot) and last < slot <= @last_chance(@unfinished[id]) {
+      @last_plan.swap_remove(id)
+    }
+  }
 }
 
 // It has never been released, and the renewal that it was registered under is still unfinished.

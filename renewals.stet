@@ -104,7 +104,7 @@ pub type Schedule {
   // These are remembered so that a parent that's already renewed isn't mistaken for a typo.
   renewed: Set<Text> = Set(),
   next_number: Size = 0,
-  // The slots that the latest release was based on. They're only a hint to the planner.
+  // The slots that the latest release was based on. They tell the planner who was warned about.
   last_plan: Map<Text, Int> = Map(),
 }
   claim every id, renewal in @unfinished { renewal.item.id == id and renewal.number < @next_number }

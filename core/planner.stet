@@ -373,7 +373,7 @@ fn stretches(a: [Int], b: [Int]) -> List<List<Int>> {
   found
 }
 
-// A task misses its expiry `unwarned` if the plan that was last acted on had it in time.
+// A task misses its expiry `unwarned` if the plan that was last acted on didn't say that it would.
 type Harm = unharmed | lacks_margin | misses_expiry | misses_unwarned
 
 // Of two plans, the one with the smaller total is better. So a task that was booked in time is only
@@ -397,8 +397,8 @@ fn Task.harm(self, slot: Int, is_too_close: Bool) -> Harm {
     return if slot > @deadline or is_too_close { :lacks_margin } else { :unharmed }
   }
 
-  was_in_time = @promised_slot() is some(promised) and promised <= @last_chance
-  if was_in_time { :misses_unwarned } else { :misses_expiry }
+  was_warned = @previous is some(previous) and previous > @last_chance
+  if was_warned { :misses_expiry } else { :misses_unwarned }
 }
 
 // Returns the harm that each task comes to.

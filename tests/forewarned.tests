@@ -104,3 +104,15 @@ test "a plan that's made while a parent is running promises no more than the nex
 
   _ = follow_plans(World { capacity: 1, things, gap: 2, closed: [1, 7, 8] })
 }
+
+test "an item that's new, has failed or is cut short doesn't give way to those that expire later" {
+  var schedule = hourly(1)
+  for id in ["x", "y"] { schedule.register(Item { ..item(id, 5, 7), retries: 0 }) }
+  story = each("new", "failed", "cut short")
+  if story == "failed" { schedule.register(Item { ..item("a", 4, 6), retries: 1 }) }
+  if story == "cut short" { schedule.register(Item { ..item("a", 5, 100), retries: 0 }) }
+  for attempt in schedule.release(hour(4)) { schedule.report_failure(attempt) }
+  if story == "new" { schedule.register(Item { ..item("a", 5, 6), retries: 0 }) }
+  schedule.change_expiry(["a"], hour(6))
+  expect missing(schedule.plan(hour(5))) == ["y"]
+}
