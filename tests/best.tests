@@ -238,13 +238,13 @@ test "a child that no plan could renew in time costs no other item its expiry" {
 
 // Adds more things than fit from `earliest` to hour 60, and one that has to give up its margin for
 // them. A small world is over long before that.
-fn World.with_later_shortage(self, earliest: Int) -> World {
+pub fn World.with_later_shortage(self, earliest: Int) -> World {
   crowd = Thing { earliest, expires: 60, retries: 0, parent: none }
   careful = Thing { earliest: 58, expires: 70, retries: 11 / @gap, parent: none }
   World { ..self, things: @things + List.filled((60 - earliest) * @capacity, crowd) + [careful] }
 }
 
-fn World.count_at_risk_before(self, expiry: Int) -> Int {
+pub fn World.count_at_risk_before(self, expiry: Int) -> Int {
   @schedule().plan(hour(0)).at_risk.count(warning => warning.expires < hour(expiry))
 }
 
