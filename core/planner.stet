@@ -6,7 +6,7 @@
 // moves, it repeats those two passes. A move only ever goes to a slot that has room, so it can't
 // spoil what the first pass found.
 
-part trading
+part regaining, trading
 part proofs/planner
 
 import ./calendar { Calendar, Gap }
@@ -119,22 +119,6 @@ fn Task.goal(self, slot: Int) -> Int {
   if @has_failed or slot > @deadline { @ready } else { @deadline }
 }
 
-// A way to decide who gets scarce capacity. `blended` follows whichever of the first two did better
-// in each stretch of time, so that a shortage in one doesn't cost margins in another. With parents,
-// no quick way always finds the best plan, so `as_before` keeps a good plan from being lost when
-// it's too late to find another. It also lets the same tasks expire as the last plan did.
-type Priority = margins | expiries | blended | as_before
-
-// Returns the tasks as the first pass should see them. `blended` has their slots by that priority.
-fn ranked_by(tasks: [Task], priority: Priority, blended: [Int]) -> List<Task> {
-  match priority {
-    :margins => copy tasks
-    :expiries => tasks.map(task => Task { ..task, deadline: task.last_chance, retries: 0 })
-    :blended => pinned(tasks, blended)
-    :as_before => following(tasks, tasks.map(task => task.promised_slot()))
-  }
-}
-
 // Returns the tasks ranked so that the same ones expire as in these slots. Those aren't pinned, so
 // they still go last, in turns.
 fn following(tasks: [Task], slots: [Int?]) -> List<Task> {
@@ -150,11 +134,12 @@ fn pinned(tasks: [Task], slots: [Int]) -> List<Task> {
 }
 
 fn Task.pinned_to(self, wanted: Int?) -> Task {
-  if wanted is some(slot) and slot >= @ready and not @is_running {
-    Task { ..self, ready: slot, deadline: slot, last_chance: slot, retries: 0 }
-  } else {
-    self
-  }
+  if wanted is some(slot) { @confined_to(slot, slot) } else { self }
+}
+
+fn Task.confined_to(self, first: Int, last: Int) -> Task {
+  if first < @ready or @is_running { return self }
+  Task { ..self, ready: first, deadline: last, last_chance: last, retries: 0 }
 }
 
 // Keeps a task from competing for a slot in time.
@@ -172,10 +157,8 @@ fn find_lost(tasks: [Task], slots: [Int]) -> List<Bool> {
   is_lost
 }
 
-// What one priority led to.
+// What one ranking of the tasks led to.
 type Candidate {
-  // The slot that the first pass gave each task.
-  packed: List<Int>,
   timetable: Timetable,
   // The harm that each task comes to in that timetable.
   harms: List<Harm>,
@@ -193,10 +176,9 @@ fn Candidate.new(
   claim result.timetable.is_usable(tasks, calendar)
 
   var timetable = pack_early(ranked, calendar)
-  packed = copy timetable.slots
   is_settled = timetable.run_round(tasks, calendar, spare, is_hopeful: true)
   harms = timetable.harms(tasks, calendar)
-  Candidate { packed, timetable, harms, is_settled }
+  Candidate { timetable, harms, is_settled }
 }
 
 // A nearly full schedule can have so few free places to pass around that each round moves only a
@@ -286,29 +268,66 @@ fn saves_the_same(tasks: [Task], slots: [Int], others: [Int]) -> Bool {
   }
 }
 
-// Tries each priority until one protects every task, and otherwise takes the one that does the
-// least harm.
+// Ranks the tasks by their margins. If that leaves any harmed, it tries ranking them by their
+// expiries, and then as the last plan had them. That lets the same tasks expire as were warned
+// about. With parents, no quick way always finds the best plan, so it also keeps a good one from
+// being lost when it's too late to find another.
 fn choose(tasks: [Task], calendar: Calendar, spare: SparePercent) -> Candidate {
   proved require is_well_formed(tasks)
   claim result.timetable.is_usable(tasks, calendar)
 
-  var candidates = List<Candidate>()
-  for priority in Priority.all {
-    invariant every candidate in candidates { candidate.timetable.is_usable(tasks, calendar) }
+  var best = Candidate.new(tasks, tasks, calendar, spare)
+  if best.is_harmless() { return best }
 
-    // A blend is usually just one of the two, which needn't be tried again.
-    blended = if priority == :blended { blend(candidates[0], candidates[1]) } else { [] }
-    if candidates.any(candidate => candidate.packed == blended) { continue }
-
-    candidate = Candidate.new(ranked_by(tasks, priority, blended), tasks, calendar, spare)
-    is_harmless = candidate.harms.all(harm => harm == :unharmed)
-    candidates.push(candidate)
-    if is_harmless { break }
+  by_margins = best
+  by_expiries = tasks.map(task => Task { ..task, deadline: task.last_chance, retries: 0 })
+  best.improve(by_expiries, tasks, calendar, spare)
+  if not best.is_harmless() and tasks.any(task => task.previous is not none) {
+    best.improve(following(tasks, tasks.map(task => task.promised_slot())), tasks, calendar, spare)
   }
 
-  position = candidates.find_min_by(candidate => total(candidate.harms))
-    else panic("there's at least one priority")
-  candidates.remove(position)
+  if best.harms.has(:lacks_margin) { best.regain(by_margins, tasks, calendar, spare) }
+  best
+}
+
+fn Candidate.is_harmless(self) -> Bool { @harms.all(harm => harm == :unharmed) }
+
+// Follows another ranking in each stretch of time where that does less harm, so that a shortage in
+// one doesn't cost margins in another.
+fn Candidate.improve(
+  edit self,
+  ranked: [Task],
+  tasks: [Task],
+  calendar: Calendar,
+  spare: SparePercent,
+) {
+  proved require is_well_formed(tasks)
+    and is_ranking_of(ranked, tasks)
+    and @timetable.is_usable(tasks, calendar)
+  claim @timetable.is_usable(tasks, calendar)
+
+  other = Candidate.new(ranked, tasks, calendar, spare)
+  slots = blend(self, other)
+
+  // A blend is usually just one of the two, which needn't be packed again.
+  if slots == @timetable.slots { return }
+  is_other = slots == other.timetable.slots
+  if total(other.harms) < total(@harms) { self = other }
+  if is_other { return }
+
+  var timetable = repack(pinned(tasks, slots), tasks, calendar)
+  harms = timetable.harms(tasks, calendar)
+  if total(harms) <= total(@harms) { self = Candidate { timetable, harms, is_settled: false } }
+}
+
+// Places tasks that have been pinned, without postponing any.
+fn repack(ranked: [Task], tasks: [Task], calendar: Calendar) -> Timetable {
+  proved require is_well_formed(tasks) and is_ranking_of(ranked, tasks)
+  claim result.is_usable(tasks, calendar)
+
+  var timetable = pack_early(ranked, calendar)
+  timetable.hurry(tasks, timetable.goals(tasks), calendar)
+  timetable
 }
 
 // Runs the remaining rounds and the trades, and returns the slot of each task.
@@ -337,8 +356,7 @@ fn Candidate.settle(
     } else {
       // The trades come to an end, since each gives an earlier place to a task with a better claim.
       traded = trade(tasks, @timetable.slots, calendar) else break
-      @timetable = pack_early(traded, calendar)
-      @timetable.hurry(tasks, @timetable.goals(tasks), calendar)
+      @timetable = repack(traded, tasks, calendar)
       @is_settled = false
     }
   }
@@ -346,20 +364,20 @@ fn Candidate.settle(
   @timetable.slots
 }
 
-// Returns a packing that follows `a`, except in the stretches where `b` does less harm.
+// Returns the slots of `a`, except in the stretches where `b` does less harm.
 fn blend(a: Candidate, b: Candidate) -> List<Int> {
-  var packed = copy a.packed
-  for stretch in stretches(a.packed, b.packed) {
+  var slots = copy a.timetable.slots
+  for stretch in stretches(a.timetable.slots, b.timetable.slots) {
     if total(stretch.map(index => b.harms[index])) < total(stretch.map(index => a.harms[index])) {
-      for index in stretch { packed[index] = b.packed[index] }
+      for index in stretch { slots[index] = b.timetable.slots[index] }
     }
   }
 
-  packed
+  slots
 }
 
-// Cuts time wherever two packings have placed the same tasks so far, and returns the indexes of
-// those in each stretch. No two stretches share a slot, so each can follow either packing.
+// Cuts time wherever two timetables have placed the same tasks so far, and returns the indexes of
+// those in each stretch. No two stretches share a slot, so each can follow either timetable.
 fn stretches(a: [Int], b: [Int]) -> List<List<Int>> {
   var indexes = List.filled_by(a.size, index => index)
   indexes.sort_by_int(index => min(a[index], b[index]))
@@ -376,11 +394,13 @@ fn stretches(a: [Int], b: [Int]) -> List<List<Int>> {
 // A task misses its expiry `unwarned` if the plan that was last acted on didn't say that it would.
 type Harm = unharmed | lacks_margin | misses_expiry | misses_unwarned
 
+fn Harm.is_expiry(self) -> Bool { self is :misses_expiry | :misses_unwarned }
+
 // Of two plans, the one with the smaller total is better. So a task that was booked in time is only
 // given up if fewer then expire, and never to win back margins.
 fn total(harms: [Harm]) -> (Int, Int, Int) {
   (
-    harms.count(harm => harm is :misses_expiry | :misses_unwarned),
+    harms.count(harm => harm.is_expiry()),
     harms.count(harm => harm == :misses_unwarned),
     harms.count(harm => harm == :lacks_margin),
   )
