@@ -35,17 +35,32 @@ fn traded_slots(tasks: [Task], slots: [Int], calendar: Calendar) -> List<Int> {
     limits: retry_limits(tasks, slots, calendar),
   }
 
-  indexes = List.filled_by(tasks.size, index => index)
-  retries = indexes.filter(index => slots[index] <= market.limits[index])
-  overdue = indexes.filter(
-    index => slots[index] > market.limits[index] and market.wanted[index] is not none
-  )
-  market.overtake(tasks, overdue.sorted_by(index => slots[index]), retries, calendar)
+  // Whether each task is a retry that could trade, or is below one.
+  var may_be_put_off = List<Bool>()
+  for index, task in tasks {
+    may_be_put_off.push(
+      if task.parent is some(parent) {
+        may_be_put_off[parent]
+      } else {
+        slots[index] <= market.limits[index]
+      }
+    )
+  }
 
-  // Some of those retries are such parents themselves, and they take turns.
+  var indexes = List.filled_by(tasks.size, index => index)
+  indexes.sort_by_int(index => slots[index])
+  retries = indexes.filter(index => slots[index] <= market.limits[index])
+  overdue = indexes.filter(index => market.wanted[index] is not none)
+  market.overtake(tasks, overdue.filter(index => not may_be_put_off[index]), retries, calendar)
+
+  // Some of those retries are such parents themselves, and they take turns. Their descendants come
+  // last, and only pass the other retries, or each trade could undo another.
   var parents = retries.filter(index => market.wanted[index] is not none)
   parents.sort_by(index => (tasks[index].last_tried, market.slots[index]))
   market.overtake(tasks, parents, retries, calendar)
+  descendants = overdue.filter(index => may_be_put_off[index] and tasks[index].parent is not none)
+  others = retries.filter(index => market.wanted[index] is none)
+  market.overtake(tasks, descendants, others, calendar)
   market.slots
 }
 

@@ -1,7 +1,7 @@
 // Plans, releases, saves, restores and changes large schedules of several shapes, and prints how
 // long each took, with every slot open and with a year of closed nights and weekends. Then it times
-// registering under a long chain. The number of items is the first argument, and is 100,000 by
-// default.
+// a crowd of retries, and registering under a long chain. The number of items is the first
+// argument, and is 100,000 by default.
 
 import renewals { Item, Policy, Schedule }
 
@@ -107,6 +107,29 @@ fn time_restart(schedule: Schedule) -> Schedule {
   restored
 }
 
+// Half the items have failed and been extended. The rest have expired, and half of those wait for
+// one of the retries.
+fn time_retries(count: Int) {
+  var schedule = Schedule.new(Policy { slot_length: 1h, capacity: 10 })
+  expired = Item { id: "", earliest: hour(-9), expires: hour(0) }
+  retries = List.filled_by(count / 2, n => "retry {n}")
+  for id in retries { schedule.register(Item { ..expired, id }) }
+  schedule.set_capacity(hour(-1), retries.size)
+  for attempt in schedule.release(hour(-1)) { schedule.report_failure(attempt) }
+  schedule.change_expiry(retries, hour(count))
+  for n in 0..count / 4 {
+    schedule.register(Item { ..expired, id: "free {n}" })
+    schedule.register(Item { ..expired, id: "held {n}", parent: retries[n * 7919 % retries.size] })
+  }
+
+  started = Clock.monotonic()
+  plan = schedule.plan(hour(0))
+  Console.print("retries: plan {(Clock.monotonic() - started).ms()} ms")
+  if not plan.bookings[..count / 4].all(booking => booking.id.starts_with("free")) {
+    panic("an expired item waits behind a retry")
+  }
+}
+
 // Registers a chain, and as many children under its last link. Whether each of those waits depends
 // on the top of the chain, which is renewed halfway through. The chain is restored before the
 // children come, so they're only quick if its shortcuts were found again.
@@ -149,5 +172,6 @@ fn main() {
     for has_office_hours in [false, true] { time_schedule(shape, count, has_office_hours) }
   }
 
+  time_retries(count)
   time_registering(count)
 }
