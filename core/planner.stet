@@ -506,6 +506,11 @@ fn Queued.rank(self) -> (Int, Int, Int, Int, Int) {
 
 fn goes_before(a: Queued, b: Queued) -> Bool { a.rank() < b.rank() }
 
+// A task that's ready from the slot `key`.
+type Upcoming { key: Int, index: Int }
+
+fn comes_sooner(a: Upcoming, b: Upcoming) -> Bool { a.key < b.key }
+
 const no_deadline = Int.max_value()
 
 // What a task's descendants need: it should go by slot `due`, and matters to them until `until`.
@@ -578,7 +583,7 @@ type Backlog {
   // Under the index of a parent that has no slot yet.
   children: Map<Int, List<Int>> = Map(),
   // By the slot from which they're ready.
-  upcoming: Heap<Queued> = Heap(),
+  upcoming: Heap<Upcoming> = Heap(),
   // By their urgency.
   ready: Heap<Queued> = Heap(),
   needs: List<Need> = [],
@@ -619,7 +624,7 @@ fn Backlog.new(tasks: [Task], calendar: Calendar) -> Backlog {
     if task.parent is some(parent) {
       backlog.children.get_or_insert(parent, []).push(index)
     } else if not task.is_running {
-      backlog.admit(tasks, index, task.ready)
+      backlog.admit(index, task.ready)
     }
   }
 
@@ -655,7 +660,7 @@ fn Backlog.new(tasks: [Task], calendar: Calendar) -> Backlog {
   backlog
 }
 
-fn Backlog.admit(edit self, tasks: [Task], index: Int, from: Int) {
+fn Backlog.admit(edit self, index: Int, from: Int) {
   claim every other: Int {
     @times_queued(other) == (old self).times_queued(other) + Int(other == index)
   }
@@ -666,9 +671,7 @@ fn Backlog.admit(edit self, tasks: [Task], index: Int, from: Int) {
     }
   }
 
-  task = tasks[index]
-  entry = Queued { key: from, last_chance: task.last_chance, last_tried: task.last_tried, index }
-  @upcoming.push(entry, goes_before)
+  @upcoming.push(Upcoming { key: from, index }, comes_sooner)
 }
 
 fn Backlog.admit_children(
@@ -707,7 +710,7 @@ fn Backlog.admit_children(
     }
 
     task = tasks[index]
-    @admit(tasks, index, max(task.ready, task.follow(parent_slot, last_retry)))
+    @admit(index, max(task.ready, task.follow(parent_slot, last_retry)))
   }
 }
 
@@ -728,9 +731,12 @@ fn Backlog.pop(edit self, tasks: [Task], slot: Int) -> Int? {
       if later >= slot and @offers(index, later) { (old self).offers(index, later) }
     }
 
-    key = urgency(tasks[next.index], @needs[next.index], slot)
-    @ready.push(Queued { ..next, key }, goes_before)
-    @upcoming.pop(goes_before)
+    index = next.index
+    task = tasks[index]
+    key = urgency(task, @needs[index], slot)
+    entry = Queued { key, last_chance: task.last_chance, last_tried: task.last_tried, index }
+    @ready.push(entry, goes_before)
+    @upcoming.pop(comes_sooner)
   }
 
   while @ready.pop(goes_before) is some(next) {
@@ -934,6 +940,7 @@ fn Timetable.advance(edit self, tasks: [Task], goals: [Int], calendar: Calendar)
     invariant search.step == 1
     invariant @is_valid(tasks, calendar) and @knows_last_retries(tasks, calendar)
 
+    if goals[index] >= @slots[index] { continue }
     task = tasks[index]
     if task.is_running { continue }
     var from = max(goals[index], task.ready)
