@@ -33,12 +33,14 @@ fn Candidate.regain(
   }
 }
 
-// Returns the slots of `a`, except for each family that it has in time and `b` wholly protects.
-// Returns none if `a` protects their children too.
+// Returns the slots of `a`, except for each family that it has in time and `b` wholly protects,
+// apart from the tasks that `a` has lost. Returns none if `a` protects their children too.
 fn with_safe_families(tasks: [Task], a: Candidate, b: Candidate) -> List<Int>? {
+  is_lost = find_lost(tasks, a.timetable.slots)
   var roots = List<Int>(), is_safe = List.filled(tasks.size, true)
   for index, task in tasks {
     roots.push(if task.parent is some(parent) { roots[parent] } else { index })
+    if is_lost[index] { continue }
     if b.harms[index] != :unharmed or a.harms[index].is_expiry() { is_safe[roots[index]] = false }
   }
 
@@ -48,7 +50,8 @@ fn with_safe_families(tasks: [Task], a: Candidate, b: Candidate) -> List<Int>? {
 
   if not wins_any { return none }
   List.filled_by(tasks.size, index => {
-    if is_safe[roots[index]] { b.timetable.slots[index] } else { a.timetable.slots[index] }
+    follows_b = is_safe[roots[index]] and not is_lost[index]
+    if follows_b { b.timetable.slots[index] } else { a.timetable.slots[index] }
   })
 }
 
@@ -65,17 +68,17 @@ fn fit_margins(tasks: [Task], slots: [Int], calendar: Calendar) -> List<Task> {
   })
 }
 
-// Returns the window of each task that's neither running nor lost. A parent stays where it is, so
-// that no window depends on where another task goes.
+// Returns the window of each task that's neither running nor lost. The parent of such a task stays
+// where it is, so that no window depends on where another task goes.
 fn find_windows(tasks: [Task], slots: [Int], calendar: Calendar) -> List<Window?> {
+  is_lost = find_lost(tasks, slots)
   var last_retries: List<Int?> = List.filled(tasks.size, none)
-  for task in tasks {
-    if task.parent is some(parent) and last_retries[parent] is none {
+  for index, task in tasks {
+    if task.parent is some(parent) and not is_lost[index] and last_retries[parent] is none {
       last_retries[parent] = tasks[parent].last_retry(slots[parent], calendar)
     }
   }
 
-  is_lost = find_lost(tasks, slots)
   List.filled_by(tasks.size, index => {
     task = tasks[index]
     slot = slots[index]

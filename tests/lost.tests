@@ -2,7 +2,7 @@
 
 import renewals { Capacity, Schedule }
 import ./best { Thing, World, check_lost_children }
-import ./helpers { booked, child, close, hour, hourly, ids, item, missing }
+import ./helpers { booked, child, close, hour, hourly, ids, item, missing, register_batch }
 
 // Registers `count` each of web, ca and leaf, and closes the slots from `closes` to 62.
 fn before_weekend(capacity: Capacity, count: Int, closes: Int) -> Schedule {
@@ -40,4 +40,12 @@ test "a lost child doesn't tip the choice of which other item expires" {
   ]
 
   expect check_lost_children(World { capacity: 1, things }, now: 2, retries: each(0..3)) > 0
+}
+
+test "a lost child and its parent still go as soon as they can, and a safe crowd makes way" {
+  var schedule = hourly(1)
+  register_batch(edit schedule, 20, item("web", 0, 110))
+  schedule.register(item("ca", 100, 100))
+  schedule.register(child("leaf", "ca", 0, 101))
+  expect booked(schedule.plan(hour(0))).contains("ca@100 leaf@101")
 }
