@@ -5,6 +5,10 @@
 // room that this has freed to retries, and to those that have lost their margin, and if any of them
 // moves, it repeats those two passes. A move only ever goes to a slot that has room, so it can't
 // spoil what the first pass found.
+//
+// If that leaves a task harmed, it does the same for other rankings, and follows the best in each
+// stretch of time. regaining.stet then wins back what margins it can, and trading.stet lets tasks
+// that are too late go before retries that have time in hand.
 
 part regaining, trading
 part proofs/planner
@@ -203,39 +207,72 @@ pub fn assign_slots(
   Candidate.new(pinned(tasks, next), tasks, calendar, spare).settle(tasks, calendar, spare)
 }
 
-// A child that's lost makes no task urgent, but it still draws its parent forward, and that can tip
-// the choice between plans. So if others expire too, the plan without it has the last word.
+// A child that no plan could save still draws its parent forward, which could change who else
+// expires. So the other tasks are planned first, and it only gets the room that they leave.
 fn arrange(tasks: [Task], calendar: Calendar, spare: SparePercent) -> List<Int> {
   proved require is_well_formed(tasks)
   claim keeps_the_rules(tasks, result, calendar) and hurries(tasks, result, calendar)
 
-  slots = choose(tasks, calendar, spare).settle(tasks, calendar, spare)
-  others = without_lost_children(tasks, slots, calendar) else return slots
-  without = choose(others, calendar, spare).settle(others, calendar, spare)
-  if saves_the_same(tasks, slots, without) { return slots }
-  Candidate.new(following(tasks, without.map(slot => some(slot))), tasks, calendar, spare)
-    .settle(tasks, calendar, spare)
+  others = without_lost_children(tasks, calendar)
+  var slots = choose(others, calendar, spare).settle(others, calendar, spare)
+
+  // A parent may have been given a place for a child that was then lost, along with itself. Packing
+  // again can save another task with that place, and that mustn't depend on the lost children.
+  is_lost = find_lost(others, slots)
+  if others.any(task => task.parent is some(parent) and is_lost[parent]) {
+    slots = pack_again(others, slots, calendar, spare)
+  }
+
+  if others == tasks { slots } else { pack_again(tasks, slots, calendar, spare) }
 }
 
-// Replaces each child that no plan could save with a running task, which takes no place. Returns
-// none if there's no such child, or these slots save every task that could be saved.
-fn without_lost_children(tasks: [Task], slots: [Int], calendar: Calendar) -> List<Task>? {
-  if every index, task in tasks { task.parent is none or slots[index] <= task.last_chance } {
-    return none
-  }
+// Returns slots that have in time every task that these have, and place the lost ones afresh.
+fn pack_again(
+  tasks: [Task],
+  take slots: List<Int>,
+  calendar: Calendar,
+  spare: SparePercent,
+) -> List<Int> {
+  proved require is_well_formed(tasks)
+  claim keeps_the_rules(tasks, result, calendar) and hurries(tasks, result, calendar)
+
+  close_up(tasks, edit slots, calendar)
+  ranked = following(tasks, slots.map(slot => some(slot)))
+  Candidate.new(ranked, tasks, calendar, spare).settle(tasks, calendar, spare)
+}
+
+// Replaces each child that no plan could save with a running task, which takes no place.
+fn without_lost_children(tasks: [Task], calendar: Calendar) -> List<Task> {
+  proved require is_well_formed(tasks)
+  claim is_well_formed(result)
 
   soonest = soonest_slots(tasks, calendar)
-  if saves_the_same(tasks, slots, soonest) { return none }
+  is_lost = find_lost(tasks, soonest)
+  List.filled_by(tasks.size, index => {
+    if tasks[index].parent is none or not is_lost[index] { return tasks[index] }
+    slot = soonest[index]
+    Task { ready: slot, deadline: slot, last_chance: slot, is_running: true }
+  })
+}
 
-  var others = copy tasks
-  for index, is_lost in find_lost(tasks, soonest) {
-    if is_lost and tasks[index].parent is not none {
-      slot = soonest[index]
-      others[index] = Task { ready: slot, deadline: slot, last_chance: slot, is_running: true }
+// Moves each task to the first room that it can have, as the first pass would, but never to a later
+// slot. Lost tasks go last, so their places count as free.
+fn close_up(tasks: [Task], edit slots: [Int], calendar: Calendar) {
+  is_lost = find_lost(tasks, slots)
+  var order = List.filled_by(tasks.size, index => index)
+  order.sort_by_int(index => slots[index])
+  var load = Map<Int, Int>(), search = SlotSearch { step: 1 }
+  for index in order {
+    task = tasks[index]
+    if is_lost[index] or task.is_running { continue }
+    var from = task.ready
+    if task.parent is some(parent) {
+      from = max(from, tasks[parent].last_retry(slots[parent], calendar) + 1)
     }
-  }
 
-  if others == tasks { none } else { others }
+    slots[index] = search.find(from, slots[index], at => (load.get(at) else 0) < calendar.room(at))
+    load.increment(slots[index])
+  }
 }
 
 // Whether these slots save a task that the last plan gave up, when the current slot is done with
@@ -277,20 +314,18 @@ fn choose(tasks: [Task], calendar: Calendar, spare: SparePercent) -> Candidate {
   claim result.timetable.is_usable(tasks, calendar)
 
   var best = Candidate.new(tasks, tasks, calendar, spare)
-  if best.is_harmless() { return best }
+  if best.harms.all(harm => harm == :unharmed) { return best }
 
   by_margins = best
   by_expiries = tasks.map(task => Task { ..task, deadline: task.last_chance, retries: 0 })
   best.improve(by_expiries, tasks, calendar, spare)
-  if not best.is_harmless() and tasks.any(task => task.previous is not none) {
+  if any index, task in tasks { task.may_have_escaped(best.harms[index]) } {
     best.improve(following(tasks, tasks.map(task => task.promised_slot())), tasks, calendar, spare)
   }
 
   if best.harms.has(:lacks_margin) { best.regain(by_margins, tasks, calendar, spare) }
   best
 }
-
-fn Candidate.is_harmless(self) -> Bool { @harms.all(harm => harm == :unharmed) }
 
 // Follows another ranking in each stretch of time where that does less harm, so that a shortage in
 // one doesn't cost margins in another.
@@ -410,6 +445,12 @@ fn total(harms: [Harm]) -> (Int, Int, Int) {
 fn Task.promised_slot(self) -> Int? {
   slot = try @previous
   if slot >= @ready { slot } else { none }
+}
+
+// Whether the plan that was last acted on may have spared it this harm.
+fn Task.may_have_escaped(self, harm: Harm) -> Bool {
+  slot = @promised_slot() else return false
+  harm != :unharmed and slot <= if harm.is_expiry() { @last_chance } else { @deadline }
 }
 
 fn Task.harm(self, slot: Int, is_too_close: Bool) -> Harm {

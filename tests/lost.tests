@@ -49,3 +49,18 @@ test "a lost child and its parent still go as soon as they can, and a safe crowd
   schedule.register(child("leaf", "ca", 0, 101))
   expect booked(schedule.plan(hour(0))).contains("ca@100 leaf@101")
 }
+
+test "a lost child's parent doesn't take a place that another parent turned out not to need" {
+  things = [
+    Thing { earliest: 0, expires: 6, retries: 1, parent: none },
+    Thing { earliest: 1, expires: 30, retries: 2, parent: none },
+    Thing { earliest: 0, expires: 1, retries: 0, parent: none },
+    Thing { earliest: 1, expires: 6, retries: 2, parent: 2 },
+    Thing { earliest: 0, expires: 30, retries: 2, parent: none },
+    Thing { earliest: 1, expires: 6, retries: 2, parent: 4 },
+    Thing { earliest: 4, expires: 11, retries: 1, parent: 3 },
+  ]
+
+  world = World { capacity: 1, things, closed: [2, 8, 14] }
+  expect check_lost_children(world, now: 2, retries: each(0..3)) > 0
+}
