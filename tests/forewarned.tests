@@ -4,11 +4,11 @@ import renewals { Item, Schedule }
 import ./best { Thing, World, variants }
 import ./helpers { child, hour, hourly, item, missing, register_batch, restart }
 
-// Releases at each of these hours, with every attempt succeeding. Returns the ids of the items that
-// were renewed too late, sorted.
-fn renewed_late(edit schedule: Schedule, hours: [Int], restarts: Bool) -> List<Text> {
+// Releases every hour before `end`, with every attempt succeeding. Returns the ids of the items
+// that were renewed too late, sorted.
+fn renewed_late(edit schedule: Schedule, end: Int, restarts: Bool) -> List<Text> {
   var late = List<Text>()
-  for at in hours {
+  for at in 0..end {
     if restarts { restart(edit schedule) }
     attempts = schedule.release(hour(at))
     if attempts.is_empty() { continue }
@@ -22,16 +22,15 @@ fn renewed_late(edit schedule: Schedule, hours: [Int], restarts: Bool) -> List<T
   late.sorted()
 }
 
-// Nothing can go before hour 1000, so a few of the hours before it stand for them all.
 fn check_first_warning(edit schedule: Schedule, restarts: Bool) {
   warned = missing(schedule.plan(hour(0)))
-  hours = List.filled_by(3, at => at) + List.filled_by(15, at => 995 + at)
   expect warned.size == 100
-  expect renewed_late(edit schedule, hours, restarts) == warned
+  expect renewed_late(edit schedule, 1010, restarts) == warned
   expect schedule.plan(hour(1010)).bookings.is_empty()
 }
 
 test "the batch that was warned about still gives way once its parent is renewed" {
+  set_time_limit(120s)
   var schedule = hourly(100)
   schedule.register(item("ca", 1000, 8760))
   register_batch(edit schedule, 400, child("leaf", "ca", 1000, 1006))
@@ -40,6 +39,7 @@ test "the batch that was warned about still gives way once its parent is renewed
 }
 
 test "the batch that was warned about still gives way once its margin is gone" {
+  set_time_limit(120s)
   var schedule = hourly(100)
   register_batch(edit schedule, 300, Item { ..item("daring", 1000, 1003), retries: 0 })
   register_batch(edit schedule, 200, item("usual", 1000, 1004))
