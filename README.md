@@ -53,7 +53,7 @@ A call that's refused fails with a `Refusal`, or for `restore` a `RestoreRefusal
 ## Changing an expiry
 `schedule.change_expiry(["web", "mail"], now + 96h)` gives both items that expiry, and they're then booked and warned about by it. It may be earlier or later than theirs, or already past. An id that's given twice counts once, and an empty list changes nothing.
 
-Each is still the same renewal, with its `earliest`, its parent, its own retries, its failures and its place in the order of registration. So a retry still goes in the first slot with room, even after an extension. A running attempt stays running, and you report it as before. **A change can make a child start or stop waiting,** as "When a child waits" explains.
+Each is still the same renewal, with its `earliest`, its parent, its own retries, its failures and its place in the order of registration. So a retry still goes in the first slot with room, even after an extension, unless it trades that with an item that's too late. A running attempt stays running, and you report it as before. **A change can make a child start or stop waiting,** as "When a child waits" explains.
 
 The whole change is refused for the first id in your list that isn't registered (`unknown_item`), is already renewed (`already_renewed`), or would have its `earliest` after its expiry (`earliest_after_expiry`).
 
@@ -144,11 +144,24 @@ Only `change_expiry` settles it again, by the same rule, for each item whose exp
 
 ## How it plans
 - **The margin** is an open slot for each of `retries` (2 by default, and an item can have its own). Each retry takes the first open slot that's at least `retry_gap` slots (1 by default) after the attempt before it. A closed slot counts toward that gap, and a slot that's full of other renewals still counts as open. Only slots that lie wholly between an item's `earliest` and its expiry count as in time, so choose slots that are short beside that window, and long enough for an attempt.
-- **A parent** goes early enough for its remaining retries to fit in the same way before its children.
+- **A parent** goes early enough for its remaining retries to fit in the same way before its children. A child that can't go yet doesn't draw it further forward, even if that child is at risk.
 - **Retries** go in the first slot with room, and count against its capacity. A crowd leaves `spare_percent` of each slot free for them (10 by default). Set it above the share of attempts that you expect to fail.
+- **An item that's too late** goes after those that can be saved. But it goes before a retry that could trade slots with it and still have its whole margin, with room for its retries before its own children. So do the parents that it waits for.
+- **In a shortage, the warnings stay put.** Each release remembers its plan, and an item that it booked in time is only given up if fewer then expire, or if something has changed.
 - **An item at risk still gets a slot,** the first with room. Its warning says why (`expired`, `unreported`, `failed`, `too_little_time`, `parent` or `no_capacity`), and `misses_expiry` says whether even that slot is too late.
 
 `plan` and `release` each plan afresh, which takes 0.1 to 0.3 s for 100,000 items (test/scale.stet). With thousands of them at risk it takes longer, up to 2.5 s where they're in large families. So call them a few times in a slot, and not once for each item. A year of closed nights and weekends adds little to that. The cost is a step for each closure that an item's retries cross, so margins that span months, such as 1,000 retries, take up to 0.7 s even with none at risk. `register` takes about a microsecond, even under a chain of 100,000 parents.
+
+## Limits
+- **A margin reserves no places.** If 1,000 items expire together with a capacity of 100, none is at risk, but 690 expire if each fails once. Raise `spare_percent` for that. It's rounded down, so below a capacity of 10 the default keeps no place spare.
+- **A retry is planned by the retries that it has left, but warned about by its whole margin.** So it can be put off and listed as `failed`, for an item that could safely have waited.
+- **Part of a slot is never of use.** An item with less than a slot left ranks with those that have expired, so one that expired last week can go before it. Two expiries in one slot count as equal. `earliest: now` loses the rest of the current slot, and an item whose window is inside one slot can expire before it's released. These items are listed.
+- **A child is only warned about its own parent's retries.** If a grandparent uses its retries, a child that wasn't listed can expire. Treat everything below a listed item as at risk too.
+- **Whether a child waits ignores the present time.** One that's registered or changed in its last slot can wait for a parent that could have gone earlier, and expire. It's listed.
+- **A child can go before its parent, with no warning,** in the two cases at the end of "When a child waits", even if that parent has expired. So when you register renewed items again, do the parents first.
+- **A plan counts on the places that are left in the current slot.** Once a parent succeeds, its children may be booked there. In a shortage, call `release` again then, or some of them may expire.
+- **A wrong clock has a lasting effect.** If an attempt is released at a time far in the future and fails, its retry is booked after that time, until you remove the item and register it again. `forget_slots_before` with such a time closes every slot until then, and no call undoes that. The items are listed.
+- **Each new expiry needs its own call.** With 100,000 items registered, giving 2,000 of them different dates takes about a minute.
 
 ## What's proved
 These hold for any run of calls, with times in any order, and with restarts between them. A restart here restores a text that was saved after the last call. Restoring an older one can repeat attempts and reuse a slot's places, as "Restarts" above explains.
@@ -195,13 +208,15 @@ It's also proved exactly when each call but `restore` is refused.
 **Where the proofs stop.** They're about calls that return. Only `restore` is proved to finish without a panic, and for the other calls that's only tested. An open slot may be full, so an item that isn't at risk isn't promised a place for its retries. Nor do the proofs say who gets scarce capacity, or that a renewal goes as late as its deadline allows.
 
 **Only tested:** those two choices, the spare places, an attempt's `number`, which `Refusal` is given by calls other than `change_expiry`, and whether a warning says `parent` or `no_capacity` when both are true. The tests use a model whose runs close and forget slots, and change expiries. For small cases they also search every plan, with and without closed slots and spare places, and they check crowds at the default 10%. They find that:
-- Without parents, nothing is at risk if any plan protects everything, and no plan renews more items before they expire.
-- A shortage doesn't put items at risk that are over before it. There are rare exceptions with parents, and a known bug without them (REVIEWS.md, bug 2).
+- Without parents or failures, nothing is at risk if any plan protects everything, and no plan renews more items before they expire.
+- A shortage doesn't put items at risk that are over before it. There are exceptions where some of those are at risk already: rare ones with parents, and more if a crowd fills the time in between.
 - With room for all and no failures, an item is renewed in time if it has a slot in time and its parent expires no sooner. A child that's registered or changed at the last moment can still expire while it waits for its parent.
-- A waiting child that no amount of capacity could save costs no other item its expiry. With closed slots it can, which is a known bug (REVIEWS.md, bug 1).
+- A waiting child that no amount of capacity in the open slots could save costs no other item its expiry in any plan. Its parent does go early, so very rarely a later plan misses an improvement that it would otherwise have found.
+- An expired item that's free to go never waits behind a retry that could trade slots with it, as "How it plans" describes.
+- If you release all that's booked in every slot, every attempt succeeds in its slot and nothing else changes, an item that a plan books in time isn't later left to expire, unless fewer items then expire in all.
 - Items that keep failing take turns with the others, so all that aren't waiting for them are renewed in the end.
 - In a new plan with nothing at risk, no renewal could move to a later slot and stay safe, except by taking a spare place. Without parents, it only takes one if it has no other room in time.
-- In other plans, the same goes for a safe first attempt with no children, unless the schedule is nearly full and many items are at risk or being retried. NOTES.md has an example.
+- In other plans, the same goes for a safe first attempt, even a parent's, unless the schedule is nearly full and many items are at risk or being retried. NOTES.md has an example.
 - A plan with nothing at risk stays that way, as long as `release` is called in every slot, even one with no bookings, and its attempts succeed.
 
 **Only tested, for restarts:**
