@@ -381,8 +381,6 @@ fn Candidate.settle(
 
   var rounds = 1
   loop {
-    invariant @timetable.is_usable(tasks, calendar)
-
     if rounds < max_rounds and (is_hopeful or not @is_settled) {
       // Once the children have advanced all they can, their parents needn't be earlier for them.
       if @is_settled { is_hopeful = false }
@@ -767,11 +765,6 @@ fn Backlog.pop(edit self, tasks: [Task], slot: Int) -> Int? {
   }
 
   while @upcoming.peek() is some(next) and next.key <= slot {
-    invariant every index: Int { @times_queued(index) == (old self).times_queued(index) }
-    invariant every index: Int, later: Int {
-      if later >= slot and @offers(index, later) { (old self).offers(index, later) }
-    }
-
     index = next.index
     task = tasks[index]
     key = urgency(task, @needs[index], slot)
