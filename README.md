@@ -155,6 +155,7 @@ Only `change_expiry` settles it again, by the same rule, for each item whose exp
 ## Limits
 - **A margin reserves no places.** If 1,000 items expire together with a capacity of 100, none is at risk, but 690 expire if each fails once. Raise `spare_percent` for that. It's rounded down, so below a capacity of 10 the default keeps no place spare.
 - **A retry is planned by the retries that it has left, but warned about by its whole margin.** So it can be put off and listed as `failed`, for an item that could safely have waited.
+- **An expired item that keeps failing holds up a retry** for as long as that has time in hand, and so also any expired child that waits for that retry. Remove items that can never be renewed.
 - **Part of a slot is never of use.** An item with less than a slot left ranks with those that have expired, so one that expired last week can go before it. Two expiries in one slot count as equal. `earliest: now` loses the rest of the current slot, and an item whose window is inside one slot can expire before it's released. These items are listed.
 - **A child is only warned about its own parent's retries.** If a grandparent uses its retries, a child that wasn't listed can expire. Treat everything below a listed item as at risk too.
 - **Whether a child waits ignores the present time.** One that's registered or changed in its last slot can wait for a parent that could have gone earlier, and expire. It's listed.
