@@ -4,7 +4,7 @@
 import random
 import renewals { Item, Schedule }
 import ./best { Thing, World, random_world }
-import ./helpers { hour, hourly, item, release_one }
+import ./helpers { booked, hour, hourly, item, release_one, warned }
 
 // Releases a slot at a time, and returns the ids in order. Only "broken" fails.
 fn attempts_in(edit schedule: Schedule, slots: Int) -> Text {
@@ -33,6 +33,16 @@ test "an item that keeps failing doesn't take every slot from one that's just as
   var schedule = hourly(1)
   for id in ["broken", "good"] { schedule.register(Item { ..item(id, 0, 4), retries: 4 }) }
   expect attempts_in(edit schedule, 4) == "broken good broken broken"
+}
+
+test "a retry is planned by the retries that it has left, but warned about by its whole margin" {
+  var schedule = hourly(1)
+  schedule.register(item("a", 0, 48))
+  schedule.register(item("b", 0, 51))
+  for at in [45, 46] { schedule.report_failure(release_one(edit schedule, at)) }
+  schedule.change_expiry(["a"], hour(50))
+  plan = schedule.plan(hour(47))
+  expect booked(plan) == "b@47 a@48" and warned(plan) == "a:failed"
 }
 
 // Releases each slot before `end`, and returns the indexes of the things that were renewed.

@@ -2,7 +2,9 @@
 
 import renewals { Item, Schedule }
 import ./best { Thing, World, variants }
-import ./helpers { child, hour, hourly, item, missing, register_batch, restart }
+import ./helpers {
+  booked, child, hour, hourly, ids, item, missing, register_batch, release_one, restart,
+}
 
 // Releases every hour before `end`, with every attempt succeeding. Returns the ids of the items
 // that were renewed too late, sorted.
@@ -103,6 +105,19 @@ test "a plan that's made while a parent is running promises no more than the nex
   ]
 
   _ = follow_plans(World { capacity: 1, things, gap: 2, closed: [1, 7, 8] })
+}
+
+test "a plan that's made once a parent succeeds counts on another release in that slot" {
+  var schedule = hourly(2)
+  schedule.register(item("ca", 0, 8760))
+  for id in ["x", "y", "z"] { schedule.register(child(id, "ca", 0, 2)) }
+  expect booked(schedule.plan(hour(0))) == "ca@0 x@1 y@1 z@2"
+  schedule.report_success(release_one(edit schedule, 0))
+  expect booked(schedule.plan(hour(0))) == "x@0 z@1 y@1"
+
+  (at, first, second) = each((0, "x", "y z"), (1, "x y", "z"))
+  expect ids(schedule.release(hour(at))) == first
+  expect ids(schedule.release(hour(at + 1))) == second
 }
 
 test "an item that's new, has failed or is cut short doesn't give way to those that expire later" {

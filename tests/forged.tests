@@ -33,6 +33,19 @@ test "a text in another version of the format is told from one that's damaged" {
   expect Schedule.restore(seal(each("", "hello", "renewals-v1", "renewals-v1 \{}"))) fails :damaged
 }
 
+fn refusal_in_words(text: Str, policy: Policy? = none) -> Text? {
+  _ = Schedule.restore(text, policy) catch refusal { return "{refusal}" }
+  none
+}
+
+test "a refusal to restore is shown in words" {
+  expect refusal_in_words("hello") == "the saved schedule is damaged"
+  expect refusal_in_words(forge("-v1 ", "-v2 "))
+    == "the schedule was saved in an unknown format, version 2"
+  expect refusal_in_words(seal(sample()), Policy { slot_length: 30m, capacity: 1 })
+    == "the schedule was saved with slots of 3600s"
+}
+
 test "a text that breaks a rule is refused, though its checksum is right" {
   _ = Schedule.restore(seal(sample()))
   (from, to) = each(

@@ -138,3 +138,11 @@ test "nor does a crowd of them" {
   register_batch(edit schedule, 5000, child("leaf", "ca", 0, 1048))
   expect booked(schedule.plan(hour(0))).starts_with("root@997 ca@1000 ")
 }
+
+test "a child isn't warned about its grandparent's retries" {
+  var schedule = hourly(100)
+  schedule.register(Item { ..item("root", 1000, 8760), retries: 4 })
+  schedule.register(child("ca", "root", 0, 1004))
+  schedule.register(Item { ..child("leaf", "ca", 0, 1005), retries: 0 })
+  expect planned(schedule) == ("root@1000 ca@1001 leaf@1004", "ca:parent")
+}

@@ -26,6 +26,17 @@ test "a slot that's only partly in an item's window doesn't count" {
   expect warned(plan) == "ends_early:too_little_time starts_late:too_little_time"
 }
 
+test "two expiries in one slot count as equal, so the item that was registered first goes first" {
+  late = item("late", 0, 23)
+  soon = item("soon", 0, 1)
+  (first, second) = each((late, soon), (soon, late))
+  var schedule = Schedule.new(Policy { slot_length: 24h, capacity: 1 })
+  schedule.register(first)
+  schedule.register(second)
+  expect warned(schedule.plan(hour(0))) == "soon:too_little_time! late:too_little_time!"
+  expect release_one(edit schedule, 0).id == first.id
+}
+
 test "the part of a crowd that doesn't fit is at risk, and still gets slots" {
   var schedule = hourly(1)
   for id in ["a", "b", "c", "d", "e"] { schedule.register(item(id, 0, 4)) }

@@ -1,5 +1,5 @@
 import renewals { Attempt, Policy, Running, Schedule }
-import ./helpers { booked, child, hour, hourly, ids, item, release_one, warned }
+import ./helpers { booked, child, hour, hourly, ids, item, planned, release_one, warned }
 
 test "a renewal is released once, when its slot comes" {
   var schedule = hourly(5)
@@ -134,4 +134,14 @@ test "running attempts are listed by their slots, even if the clock was set back
     Running { attempt: a, slot_starts: hour(6) },
     Running { attempt: c, slot_starts: hour(6) },
   ]
+}
+
+test "a failure at a time far in the future holds an item back until it's registered again" {
+  var schedule = hourly(1)
+  schedule.register(item("a", 0, 48))
+  schedule.report_failure(release_one(edit schedule, 87_600))
+  expect planned(schedule) == ("a@87601", "a:failed!")
+  schedule.remove(["a"])
+  schedule.register(item("a", 0, 48))
+  expect planned(schedule) == ("a@45", "")
 }

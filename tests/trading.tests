@@ -94,6 +94,20 @@ test "a retry keeps its slot if a child that's safe needs it to" {
   expect booked(plan) == "a@46 b@47 leaf@48" and warned(plan) == "b:expired!"
 }
 
+test "a retry that's already at risk doesn't give way" {
+  var schedule = with_retry(48)
+  schedule.register(item("b", 0, 46))
+  plan = schedule.plan(hour(46))
+  expect booked(plan) == "a@46 b@47" and warned(plan) == "b:expired! a:failed"
+}
+
+test "an expired item that keeps failing holds up a retry and its child while time is in hand" {
+  var schedule = with_retry(60)
+  schedule.register(child("leaf", "a", 0, 45))
+  schedule.register(item("b", 0, 46))
+  expect tried(edit schedule, 13, failing: ["b"]) == "b b b b b b b b b b a leaf b"
+}
+
 // Whether a retry could go in this slot with its whole margin, and with room for its retries before
 // each child that waits for it.
 fn could_move(
