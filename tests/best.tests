@@ -1,116 +1,16 @@
 // Compares plans for small worlds with a search of every way to place their items.
 
 import random
-import renewals { Item, Plan, Policy, Schedule }
-import ./helpers { hour, missing }
-
-// An item, in hours. A parent is the index of an earlier one.
-pub data Thing { earliest: Int, expires: Int, retries: Int, parent: Int? }
-
-pub data World {
-  capacity: Int,
-  things: List<Thing>,
-  gap: Int = 1,
-  closed: List<Int> = [],
-  spare_percent: Int = 0,
-}
-
-pub fn random_world(seed: Int, most: Int, hours: Int, has_parents: Bool) -> World {
-  var rng = random.new(seed)
-  things = List.filled_by(1 + rng.below(most), index => {
-    earliest = rng.below(hours)
-    parent = if has_parents and index > 0 and rng.below(2) == 0 { rng.below(index) } else { none }
-    Thing { earliest, expires: earliest + 1 + rng.below(hours), retries: rng.below(3), parent }
-  })
-
-  World { capacity: 1 + rng.below(2), things }
-}
-
-// Returns a random world as it is, and again with some slots closed and perhaps a longer gap. Then
-// it returns both with one or two places kept spare in each slot.
-pub fn variants(seed: Int, most: Int, hours: Int, has_parents: Bool) -> List<World> {
-  world = random_world(seed, most, hours, has_parents)
-  var rng = random.new(-1 - seed), closed = List<Int>()
-  for slot in 0..2 * hours {
-    if rng.below(4) == 0 { closed.push(slot) }
-  }
-
-  plain: List<World> = [world, World { ..world, gap: 1 + rng.below(2), closed }]
-  capacity = 2 + rng.below(2)
-  spare_percent = 50 + rng.below(50)
-  plain + plain.map(other => World { ..other, capacity, spare_percent })
-}
-
-// Returns dozens of things without parents, in slots large enough for the default of 10% to keep
-// places spare.
-fn crowded_world(seed: Int) -> World {
-  var rng = random.new(seed)
-  things = List.filled_by(30 + rng.below(70), _ => {
-    earliest = rng.below(4)
-    Thing { earliest, expires: earliest + 3 + rng.below(5), retries: rng.below(3), parent: none }
-  })
-
-  spare_percent = Policy { slot_length: 1h, capacity: 1 }.spare_percent
-  World { capacity: 10 + rng.below(12), things, closed: [rng.below(30)], spare_percent }
-}
-
-fn World.capacity_of(self, slot: Int) -> Int {
-  if @closed.has(slot) { 0 } else { @capacity }
-}
+import renewals { Plan }
+import ./helpers { hour }
+import ./worlds { Thing, World, crowded_world, random_world, variants }
 
 fn World.unspared_capacity_of(self, slot: Int) -> Int {
   @capacity_of(slot) - @capacity_of(slot) * @spare_percent / 100
 }
 
-// Returns the parent that a thing waits for, if any.
-pub fn World.awaited(self, thing: Thing) -> Int? {
-  parent = try thing.parent
-  is_sure_to_miss = @soonest(parent) >= thing.expires - 1
-  if is_sure_to_miss and @things[parent].expires >= thing.expires { none } else { parent }
-}
-
-// Returns the first slot that a thing could have if every slot were open and had room.
-fn World.soonest(self, index: Int) -> Int {
-  thing = @things[index]
-  parent = @awaited(thing) else return thing.earliest
-  max(thing.earliest, @soonest(parent) + 1)
-}
-
-// Returns the slot of a thing's last retry, if its first attempt is in `slot`.
-pub fn World.last_retry(self, thing: Thing, slot: Int) -> Int {
-  var at = slot
-  for _ in 0..thing.retries {
-    at += @gap
-    while @closed.has(at) { at += 1 }
-  }
-
-  at
-}
-
-pub fn World.schedule(self) -> Schedule {
-  var schedule = Schedule.new(Policy {
-    slot_length: 1h,
-    capacity: @capacity,
-    retry_gap: @gap,
-    spare_percent: @spare_percent,
-  })
-
-  for slot in @closed { schedule.set_capacity(hour(slot), 0) }
-  for index, thing in @things {
-    schedule.register(Item {
-      id: "{index}",
-      earliest: hour(thing.earliest),
-      expires: hour(thing.expires),
-      parent: thing.parent.map(parent => "{parent}"),
-      retries: thing.retries,
-    })
-  }
-
-  schedule
-}
-
 // Whether the things after those in `slots` can be placed too, all with room for their retries.
-pub fn World.can_protect(self, edit slots: List<Int>) -> Bool {
+fn World.can_protect(self, edit slots: List<Int>) -> Bool {
   thing = @things.get(slots.size) else return true
   var first = thing.earliest
   if @awaited(thing) is some(parent) {
@@ -187,81 +87,6 @@ test "without parents, no plan renews more items before they expire" {
     for world in variants(seed, 6, 4, has_parents: false) {
       var slots = List<Int>()
       expect world.things.size - world.missed().size == world.most_in_time(0, edit slots)
-    }
-  }
-}
-
-fn World.missed(self, now: Int = 0) -> List<Text> { missing(@schedule().plan(hour(now))) }
-
-fn World.first_open(self, from: Int) -> Int {
-  var slot = from
-  while @closed.has(slot) { slot += 1 }
-  slot
-}
-
-// Returns the first slot from `now` on that a thing could have if no open slot were ever full.
-fn World.soonest_open(self, index: Int, now: Int) -> Int {
-  thing = @things[index]
-  from = if @awaited(thing) is some(parent) { @soonest_open(parent, now) + 1 } else { now }
-  @first_open(max(thing.earliest, from))
-}
-
-// Gives each thing in turn a child that expires just too soon to be saved. Returns how many of
-// those waited, which they only do if their parent expires first or could once have gone in time.
-pub fn check_lost_children(world: World, now: Int, retries: Int) -> Int {
-  missed = world.missed(now) + ["{world.things.size}"]
-  var waited = 0
-  for parent in 0..world.things.size {
-    expires = world.first_open(world.soonest_open(parent, now) + 1)
-    lost = Thing { earliest: 0, expires, retries, parent }
-    if world.awaited(lost) is none { continue }
-    expect World { ..world, things: world.things + [lost] }.missed(now).all(id => missed.has(id))
-    waited += 1
-  }
-
-  waited
-}
-
-test "a child that no plan could renew in time costs no other item its expiry" {
-  set_time_limit(120s)
-  var lost_children = [0, 0, 0, 0]
-  for seed in 0..2000 {
-    for kind, world in variants(seed, 8, 5, has_parents: true) {
-      for now in 0..4 {
-        lost_children[kind] += check_lost_children(world, now, retries: seed % 3)
-      }
-    }
-  }
-
-  expect lost_children.all(count => count > 8000)
-}
-
-// Adds more things than fit from `earliest` to hour 60, and one that has to give up its margin for
-// them. A small world is over long before that.
-pub fn World.with_later_shortage(self, earliest: Int) -> World {
-  crowd = Thing { earliest, expires: 60, retries: 0, parent: none }
-  careful = Thing { earliest: 58, expires: 70, retries: 11 / @gap, parent: none }
-  World { ..self, things: @things + List.filled((60 - earliest) * @capacity, crowd) + [careful] }
-}
-
-pub fn World.count_at_risk_before(self, expiry: Int) -> Int {
-  @schedule().plan(hour(0)).at_risk.count(warning => warning.expires < hour(expiry))
-}
-
-test "a later shortage puts no more items at risk before it" {
-  for seed in 0..1500 {
-    for world in variants(seed, 8, 6, has_parents: seed % 2 == 0) {
-      expect world.with_later_shortage(58).count_at_risk_before(58)
-        <= world.count_at_risk_before(58)
-    }
-  }
-}
-
-test "a later shortage leaves safe items safe, even if its crowd may go among them" {
-  for seed in 0..500 {
-    for world in variants(seed, 8, 6, has_parents: false) {
-      if world.count_at_risk_before(58) > 0 { continue }
-      expect world.with_later_shortage(0).count_at_risk_before(58) == 0
     }
   }
 }

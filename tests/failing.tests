@@ -3,8 +3,8 @@
 
 import random
 import renewals { Item, Schedule }
-import ./best { Thing, World, random_world }
 import ./helpers { booked, hour, hourly, item, release_one, warned }
+import ./worlds { Thing, World, index_of, random_world }
 
 // Releases a slot at a time, and returns the ids in order. Only "broken" fails.
 fn attempts_in(edit schedule: Schedule, slots: Int) -> Text {
@@ -50,7 +50,7 @@ fn renewed_by(world: World, end: Int, is_broken: [Bool]) -> List<Int> {
   var schedule = world.schedule(), renewed = List<Int>()
   for at in 0..end {
     for attempt in schedule.release(hour(at)) {
-      index = attempt.id.to_int() else panic("an id is a thing's index")
+      index = index_of(attempt.id)
       if is_broken[index] {
         schedule.report_failure(attempt)
       } else {

@@ -1,10 +1,10 @@
 // In a shortage, the items that expire should be the ones that the plans warned about.
 
 import renewals { Item, Schedule }
-import ./best { Thing, World, variants }
 import ./helpers {
   booked, child, hour, hourly, ids, item, missing, register_batch, release_one, restart,
 }
+import ./worlds { Thing, World, variants }
 
 // Releases every hour before `end`, with every attempt succeeding. Returns the ids of the items
 // that were renewed too late, sorted.

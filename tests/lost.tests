@@ -1,8 +1,8 @@
 // A waiting child that can't be saved shouldn't take anything else down with it.
 
 import renewals { Capacity, Schedule }
-import ./best { Thing, World, check_lost_children }
 import ./helpers { booked, child, close, hour, hourly, ids, item, missing, register_batch }
+import ./worlds { Thing, World, variants }
 
 // Registers `count` each of web, ca and leaf, and closes the slots from `closes` to 62.
 fn before_weekend(capacity: Capacity, count: Int, closes: Int) -> Schedule {
@@ -29,6 +29,43 @@ test "nor does a crowd of such parents" {
 test "a parent still goes at once if an open slot is left for its child" {
   schedule = before_weekend(capacity: 2, count: 1, closes: 2)
   expect booked(schedule.plan(hour(0))) == "web0@0 ca0@0 leaf0@1"
+}
+
+// Returns the first slot from `now` on that a thing could have if no open slot were ever full.
+fn World.soonest_open(self, index: Int, now: Int) -> Int {
+  thing = @things[index]
+  from = if @awaited(thing) is some(parent) { @soonest_open(parent, now) + 1 } else { now }
+  @first_open(max(thing.earliest, from))
+}
+
+// Gives each thing in turn a child that expires just too soon to be saved. Returns how many of
+// those waited, which they only do if their parent expires first or could once have gone in time.
+fn check_lost_children(world: World, now: Int, retries: Int) -> Int {
+  missed = world.missed(now) + ["{world.things.size}"]
+  var waited = 0
+  for parent in 0..world.things.size {
+    expires = world.first_open(world.soonest_open(parent, now) + 1)
+    lost = Thing { earliest: 0, expires, retries, parent }
+    if world.awaited(lost) is none { continue }
+    expect World { ..world, things: world.things + [lost] }.missed(now).all(id => missed.has(id))
+    waited += 1
+  }
+
+  waited
+}
+
+test "a child that no plan could renew in time costs no other item its expiry" {
+  set_time_limit(120s)
+  var lost_children = [0, 0, 0, 0]
+  for seed in 0..2000 {
+    for kind, world in variants(seed, 8, 5, has_parents: true) {
+      for now in 0..4 {
+        lost_children[kind] += check_lost_children(world, now, retries: seed % 3)
+      }
+    }
+  }
+
+  expect lost_children.all(count => count > 8000)
 }
 
 test "a lost child doesn't tip the choice of which other item expires" {

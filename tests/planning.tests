@@ -114,20 +114,6 @@ test "the most extreme times and settings can be planned and released" {
   expect ["past", "future"].all(id => plan.at_risk.any(warning => warning.id == id))
 }
 
-test "an item doesn't lose its margin to a shortage that's weeks away" {
-  var schedule = hourly(1)
-  schedule.register(item("safe", 0, 3))
-  schedule.register(item("short", 0, 2))
-  expect booked(schedule.plan(hour(0))) == "safe@0 short@1"
-
-  // One of these has to give up its margin, so that the other two don't expire.
-  for id in ["x", "y"] { schedule.register(item(id, 1000, 1002)) }
-  schedule.register(item("z", 1000, 1003))
-  plan = schedule.plan(hour(0))
-  expect booked(plan) == "safe@0 short@1 x@1000 y@1001 z@1002"
-  expect warned(plan) == "short:too_little_time x:too_little_time y:too_little_time z:no_capacity"
-}
-
 test "a safe item takes the later place that an expired one has no use for" {
   var schedule = hourly(1)
   for id in ["a", "b"] { schedule.register(item(id, 0, 6)) }

@@ -3,8 +3,8 @@
 
 import random
 import renewals { Item, Schedule }
-import ./best { World, random_world }
 import ./helpers { booked, child, close, hour, hourly, ids, item, planned, release_one, warned }
+import ./worlds { World, random_world }
 
 fn with_leaf_under(ca: Item) -> Schedule {
   var schedule = hourly(10)

@@ -2,8 +2,8 @@
 
 import random
 import renewals { Plan, Schedule }
-import ./best { Thing, World, variants }
 import ./helpers { booked, child, hour, hourly, item, release_one, warned }
+import ./worlds { Thing, World, index_of, variants }
 
 // "a" has failed at hour 45, and has then been given this expiry.
 fn with_retry(expires: Int) -> Schedule {
@@ -126,8 +126,6 @@ fn could_move(
     not is_waiting or booking.slot > done
   })
 }
-
-fn index_of(id: Str) -> Int { id.to_int() else panic("an id is a thing's index") }
 
 // Whether a thing has expired, or one that has is waiting for nothing but it and those in between.
 fn is_overdue(world: World, schedule: Schedule, index: Int, now: Int) -> Bool {
