@@ -1,10 +1,42 @@
-// In a shortage, the items that expire should be the ones that the plans warned about.
+// Plans should come true. One with nothing at risk stays that way, and in a shortage, the items
+// that expire are the ones that the plans warned about.
 
 import renewals { Item, Schedule }
 import ./helpers {
   booked, child, hour, hourly, ids, item, missing, register_batch, release_one, restart,
 }
-import ./worlds { Thing, World, variants }
+import ./worlds { Thing, World, crowded_world, random_world, variants }
+
+// Follows a plan slot by slot, with every attempt succeeding. Returns false if it began at risk.
+fn follow_safe_plan(world: World) -> Bool {
+  var schedule = world.schedule(), renewed = 0
+  if not schedule.plan(hour(0)).at_risk.is_empty() { return false }
+  for at in 0..24 {
+    for attempt in schedule.release(hour(at)) {
+      expect schedule.plan(hour(at)).at_risk.is_empty()
+      schedule.report_success(attempt)
+      renewed += 1
+    }
+
+    expect schedule.plan(hour(at + 1)).at_risk.is_empty()
+  }
+
+  expect renewed == world.things.size
+  true
+}
+
+test "a safe plan stays safe for as long as its attempts succeed" {
+  // In these worlds, planning afresh in each slot would lose the safe plan.
+  for seed in [2037, 2485, 3076, 13120, 15576] {
+    expect follow_safe_plan(random_world(seed, 8, 12, has_parents: true))
+  }
+
+  for seed in 0..1000 {
+    for world in variants(seed, 8, 12, has_parents: true) { _ = follow_safe_plan(world) }
+  }
+
+  for seed in 0..30 { _ = follow_safe_plan(crowded_world(seed)) }
+}
 
 // Releases every hour before `end`, with every attempt succeeding. Returns the ids of the items
 // that were renewed too late, sorted.

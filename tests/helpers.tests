@@ -18,6 +18,10 @@ pub fn booked(plan: Plan) -> Text {
   plan.bookings.map(booking => "{booking.id}@{booking.slot}").join(" ")
 }
 
+pub fn slots_by_id(plan: Plan) -> Map<Text, Int> {
+  Map.of(plan.bookings, booking => (booking.id, booking.slot))
+}
+
 // Lists a plan's warnings, as in "a:no_capacity b:expired!". A ! marks one that misses its expiry.
 pub fn warned(plan: Plan) -> Text {
   plan.at_risk.map(w => "{w.id}:{w.risk.name}{if w.misses_expiry { "!" } else { "" }}").join(" ")

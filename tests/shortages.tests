@@ -2,7 +2,7 @@
 
 import random
 import renewals { Item }
-import ./helpers { booked, hour, hourly, item, missing, register_batch, warned }
+import ./helpers { booked, hour, hourly, item, missing, register_batch, slots_by_id, warned }
 import ./worlds { Thing, World, variants }
 
 test "an item doesn't lose its margin to a shortage that's weeks away" {
@@ -33,7 +33,7 @@ test "a crowd that's packed differently for margins and expiries doesn't carry a
   register_batch(edit schedule, 4, item("x", 500, 502))
   register_batch(edit schedule, 2, item("z", 500, 503))
   plan = schedule.plan(hour(0))
-  slots = Map.of(plan.bookings, booking => (booking.id, booking.slot))
+  slots = slots_by_id(plan)
   expect ["c", "b", "d", "a"].map(id => slots[id]) == [0, 1, 1, 2]
   expect plan.at_risk.map(warning => warning.id).join(" ") == "x0 x1 x2 x3 z0 z1"
   expect missing(plan).is_empty()
