@@ -1,15 +1,15 @@
 import renewals { Capacity, Item, Policy, Schedule, Warning }
-import ./helpers { booked, child, hour, ids, item, planned, release_one, restart, warned }
+import ./helpers { booked, child, hour, ids, item, no_spare, planned, release_one, restart, warned }
 
 // Each item may be renewed from hour 0, and expires at hour 48.
-fn with_items(names: [Text], capacity: Capacity = 10) -> Schedule {
-  var schedule = Schedule.new(Policy { slot_length: 1h, capacity, spare_percent: 0 })
+fn with_two_day_items(names: [Text], capacity: Capacity = 10) -> Schedule {
+  var schedule = Schedule.new(Policy { ..no_spare, capacity })
   for id in names { schedule.register(item(id, 0, 48)) }
   schedule
 }
 
 test "an item is booked and released by its new expiry, which survives a restart" {
-  var schedule = with_items(["a"])
+  var schedule = with_two_day_items(["a"])
   expect planned(schedule) == ("a@45", "")
   schedule.change_expiry(["a"], hour(24))
   expect planned(schedule) == ("a@21", "")
@@ -23,14 +23,14 @@ test "an item is booked and released by its new expiry, which survives a restart
 }
 
 test "changed items keep their order of registration, and an id that's given twice counts once" {
-  var schedule = with_items(["a", "b", "c", "d", "e"], capacity: 2)
+  var schedule = with_two_day_items(["a", "b", "c", "d", "e"], capacity: 2)
   if each(false, true) { expect schedule.release(hour(0)).is_empty() }
   schedule.change_expiry(["c", "b", "a", "c"], hour(24))
   expect planned(schedule) == ("a@20 b@21 c@21 d@45 e@45", "")
 }
 
 test "a changed item keeps its failures" {
-  var schedule = with_items(["a"])
+  var schedule = with_two_day_items(["a"])
   schedule.report_failure(release_one(edit schedule, 45))
   expect warned(schedule.plan(hour(46))) == "a:failed"
   schedule.change_expiry(["a"], hour(96))
@@ -40,14 +40,14 @@ test "a changed item keeps its failures" {
 }
 
 test "a changed item keeps its own number of retries" {
-  var schedule = with_items([])
+  var schedule = with_two_day_items([])
   schedule.register(Item { ..item("a", 0, 48), retries: 5 })
   schedule.change_expiry(["a"], hour(24))
   expect planned(schedule) == ("a@18", "")
 }
 
 test "a running attempt stays running, and a renewed item can't be changed" {
-  var schedule = with_items(["a"])
+  var schedule = with_two_day_items(["a"])
   attempt = release_one(edit schedule, 45)
   running = schedule.running()
   schedule.change_expiry(["a"], hour(96))
@@ -57,7 +57,7 @@ test "a running attempt stays running, and a renewed item can't be changed" {
 }
 
 test "a child's new expiry pulls its parent forward, and a parent's doesn't pull its child" {
-  var schedule = with_items(["ca"])
+  var schedule = with_two_day_items(["ca"])
   schedule.register(child("leaf", "ca", 0, 48))
   expect planned(schedule) == ("ca@42 leaf@45", "")
   (id, bookings) = each(("leaf", "ca@18 leaf@21"), ("ca", "ca@21 leaf@45"))
@@ -66,7 +66,7 @@ test "a child's new expiry pulls its parent forward, and a parent's doesn't pull
 }
 
 test "a refusal names the first bad id, and changes no item in the list" {
-  var schedule = with_items(["a"])
+  var schedule = with_two_day_items(["a"])
   schedule.register(item("b", 30, 48))
   text = schedule.save()
   expect schedule.change_expiry(["a", "b"], hour(24)) fails :earliest_after_expiry("b")
@@ -79,7 +79,7 @@ test "a refusal names the first bad id, and changes no item in the list" {
 }
 
 test "a new expiry may already be past" {
-  var schedule = with_items(["a"])
+  var schedule = with_two_day_items(["a"])
   schedule.change_expiry(["a"], hour(5))
   plan = schedule.plan(hour(10))
   expect booked(plan) == "a@10"
@@ -89,14 +89,14 @@ test "a new expiry may already be past" {
 }
 
 test "an empty list changes nothing" {
-  var schedule = with_items(["a"])
+  var schedule = with_two_day_items(["a"])
   text = schedule.save()
   schedule.change_expiry([], hour(-1))
   expect schedule.save() == text
 }
 
 test "a change that's undone leaves even the order of a plan's ties as it was" {
-  var schedule = with_items(["a", "b", "c", "d"])
+  var schedule = with_two_day_items(["a", "b", "c", "d"])
   schedule.change_expiry(["a"], hour(24))
   schedule.report_success(release_one(edit schedule, 21))
   before = (schedule.plan(hour(22)), schedule.save())

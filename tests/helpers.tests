@@ -1,9 +1,14 @@
+// Short ways to build a schedule and to read its answers, with times in hours.
+
 import renewals { Attempt, Capacity, Item, Plan, Policy, Schedule }
 
 pub fn hour(n: Int) -> Moment { Moment.epoch() + 1h * n }
 
 // Slot n is hour n, and each item has room for two retries.
 pub fn hourly(capacity: Capacity) -> Schedule { Schedule.new(Policy { slot_length: 1h, capacity }) }
+
+// Hourly slots, whose ten places may all be booked.
+pub const no_spare = Policy { slot_length: 1h, capacity: 10, spare_percent: 0 }
 
 pub fn item(id: Str, earliest: Int, expires: Int) -> Item {
   Item { id, earliest: hour(earliest), expires: hour(expires) }
@@ -39,6 +44,24 @@ pub fn ids(attempts: [Attempt]) -> Text { attempts.map(attempt => attempt.id).jo
 pub fn release_one(edit schedule: Schedule, at: Int) -> Attempt {
   [attempt] = schedule.release(hour(at)) else panic("exactly one attempt should be due")
   attempt
+}
+
+// Releases one attempt in each slot from `first` to `last`, and returns the ids in order. Attempts
+// at the items in `failing` fail, and the others succeed.
+pub fn tried(edit schedule: Schedule, first: Int, last: Int, failing: [Text]) -> Text {
+  var attempts = List<Attempt>()
+  for at in first..=last {
+    attempt = release_one(edit schedule, at)
+    if failing.has(attempt.id) {
+      schedule.report_failure(attempt)
+    } else {
+      schedule.report_success(attempt)
+    }
+
+    attempts.push(attempt)
+  }
+
+  ids(attempts)
 }
 
 // Closes the slots from `first` to `last`.

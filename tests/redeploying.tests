@@ -1,17 +1,15 @@
 // Restores a schedule with a new policy.
 
 import renewals { Capacity, Item, Policy, Schedule }
-import ./helpers { booked, child, hour, item, release_one, warned }
-
-const usual = Policy { slot_length: 1h, capacity: 10, spare_percent: 0 }
+import ./helpers { booked, child, hour, item, no_spare, release_one, warned }
 
 fn with_capacity(schedule: Schedule, capacity: Capacity) -> Schedule {
-  Schedule.restore(schedule.save(), Policy { ..usual, capacity })
+  Schedule.restore(schedule.save(), Policy { ..no_spare, capacity })
 }
 
 // Twenty items expire at hour 1, and slot 0 has released four of them.
 fn crowd(has_own_capacity: Bool = false) -> Schedule {
-  var schedule = Schedule.new(Policy { ..usual, capacity: 4 })
+  var schedule = Schedule.new(Policy { ..no_spare, capacity: 4 })
   if has_own_capacity { schedule.set_capacity(hour(0), 4) }
   for n in 0..20 { schedule.register(item("{n}", 0, 1)) }
   expect schedule.release(hour(0)).size == 4
@@ -33,7 +31,7 @@ test "a slot keeps its own capacity, even if that was the usual one" {
 }
 
 test "a slot that has released more than the new capacity is full, but isn't closed" {
-  var schedule = Schedule.new(usual)
+  var schedule = Schedule.new(no_spare)
   for id in ["a", "b"] { schedule.register(item(id, 46, 49)) }
   for attempt in schedule.release(hour(46)) { schedule.report_success(attempt) }
   schedule = with_capacity(schedule, 1)
@@ -43,35 +41,38 @@ test "a slot that has released more than the new capacity is full, but isn't clo
 }
 
 test "new retries apply to each item that has none of its own, and a new gap to all" {
-  var schedule = Schedule.new(usual)
+  var schedule = Schedule.new(no_spare)
   schedule.register(item("a", 0, 48))
   schedule.register(Item { ..item("b", 0, 48), retries: 1 })
   expect booked(schedule.plan(hour(0))) == "a@45 b@46"
 
   text = schedule.save()
-  expect booked(Schedule.restore(text, Policy { ..usual, retries: 5 }).plan(hour(0))) == "a@42 b@46"
-  wider = Schedule.restore(text, Policy { ..usual, retry_gap: 3 })
+  expect booked(Schedule.restore(text, Policy { ..no_spare, retries: 5 }).plan(hour(0)))
+    == "a@42 b@46"
+  wider = Schedule.restore(text, Policy { ..no_spare, retry_gap: 3 })
   expect booked(wider.plan(hour(0))) == "a@41 b@44"
-  expect Schedule.restore(text, Policy { ..usual, slot_length: 30m }) fails :different_slot_length(
-    1h
-  )
+  expect Schedule.restore(text, Policy {
+    ..no_spare,
+    slot_length: 30m,
+  }) fails :different_slot_length(1h)
 }
 
 test "a new gap counts from the last attempt, and a child still waits" {
-  var schedule = Schedule.new(usual)
+  var schedule = Schedule.new(no_spare)
   schedule.register(item("ca", 0, 48))
   schedule.register(child("leaf", "ca", 0, 48))
   schedule.report_failure(release_one(edit schedule, 42))
-  schedule = Schedule.restore(schedule.save(), Policy { ..usual, retry_gap: 3 })
+  schedule = Schedule.restore(schedule.save(), Policy { ..no_spare, retry_gap: 3 })
   expect schedule.release(hour(44)).is_empty() and release_one(edit schedule, 45).number == 2
   expect schedule.status("leaf") == :waiting_for_parent
 }
 
 test "a new spare share applies from the next plan, and is saved with the rest of the policy" {
-  var schedule = Schedule.new(Policy { ..usual, capacity: 2 })
+  var schedule = Schedule.new(Policy { ..no_spare, capacity: 2 })
   for id in ["a", "b"] { schedule.register(item(id, 0, 48)) }
   expect schedule.release(hour(0)).is_empty() and booked(schedule.plan(hour(0))) == "a@45 b@45"
-  schedule = Schedule.restore(schedule.save(), Policy { ..usual, capacity: 2, spare_percent: 50 })
+  schedule =
+    Schedule.restore(schedule.save(), Policy { ..no_spare, capacity: 2, spare_percent: 50 })
   expect booked(schedule.plan(hour(0))) == "a@44 b@45"
   expect booked(Schedule.restore(schedule.save()).plan(hour(0))) == "a@44 b@45"
 }

@@ -1,10 +1,8 @@
 import renewals { Item, Policy, Running, Schedule }
-import ./helpers { booked, child, close, hour, ids, item, release_one, restart, warned }
-
-const usual = Policy { slot_length: 1h, capacity: 10, spare_percent: 0 }
+import ./helpers { booked, child, close, hour, ids, item, no_spare, release_one, restart, warned }
 
 fn ca_and_leaf() -> Schedule {
-  var schedule = Schedule.new(usual)
+  var schedule = Schedule.new(no_spare)
   schedule.register(item("ca", 0, 48))
   schedule.register(child("leaf", "ca", 0, 48))
   schedule
@@ -24,7 +22,7 @@ test "a running attempt is still running after a restart, and its child still wa
 }
 
 test "failures survive a restart, and a report from before it isn't taken for a new attempt's" {
-  var schedule = Schedule.new(usual)
+  var schedule = Schedule.new(no_spare)
   schedule.register(item("a", 0, 48))
   first = release_one(edit schedule, 45)
   schedule.report_failure(first)
@@ -44,7 +42,7 @@ test "failures survive a restart, and a report from before it isn't taken for a 
 }
 
 test "closed, forgotten and used slots survive a restart" {
-  var schedule = Schedule.new(usual)
+  var schedule = Schedule.new(no_spare)
   schedule.register(item("a", 0, 48))
   schedule.set_capacity(hour(46), 0)
   schedule.forget_slots_before(hour(10))
@@ -58,7 +56,7 @@ test "closed, forgotten and used slots survive a restart" {
 
 // The parents' deadlines are counted back across the closure. Without it, "b" would go first.
 test "a closure that's partly forgotten has the same effect after a restart" {
-  var schedule = Schedule.new(Policy { ..usual, capacity: 1, retry_gap: 3 })
+  var schedule = Schedule.new(Policy { ..no_spare, capacity: 1, retry_gap: 3 })
   close(edit schedule, 5, 10)
   schedule.forget_slots_before(hour(10))
   schedule.register(item("a", 0, 17))
@@ -82,7 +80,7 @@ test "after a restart, each child waits for the same renewal of its parent, or f
 }
 
 test "a child that didn't have to wait still doesn't, though its parent could now go in time" {
-  var schedule = Schedule.new(usual)
+  var schedule = Schedule.new(no_spare)
   schedule.register(item("root", 100, 104))
   schedule.register(child("middle", "root", 0, 300))
   schedule.register(child("ca", "middle", 0, 200))
@@ -96,7 +94,7 @@ test "a child that didn't have to wait still doesn't, though its parent could no
 }
 
 test "the running list is the same after a restart" {
-  var schedule = Schedule.new(usual)
+  var schedule = Schedule.new(no_spare)
   for (id, expires) in [("x", 49), ("y", 48), ("z", 48), ("w", 49)] {
     schedule.register(item(id, 0, expires))
   }
@@ -128,13 +126,13 @@ test "a text that's cut short, added to or changed is refused" {
 }
 
 test "an empty schedule restores" {
-  var schedule = Schedule.new(usual)
+  var schedule = Schedule.new(no_spare)
   restart(edit schedule)
   expect schedule.plan(hour(0)).bookings.is_empty()
 }
 
 fn restart_with_id(id: Text) {
-  var schedule = Schedule.new(usual)
+  var schedule = Schedule.new(no_spare)
   schedule.register(item(id, 0, 48))
   schedule.register(child("{id}'s child", id, 0, 48))
   restart(edit schedule)
@@ -178,7 +176,7 @@ test "the most extreme times and settings survive a restart" {
 }
 
 test "the text holds nothing for a removed item or a forgotten slot" {
-  var schedule = Schedule.new(usual)
+  var schedule = Schedule.new(no_spare)
   gone = List.filled_by(1000, n => "gone {n}")
   for id in gone { schedule.register(item(id, 0, 200)) }
   for at in 0..100 { schedule.set_capacity(hour(at), at % 2 * 3) }
@@ -189,5 +187,5 @@ test "the text holds nothing for a removed item or a forgotten slot" {
   schedule.remove(gone)
   schedule.forget_slots_before(hour(150))
   text = schedule.save()
-  expect not text.contains("gone") and text.size < Schedule.new(usual).save().size + 30
+  expect not text.contains("gone") and text.size < Schedule.new(no_spare).save().size + 30
 }

@@ -2,92 +2,67 @@
 
 import random
 import renewals { Plan, Schedule }
-import ./helpers { booked, child, hour, hourly, item, release_one, warned }
+import ./helpers { booked, child, hour, hourly, item, release_one, tried, warned }
 import ./worlds { Thing, World, index_of, variants }
 
-// "a" has failed at hour 45, and has then been given this expiry.
-fn with_retry(expires: Int) -> Schedule {
+// These items have failed an hour apart, the last at hour 45, and have then been given this expiry.
+fn with_retries(ids: [Text], expires: Int) -> Schedule {
   var schedule = hourly(1)
-  schedule.register(item("a", 0, 48))
-  schedule.report_failure(release_one(edit schedule, 45))
-  schedule.change_expiry(["a"], hour(expires))
-  schedule
-}
-
-// Releases a slot at a time from hour 46, and returns the ids in order.
-fn tried(edit schedule: Schedule, slots: Int, failing: [Text]) -> Text {
-  var ids = List<Text>()
-  for at in 46..46 + slots {
-    attempt = release_one(edit schedule, at)
-    ids.push(attempt.id)
-    if failing.has(attempt.id) {
-      schedule.report_failure(attempt)
-    } else {
-      schedule.report_success(attempt)
-    }
+  for position, id in ids {
+    at = 46 - ids.size + position
+    schedule.register(item(id, 0, at + 3))
+    schedule.report_failure(release_one(edit schedule, at))
+    schedule.change_expiry([id], hour(expires))
   }
 
-  ids.join(" ")
+  schedule
 }
 
 test "an expired item goes before a retry, unless that needs the slot for its whole margin" {
   (expires, bookings) = each((8760, "b@46 a@47"), (50, "b@46 a@47"), (49, "a@46 b@47"))
-  var schedule = with_retry(expires)
+  var schedule = with_retries(["a"], expires)
   schedule.register(item("b", 0, 46))
   plan = schedule.plan(hour(46))
   expect booked(plan) == bookings and warned(plan) == "b:expired!"
 }
 
 test "so does the parent that it waits for" {
-  var schedule = with_retry(8760)
+  var schedule = with_retries(["a"], expires: 8760)
   schedule.register(item("ca", 0, 9000))
   schedule.register(child("b", "ca", 0, 46))
   expect booked(schedule.plan(hour(46))) == "ca@46 b@47 a@48"
-  expect tried(edit schedule, 3, failing: ["a"]) == "ca b a"
-}
-
-// Each of these has failed, in this order, and has then been extended by a year.
-fn with_retries(ids: [Text]) -> Schedule {
-  var schedule = hourly(1)
-  for position, id in ids {
-    at = 46 - ids.size + position
-    schedule.register(item(id, 0, at + 3))
-    schedule.report_failure(release_one(edit schedule, at))
-    schedule.change_expiry([id], hour(8760))
-  }
-
-  schedule
+  expect tried(edit schedule, 46, 48, failing: ["a"]) == "ca b a"
 }
 
 test "the expired items keep their order, and so do the retries" {
-  var schedule = with_retries(["a", "b", "c"])
+  var schedule = with_retries(["a", "b", "c"], expires: 8760)
   for id in ["x", "y"] { schedule.register(item(id, 0, 46)) }
   expect booked(schedule.plan(hour(46))) == "x@46 y@47 a@48 b@49 c@50"
 }
 
 test "a retry gives way even if it has an expired child of its own" {
-  var schedule = with_retry(8760)
+  var schedule = with_retries(["a"], expires: 8760)
   schedule.register(child("leaf", "a", 0, 45))
   schedule.register(item("b", 0, 46))
   expect booked(schedule.plan(hour(46))) == "b@46 a@47 leaf@48"
 }
 
 test "failing parents of expired items take turns, ahead of another retry" {
-  var schedule = with_retries(["a", "p", "q"])
+  var schedule = with_retries(["a", "p", "q"], expires: 8760)
   schedule.change_expiry(["q"], hour(9000))
   for id in ["p", "q"] { schedule.register(child("under {id}", id, 0, 46)) }
-  expect tried(edit schedule, 5, failing: ["p", "q"]) == "p q p q p"
+  expect tried(edit schedule, 46, 50, failing: ["p", "q"]) == "p q p q p"
 }
 
 test "a parent doesn't pass a retry for a child that can't go for weeks" {
-  var schedule = with_retry(8760)
+  var schedule = with_retries(["a"], expires: 8760)
   schedule.register(item("ca", 0, 9000))
   schedule.register(child("b", "ca", 1000, 1000))
   expect booked(schedule.plan(hour(46))) == "a@46 ca@997 b@1000"
 }
 
 test "a retry keeps its slot if a child that's safe needs it to" {
-  var schedule = with_retry(8760)
+  var schedule = with_retries(["a"], expires: 8760)
   schedule.register(child("leaf", "a", 0, 51))
   schedule.register(item("b", 0, 46))
   plan = schedule.plan(hour(46))
@@ -95,17 +70,17 @@ test "a retry keeps its slot if a child that's safe needs it to" {
 }
 
 test "a retry that's already at risk doesn't give way" {
-  var schedule = with_retry(48)
+  var schedule = with_retries(["a"], expires: 48)
   schedule.register(item("b", 0, 46))
   plan = schedule.plan(hour(46))
   expect booked(plan) == "a@46 b@47" and warned(plan) == "b:expired! a:failed"
 }
 
 test "an expired item that keeps failing holds up a retry and its child while time is in hand" {
-  var schedule = with_retry(60)
+  var schedule = with_retries(["a"], expires: 60)
   schedule.register(child("leaf", "a", 0, 45))
   schedule.register(item("b", 0, 46))
-  expect tried(edit schedule, 13, failing: ["b"]) == "b b b b b b b b b b a leaf b"
+  expect tried(edit schedule, 46, 58, failing: ["b"]) == "b b b b b b b b b b a leaf b"
 }
 
 // Whether a retry could go in this slot with its whole margin, and with room for its retries before
