@@ -331,53 +331,68 @@ fn draw_policy(edit rng: random.Rng) -> Policy {
   }
 }
 
-// Returns how many attempts were released.
-fn run(seed: Int, closes_runs: Bool, forgets: Bool = false, redeploys: Bool = false) -> Int {
-  run_model(seed, closes_runs, forgets, redeploys, changes: false).attempts.size
+// What a run does besides the basic calls.
+type Extra = closures | forgetting | new_policies | changes
+
+type Call = register | release | report | set_capacity | remove | close_slots | forget_slots
+
+// Returns the calls that a run draws from. One that's listed more often is drawn more often.
+fn calls_with(extras: [Extra]) -> List<Call> {
+  var calls =
+    List.filled(5, Call.register) + List.filled(4, Call.release) + List.filled(5, Call.report)
+  calls += [:set_capacity, :remove]
+  if extras.has(:closures) { calls.push(:close_slots) }
+  if extras.has(:forgetting) { calls.push(:forget_slots) }
+  calls
 }
 
-fn run_model(seed: Int, closes_runs: Bool, forgets: Bool, redeploys: Bool, changes: Bool) -> Model {
+fn Model.make_any_call(edit self, edit schedule: Schedule, calls: [Call], edit rng: random.Rng) {
+  id = "{rng.below(10)}"
+  match calls[rng.below(calls.size)] {
+    :register => {
+      earliest = @now - 40 + rng.below(70)
+      @register(edit schedule, Item {
+        id,
+        earliest: minute(earliest),
+        expires: minute(earliest - 5 + rng.below(120)),
+        parent: if rng.below(2) == 0 { "{rng.below(10)}" } else { none },
+        retries: if rng.below(4) == 0 { rng.below(5) } else { none },
+      })
+    }
+    :release => {
+      @now += rng.below(22) - 5  // Sometimes the clock goes back.
+      @release(edit schedule)
+    }
+    :report => if rng.choice(@attempts.last_items(5)) is some(attempt) {
+      @report(edit schedule, copy attempt, has_succeeded: rng.below(3) > 0)
+    }
+    :set_capacity => @set_capacity(edit schedule, @slot() + rng.below(4), rng.below(4))
+    :remove => @remove(edit schedule, id)
+    :close_slots => {
+      first = @slot() + rng.below(10)
+      for slot in first..=first + rng.below(4) { @set_capacity(edit schedule, slot, 0) }
+    }
+    // This sometimes forgets slots that haven't ended, as it would before a clock is set back.
+    :forget_slots => @forget_slots_before(edit schedule, @now - 20 + rng.below(50))
+  }
+}
+
+// Makes random calls and checks the rules after each. Returns the model as they've left it.
+fn run(seed: Int, extras: [Extra]) -> Model {
   var rng = random.new(seed)
   policy = draw_policy(edit rng)
+  calls = calls_with(extras)
   var schedule = Schedule.new(policy), model = Model { policy, now: -100 }
   for _ in 0..120 {
-    id = "{rng.below(10)}"
-    match rng.below(16 + Int(closes_runs) + Int(forgets)) {
-      0..=4 => {
-        earliest = model.now - 40 + rng.below(70)
-        model.register(edit schedule, Item {
-          id,
-          earliest: minute(earliest),
-          expires: minute(earliest - 5 + rng.below(120)),
-          parent: if rng.below(2) == 0 { "{rng.below(10)}" } else { none },
-          retries: if rng.below(4) == 0 { rng.below(5) } else { none },
-        })
-      }
-      5..=8 => {
-        model.now += rng.below(22) - 5  // Sometimes the clock goes back.
-        model.release(edit schedule)
-      }
-      9..=13 => if rng.choice(model.attempts.last_items(5)) is some(attempt) {
-        model.report(edit schedule, copy attempt, has_succeeded: rng.below(3) > 0)
-      }
-      14 => model.set_capacity(edit schedule, model.slot() + rng.below(4), rng.below(4))
-      15 => model.remove(edit schedule, id)
-      16 if closes_runs => {
-        first = model.slot() + rng.below(10)
-        for slot in first..=first + rng.below(4) { model.set_capacity(edit schedule, slot, 0) }
-      }
-      // This sometimes forgets slots that haven't ended, as it would before a clock is set back.
-      else => model.forget_slots_before(edit schedule, model.now - 20 + rng.below(50))
-    }
-
-    if changes and rng.below(2) == 0 {
+    model.make_any_call(edit schedule, calls, edit rng)
+    if extras.has(:changes) and rng.below(2) == 0 {
       var ids = List.filled_by(rng.below(4), _ => "{rng.below(10)}")
       if rng.below(4) > 0 { ids.retain(other => model.unfinished(other) is not none) }
       model.change_expiry(edit schedule, ids, minute(model.now - 40 + rng.below(140)))
     }
 
     // The model has each slot's count and own capacity apart, so only its policy has to change.
-    if redeploys and rng.below(3) == 0 {
+    if extras.has(:new_policies) and rng.below(3) == 0 {
       model.policy = draw_policy(edit rng)
       schedule = Schedule.restore(schedule.save(), model.policy)
     }
@@ -391,20 +406,28 @@ fn run_model(seed: Int, closes_runs: Bool, forgets: Bool, redeploys: Bool, chang
 }
 
 test "the rules hold whatever a caller does" (seed: Int) {
-  _ = run(seed, each(false, true), forgets: each(false, true))
+  var extras = List<Extra>()
+  if each(false, true) { extras.push(:closures) }
+  if each(false, true) { extras.push(:forgetting) }
+  _ = run(seed, extras)
 }
 
 test "those runs release plenty of attempts" {
   var released = 0, released_with_closures = 0
-  for seed in 0..100 { released += run(seed, closes_runs: false) }
-  for seed in 0..150 { released_with_closures += run(seed, closes_runs: true) }
+  for seed in 0..100 { released += run(seed, []).attempts.size }
+  for seed in 0..150 {
+    released_with_closures += run(seed, [:closures]).attempts.size
+  }
+
   expect released > 1000 and released_with_closures > 1000
 }
 
 test "the rules hold in runs that forget slots" {
   var released = 0
   for seed in 0..200 {
-    released += run(seed, closes_runs: seed % 2 == 0, forgets: true)
+    var extras: List<Extra> = [:forgetting]
+    if seed % 2 == 0 { extras.push(:closures) }
+    released += run(seed, extras).attempts.size
   }
 
   expect released > 1000
@@ -413,21 +436,27 @@ test "the rules hold in runs that forget slots" {
 test "the rules hold in runs that restart with new policies" {
   var released = 0
   for seed in 0..400 {
-    released += run(seed, closes_runs: seed % 2 == 0, forgets: seed % 4 < 2, redeploys: true)
+    var extras: List<Extra> = [:new_policies]
+    if seed % 2 == 0 { extras.push(:closures) }
+    if seed % 4 < 2 { extras.push(:forgetting) }
+    released += run(seed, extras).attempts.size
   }
 
   expect released > 2000
 }
 
 test "the rules hold whatever expiries a caller changes" (seed: Int) {
-  _ = run_model(seed, closes_runs: true, forgets: true, redeploys: each(false, true), changes: true)
+  var extras: List<Extra> = [:changes, :closures, :forgetting]
+  if each(false, true) { extras.push(:new_policies) }
+  _ = run(seed, extras)
 }
 
 test "those changes begin and end plenty of waits" {
   var begun = 0, ended = 0
   for seed in 0..800 {
-    model =
-      run_model(seed, closes_runs: false, forgets: false, redeploys: seed % 2 == 0, changes: true)
+    var extras: List<Extra> = [:changes]
+    if seed % 2 == 0 { extras.push(:new_policies) }
+    model = run(seed, extras)
     begun += model.waits_begun
     ended += model.waits_ended
   }
