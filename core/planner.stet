@@ -10,6 +10,7 @@
 // stretch of time. regaining.stet then wins back what margins it can, and trading.stet lets tasks
 // that are too late go before retries that have time in hand.
 
+part passes/timetable, passes/packing, passes/rounds, passes/slot_search
 part regaining, trading
 part proofs/planner
 
@@ -116,11 +117,6 @@ fn Task.precede(self, child_slot: Int, calendar: Calendar) -> Int {
 // margin, unless that would cost it its own.
 fn Task.follow(self, parent_slot: Int, last_retry: Int) -> Int {
   if last_retry < @deadline { last_retry + 1 } else { parent_slot + 1 }
-}
-
-// Returns where a task that's in `slot` would go if there were room everywhere.
-fn Task.goal(self, slot: Int) -> Int {
-  if @has_failed or slot > @deadline { @ready } else { @deadline }
 }
 
 // Returns the tasks ranked so that the same ones expire as in these slots. Those aren't pinned, so
@@ -475,64 +471,6 @@ fn Timetable.harms(edit self, tasks: [Task], calendar: Calendar) -> List<Harm> {
   harms
 }
 
-// `slots` has each task's slot, and `load` counts the tasks in each slot. `last_retries` remembers
-// where a task's retries end from that slot, since each of its children asks.
-type Timetable {
-  slots: List<Int>,
-  load: Map<Int, Int>,
-  last_retries: List<Int?>,
-  // The slot whose load counts each task. It's none if the task is running, or isn't placed yet.
-  counted: ProofOnly<List<Int?>>,
-}
-  claim @counted.size == @slots.size and @last_retries.size == @slots.size
-
-fn Timetable.last_retry(edit self, tasks: [Task], index: Int, calendar: Calendar) -> Int {
-  claim if (old self).knows_last_retries(tasks, calendar) {
-    @knows_last_retries(tasks, calendar)
-      and tasks[index].is_last_retry(@slots[index], result, calendar)
-  }
-
-  last_retry = @last_retries[index] else tasks[index].last_retry(@slots[index], calendar)
-  @last_retries[index] = last_retry
-  last_retry
-}
-
-fn Timetable.load_of(self, slot: Int) -> Int { @load.get(slot) else 0 }
-
-fn Timetable.place(edit self, index: Int, slot: Int) {
-  @slots[index] = slot
-  @last_retries[index] = none
-  @load.increment(slot)
-  @counted = proof_only(@counted.with_item_at(index, slot))
-}
-
-fn Timetable.move(edit self, index: Int, slot: Int) {
-  claim @slots == (old @slots).with_item_at(index, slot)
-  claim @counted == (old @counted).with_item_at(index, slot)
-  claim @last_retries == (old @last_retries).with_item_at(index, none)
-  claim if (old self).counts_each_slot() and (old @counted)[index] == (old @slots)[index] {
-    @counts_each_slot() and every other: Int {
-      @load_of(other)
-        == (old self).load_of(other) + Int(other == slot) - Int(other == (old @slots)[index])
-    }
-  }
-
-  @load[@slots[index]] -= 1
-  @place(index, slot)
-}
-
-// Returns the tasks' indexes, from the earliest slot to the latest.
-fn Timetable.in_order(self) -> List<Int> {
-  claim lists_each_once(result, @slots.size)
-  claim every j in 0..result.size {
-    every i in 0..j { @slots[result[i]] <= @slots[result[j]] }
-  }
-
-  var indexes = List.filled_by(@slots.size, index => index)
-  indexes.sort_by_int(index => @slots[index])
-  indexes
-}
-
 // An entry in a queue.
 type Queued { key: Int, last_chance: Int, last_tried: Int, index: Int }
 
@@ -544,11 +482,6 @@ fn Queued.rank(self) -> (Int, Int, Int, Int, Int) {
 }
 
 fn goes_before(a: Queued, b: Queued) -> Bool { a.rank() < b.rank() }
-
-// A task that's ready from the slot `key`.
-type Upcoming { key: Int, index: Int }
-
-fn comes_sooner(a: Upcoming, b: Upcoming) -> Bool { a.key < b.key }
 
 const no_deadline = Int.max_value()
 
@@ -615,439 +548,4 @@ fn crowd_start(dues: [Int], calendar: Calendar) -> Int? {
   }
 
   start
-}
-
-// The tasks that have no slot yet. Each is in one of these three places.
-type Backlog {
-  // Under the index of a parent that has no slot yet.
-  children: Map<Int, List<Int>> = Map(),
-  // By the slot from which they're ready.
-  upcoming: Heap<Upcoming> = Heap(),
-  // By their urgency.
-  ready: Heap<Queued> = Heap(),
-  needs: List<Need> = [],
-}
-
-fn Backlog.new(tasks: [Task], calendar: Calendar) -> Backlog {
-  proved require is_well_formed(tasks)
-  claim every index: Int {
-    result.times_queued(index)
-      == Int(tasks.get(index) is some(task) and not task.is_running and is_free(tasks, task))
-  }
-
-  claim every parent, task in tasks { task.is_running or result.lists_children(tasks, parent) }
-  claim every index: Int, slot: Int {
-    if result.offers(index, slot) {
-      tasks.get(index) is some(task)
-        and slot >= task.ready
-        and if task.parent is some(parent) {
-          tasks.get(parent) is some(before) and slot > before.ready
-        } else {
-          true
-        }
-    }
-  }
-
-  var backlog = Backlog {}
-  for index, task in tasks {
-    invariant every other: Int {
-      backlog.times_queued(other)
-        == Int(0 <= other < index and not tasks[other].is_running and tasks[other].parent is none)
-    }
-
-    invariant every parent: Int, child: Int {
-      backlog.times_listed(parent, child)
-        == Int(0 <= child < index and tasks[child].parent == parent)
-    }
-
-    if task.parent is some(parent) {
-      backlog.children.get_or_insert(parent, []).push(index)
-    } else if not task.is_running {
-      backlog.admit(index, task.ready)
-    }
-  }
-
-  backlog.needs = needs_of_descendants(tasks, backlog.children, calendar)
-  for index, task in tasks {
-    invariant every other: Int {
-      backlog.times_queued(other) == Int(
-        tasks.get(other) is some(queued)
-          and not queued.is_running
-          and is_free(tasks[..index], queued)
-      )
-    }
-
-    invariant every parent in 0..tasks.size {
-      (parent < index and tasks[parent].is_running) or backlog.lists_children(tasks, parent)
-    }
-
-    invariant every other: Int, slot: Int {
-      if backlog.offers(other, slot) {
-        tasks.get(other) is some(queued)
-          and slot >= queued.ready
-          and if queued.parent is some(parent) {
-            tasks.get(parent) is some(before) and slot > before.ready
-          } else {
-            true
-          }
-      }
-    }
-
-    if task.is_running { backlog.admit_children(tasks, index, task.ready, calendar) }
-  }
-
-  backlog
-}
-
-fn Backlog.admit(edit self, index: Int, from: Int) {
-  claim every other: Int {
-    @times_queued(other) == (old self).times_queued(other) + Int(other == index)
-  }
-
-  claim every other: Int, slot: Int {
-    if @offers(other, slot) {
-      (old self).offers(other, slot) or (other == index and slot >= from)
-    }
-  }
-
-  @upcoming.push(Upcoming { key: from, index }, comes_sooner)
-}
-
-fn Backlog.admit_children(
-  edit self,
-  tasks: [Task],
-  parent: Int,
-  parent_slot: Int,
-  calendar: Calendar,
-) {
-  proved require @lists_children(tasks, parent)
-  claim every index: Int {
-    @times_queued(index) == (old self).times_queued(index) + Int(is_child(tasks, index, parent))
-  }
-
-  claim every other: Int {
-    other == parent or @children.get(other) == (old @children).get(other)
-  }
-
-  claim every index: Int, slot: Int {
-    if @offers(index, slot) {
-      (old self).offers(index, slot)
-        or (is_child(tasks, index, parent) and slot >= tasks[index].ready and slot > parent_slot)
-    }
-  }
-
-  children = @children.swap_remove(parent) else return
-  last_retry = tasks[parent].last_retry(parent_slot, calendar)
-  prove last_retry >= parent_slot
-  prove every index: Int {
-    children.count_of(index) == (old self).times_listed(parent, index)
-  }
-
-  for done, index in children {
-    invariant every other: Int {
-      @times_queued(other) == (old self).times_queued(other) + children[..done].count_of(other)
-    }
-
-    task = tasks[index]
-    @admit(index, max(task.ready, task.follow(parent_slot, last_retry)))
-  }
-}
-
-// Removes the most urgent task that's ready for this slot, and returns its index.
-fn Backlog.pop(edit self, tasks: [Task], slot: Int) -> Int? {
-  claim every index: Int {
-    @times_queued(index) == (old self).times_queued(index) - Int(result == index)
-  }
-
-  claim if result is some(index) { (old self).offers(index, slot) }
-  claim every index: Int, later: Int {
-    if later >= slot and @offers(index, later) { (old self).offers(index, later) }
-  }
-
-  while @upcoming.peek() is some(next) and next.key <= slot {
-    index = next.index
-    task = tasks[index]
-    key = urgency(task, @needs[index], slot)
-    entry = Queued { key, last_chance: task.last_chance, last_tried: task.last_tried, index }
-    @ready.push(entry, goes_before)
-    @upcoming.pop(comes_sooner)
-  }
-
-  while @ready.pop(goes_before) is some(next) {
-    invariant every index: Int { @times_queued(index) == (old self).times_queued(index) }
-    invariant every index: Int, later: Int {
-      if later >= slot and @offers(index, later) { (old self).offers(index, later) }
-    }
-
-    key = urgency(tasks[next.index], @needs[next.index], slot)
-    if key == next.key { return next.index }
-
-    // It missed a deadline while it was queued, so it goes back in with its next one.
-    @ready.push(Queued { ..next, key }, goes_before)
-  }
-
-  none
-}
-
-// Returns the first slot after this one for which a task is ready, or none if no tasks are left.
-fn Backlog.next_slot(self, slot: Int) -> Int? {
-  claim if result is some(next) {
-    next > slot
-  } else {
-    every index: Int { @times_queued(index) == 0 }
-  }
-
-  if @ready.is_empty() { max(try @upcoming.peek()?.key, slot + 1) } else { slot + 1 }
-}
-
-// Fills the slots in order, each with the most urgent tasks that are ready for it.
-fn pack_early(tasks: [Task], calendar: Calendar) -> Timetable {
-  proved require is_well_formed(tasks)
-  claim result.is_valid(tasks, calendar) and result.last_retries.all(last => last is none)
-
-  var timetable = Timetable {
-    slots: tasks.map(task => task.ready),
-    load: Map(),
-    last_retries: List.filled(tasks.size, none),
-    counted: proof_only(tasks.map(_ => none)),
-  }
-
-  var backlog = Backlog.new(tasks, calendar), slot = Int.min_value()
-  while backlog.next_slot(slot) is some(next) {
-    invariant timetable.is_partly_packed(tasks, calendar)
-    invariant backlog.holds_the_rest(tasks, timetable, slot)
-    invariant every later: Int { later <= slot or timetable.load_of(later) == 0 }
-
-    slot = next
-    for placed in 0..calendar.room(slot) {
-      invariant timetable.is_partly_packed(tasks, calendar)
-      invariant backlog.holds_the_rest(tasks, timetable, slot)
-      invariant every later: Int { later <= slot or timetable.load_of(later) == 0 }
-      invariant timetable.load_of(slot) == placed
-
-      index = backlog.pop(tasks, slot) else break
-      timetable.place(index, slot)
-      backlog.admit_children(tasks, index, slot, calendar)
-    }
-  }
-
-  // A parent comes before its children, so by induction none is left waiting for one.
-  prove every index in 0..tasks.size { timetable.has_slot(tasks, index) }
-  timetable
-}
-
-// Postpones and then advances, and returns whether that has settled the timetable. It hasn't if a
-// task advanced, since that frees a place for another, and it may no longer have to hurry itself.
-fn Timetable.run_round(
-  edit self,
-  tasks: [Task],
-  calendar: Calendar,
-  spare: SparePercent,
-  is_hopeful: Bool,
-) -> Bool {
-  proved require is_well_formed(tasks)
-    and @is_valid(tasks, calendar)
-    and @knows_last_retries(tasks, calendar)
-  claim @is_usable(tasks, calendar)
-
-  var goals = @goals(tasks)
-  @postpone(tasks, edit goals, calendar, spare, is_hopeful)
-  postponed = copy @slots
-  @hurry(tasks, goals, calendar)
-  @slots == postponed
-}
-
-fn Timetable.goals(self, tasks: [Task]) -> List<Int> {
-  List.filled_by(tasks.size, index => tasks[index].goal(@slots[index]))
-}
-
-// Advances the tasks toward these goals, which leaves the timetable fit to be an answer.
-fn Timetable.hurry(edit self, tasks: [Task], goals: [Int], calendar: Calendar) {
-  proved require is_well_formed(tasks)
-    and @is_valid(tasks, calendar)
-    and @knows_last_retries(tasks, calendar)
-  proved require goals.size == tasks.size and every index, task in tasks {
-    if task.has_failed or @slots[index] > task.deadline { goals[index] <= task.ready }
-  }
-
-  claim @is_usable(tasks, calendar)
-
-  @advance(tasks, goals, calendar)
-  proof loads_count_starts(self, tasks, calendar)
-}
-
-// Moves each task to the latest slot that has room and isn't after its goal. Children move before
-// their parent, whose goal then has to leave room for its retries before the first of them. If
-// `is_hopeful`, that goes by the slot that a child might advance to, and not the one that it has.
-fn Timetable.postpone(
-  edit self,
-  tasks: [Task],
-  edit goals: [Int],
-  calendar: Calendar,
-  spare: SparePercent,
-  is_hopeful: Bool,
-) {
-  proved require is_well_formed(tasks)
-    and @is_valid(tasks, calendar)
-    and @knows_last_retries(tasks, calendar)
-  proved require goals.size == tasks.size
-  claim @is_valid(tasks, calendar) and @knows_last_retries(tasks, calendar)
-  claim every index in 0..tasks.size {
-    goals[index] <= (old goals)[index]
-      and @slots[index] <= max((old @slots)[index], (old goals)[index])
-  }
-
-  var search = SlotSearch { step: -1 }, first_children: List<Int?> = List.filled(tasks.size, none)
-  order = @in_order()
-  for position, index in reverse order {
-    invariant @is_valid(tasks, calendar) and @knows_last_retries(tasks, calendar)
-    invariant every i in position..order.size {
-      if tasks[order[i]].parent is some(parent) {
-        first_children[parent] is some(first) and first <= @slots[order[i]]
-      }
-    }
-
-    task = tasks[index]
-    if task.is_running { continue }
-    if first_children[index] is some(first_child) {
-      goals[index] = min(goals[index], task.precede(first_child, calendar))
-
-      // It's too close to a child, and any earlier room will do. The next round postpones it again.
-      if @slots[index] > goals[index] { goals[index] = min(goals[index], task.ready) }
-    }
-
-    // Its children were in later slots, so they've all been moved.
-    prove every i in 0..order.size {
-      if tasks[order[i]].parent == index { i > position and goals[index] < @slots[order[i]] }
-    }
-
-    prove every child, other in tasks {
-      if other.parent == index { order.has(child) and goals[index] < @slots[child] }
-    }
-
-    slot = search.find(
-      goals[index],
-      @slots[index],
-      at => @load_of(at) < calendar.room(at) - spare_places(calendar.capacity(at), spare),
-    )
-    @move(index, slot)
-    if task.parent is some(parent) {
-      soonest = if is_hopeful { min(max(goals[index], task.ready), slot) } else { slot }
-      first_children[parent] = min(first_children[parent] else slot, soonest)
-    }
-  }
-}
-
-// Postponing is what packs a crowd tightly against its deadline, so that's where places are kept
-// for retries. A task that finds no other room stays where it is, so they never cost it its margin.
-fn spare_places(capacity: Int, spare: SparePercent) -> Int {
-  claim capacity < 0 or result == capacity * spare / 100
-
-  // This is `capacity * spare / 100`, which would overflow for a capacity that stands for no limit.
-  capacity / 100 * spare + capacity % 100 * spare / 100
-}
-
-// Moves each task that's after its goal into the room that postponing has freed.
-fn Timetable.advance(edit self, tasks: [Task], goals: [Int], calendar: Calendar) {
-  proved require is_well_formed(tasks)
-    and @is_valid(tasks, calendar)
-    and @knows_last_retries(tasks, calendar)
-  proved require goals.size == tasks.size
-  claim @is_valid(tasks, calendar) and @knows_last_retries(tasks, calendar)
-  claim every index in 0..tasks.size {
-    @slots[index] <= (old @slots)[index] and @has_advanced(tasks, index, goals[index], calendar)
-  }
-
-  var search = SlotSearch { step: 1 }
-  order = @in_order()
-  for position, index in order {
-    invariant every i in 0..tasks.size { @slots[i] <= (old @slots)[i] }
-    invariant every i in position..order.size { @slots[order[i]] == (old @slots)[order[i]] }
-    invariant every i in 0..position { @has_advanced(tasks, order[i], goals[order[i]], calendar) }
-    invariant every slot: Int {
-      if search.skips_over(slot) {
-        @load_of(slot) >= calendar.room(slot)
-          and every i in position..order.size { slot < @slots[order[i]] }
-      }
-    }
-
-    invariant search.step == 1
-    invariant @is_valid(tasks, calendar) and @knows_last_retries(tasks, calendar)
-
-    if goals[index] >= @slots[index] { continue }
-    task = tasks[index]
-    if task.is_running { continue }
-    var from = max(goals[index], task.ready)
-    if task.parent is some(parent) {
-      last_retry = @last_retry(tasks, parent, calendar)
-
-      // If it's among its parent's retries already, it loses nothing by going sooner.
-      is_clear = last_retry < @slots[index]
-      from = max(
-        from,
-        if is_clear { task.follow(@slots[parent], last_retry) } else { @slots[parent] + 1 },
-      )
-    }
-
-    // This move only frees a place in a slot that no earlier task has passed over.
-    prove every i in 0..position {
-      @slots[order[i]] <= @slots[index] and order[i] != index and tasks[order[i]].parent != index
-    }
-
-    prove every slot: Int {
-      if slot >= max(goals[index], task.ready)
-          and is_clear_of_parent(tasks, @slots, task, slot, calendar) {
-        slot >= from
-      }
-    }
-
-    @move(index, search.find(from, @slots[index], at => @load_of(at) < calendar.room(at)))
-  }
-}
-
-// Looks for open slots in one direction. It remembers the runs of full slots that it has passed, so
-// a crowd doesn't walk over them again and again. That's only right if those slots stay full, which
-// they do when the tasks nearest to where the searches start are moved first.
-type SlotSearch { step: Int, skips: Map<Int, Int> = Map() }
-  claim @step == 1 or @step == -1
-  claim every from, to in @skips {
-    if @step == 1 { from < to } else { to < from }
-  }
-
-fn SlotSearch.is_before(self, a: Int, b: Int) -> Bool {
-  if @step > 0 { a < b } else { b < a }
-}
-
-// Returns the first open slot from `goal` on, or `current` if it gets there first.
-fn SlotSearch.find(edit self, goal: Int, current: Int, is_open: fn(Int) -> Bool) -> Int {
-  claim @step == old @step
-  claim result == current
-    or (is_open(result) and not @is_before(result, goal) and @is_before(result, current))
-
-  claim every slot: Int {
-    if @lies_in(slot, goal, result) or @skips_over(slot) {
-      (old self).skips_over(slot) or (@is_before(slot, current) and not is_open(slot))
-    }
-  }
-
-  var found = goal
-  while @is_before(found, current) and not is_open(found) {
-    invariant not @is_before(found, goal)
-    invariant every slot: Int {
-      if @lies_in(slot, goal, found) {
-        @skips_over(slot) or (@is_before(slot, current) and not is_open(slot))
-      }
-    }
-
-    found = @skips.get(found) else (found + @step)
-  }
-
-  var passed = goal
-  while @is_before(passed, found) {
-    invariant not @is_before(passed, goal)
-
-    passed = @skips.put(passed, found) else (passed + @step)
-  }
-
-  if @is_before(found, current) { found } else { current }
 }
