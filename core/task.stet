@@ -1,0 +1,49 @@
+// What the planner knows about a renewal.
+
+part of planner
+
+// A renewal, with its times as slot numbers.
+pub data Task {
+  // The first slot that it may have.
+  ready: Int,
+  // The last open slot that leaves open slots for the retries that it has left.
+  deadline: Int,
+  // The last slot that ends before it expires.
+  last_chance: Int,
+  // How many retries it has left.
+  retries: Size = 0,
+  gap: Gap = 1,
+  // A running task stays in its `ready` slot, where the calendar has already counted it.
+  is_running: Bool = false,
+  has_failed: Bool = false,
+  // The slot of its last attempt, if it's waiting to be retried.
+  last_tried: Int = Int.min_value(),
+  // The last open slot that leaves its whole margin, if it's waiting to be retried.
+  retry_by: Int? = none,
+  // The index of the task that it waits for, which is lower than its own.
+  parent: Int? = none,
+  // Its slot in the plan that was last acted on.
+  previous: Int? = none,
+}
+
+// A parent comes before its children, and a child can't be running.
+pub spec fn is_well_formed(tasks: [Task]) -> Bool {
+  every index, task in tasks {
+    if task.parent is some(parent) { 0 <= parent < index and not task.is_running }
+  }
+}
+
+fn Task.last_retry(self, slot: Int, calendar: Calendar) -> Int {
+  calendar.last_retry(slot, @retries, @gap)
+}
+
+// Returns the last slot that a task can have if its retries are to fit before its child's slot.
+fn Task.precede(self, child_slot: Int, calendar: Calendar) -> Int {
+  calendar.latest_start(child_slot - 1, @retries, @gap)
+}
+
+// Returns the first slot that a child should have after its parent's. It waits out its parent's
+// margin, unless that would cost it its own.
+fn Task.follow(self, parent_slot: Int, last_retry: Int) -> Int {
+  if last_retry < @deadline { last_retry + 1 } else { parent_slot + 1 }
+}
