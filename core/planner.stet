@@ -90,7 +90,7 @@ pub fn assign_slots(
 
   next = arrange(in_next_slot(tasks, current), calendar, spare)
   if saves_the_same(tasks, next, slots) { return slots }
-  Candidate.new(pinned(tasks, next), tasks, calendar, spare).settle(tasks, calendar, spare)
+  Candidate.new(pinned(tasks, next), tasks, calendar, spare).finish(tasks, calendar, spare)
 }
 
 // Whether these slots save a task that the last plan gave up, when the current slot is done with

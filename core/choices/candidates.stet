@@ -8,6 +8,7 @@ type Candidate {
   timetable: Timetable,
   // The harm that each task comes to in that timetable.
   harms: List<Harm>,
+  // Whether its latest round advanced no task.
   is_settled: Bool,
 }
 
@@ -31,7 +32,7 @@ fn Candidate.new(
 // expiries, and then as the last plan had them. That lets the same tasks expire as were warned
 // about. With parents, no quick way always finds the best plan, so it also keeps a good one from
 // being lost when it's too late to find another.
-fn choose(tasks: [Task], calendar: Calendar, spare: SparePercent) -> Candidate {
+fn Candidate.least_harmful(tasks: [Task], calendar: Calendar, spare: SparePercent) -> Candidate {
   proved require is_well_formed(tasks)
   claim result.timetable.is_usable(tasks, calendar)
 
@@ -72,7 +73,7 @@ fn Candidate.improve(
   if total(other.harms) < total(@harms) { self = other }
   if is_other { return }
 
-  var timetable = repack(pinned(tasks, slots), tasks, calendar)
+  var timetable = Timetable.from_pinned(pinned(tasks, slots), tasks, calendar)
   harms = timetable.harms(tasks, calendar)
   if total(harms) <= total(@harms) { self = Candidate { timetable, harms, is_settled: false } }
 }
@@ -105,7 +106,7 @@ fn stretches(a: [Int], b: [Int]) -> List<List<Int>> {
 }
 
 // Places tasks that have been pinned, without postponing any.
-fn repack(ranked: [Task], tasks: [Task], calendar: Calendar) -> Timetable {
+fn Timetable.from_pinned(ranked: [Task], tasks: [Task], calendar: Calendar) -> Timetable {
   proved require is_well_formed(tasks) and is_ranking_of(ranked, tasks)
   claim result.is_usable(tasks, calendar)
 
@@ -114,12 +115,12 @@ fn repack(ranked: [Task], tasks: [Task], calendar: Calendar) -> Timetable {
   timetable
 }
 
-// A nearly full schedule can have so few free places to pass around that each round moves only a
-// few tasks, and a crowd would take thousands.
+// A candidate gets this many rounds in all. A nearly full schedule can have so few free places to
+// pass around that each round moves only a few tasks, and a crowd would take thousands.
 const max_rounds = 8
 
-// Runs the remaining rounds and the trades, and returns the slot of each task.
-fn Candidate.settle(
+// Runs the remaining rounds and then the trades, and returns the slot of each task.
+fn Candidate.finish(
   take self,
   tasks: [Task],
   calendar: Calendar,
@@ -128,23 +129,24 @@ fn Candidate.settle(
   proved require is_well_formed(tasks) and @timetable.is_usable(tasks, calendar)
   claim keeps_the_rules(tasks, result, calendar) and hurries(tasks, result, calendar)
 
-  var is_hopeful = any index, task in tasks {
+  var rounds_left = max_rounds - 1  // It had one when it was made.
+  has_harmed_child = any index, task in tasks {
     task.parent is not none and @harms[index] != :unharmed
   }
 
-  var rounds = 1
-  loop {
-    if rounds < max_rounds and (is_hopeful or not @is_settled) {
-      // Once the children have advanced all they can, their parents needn't be earlier for them.
-      if @is_settled { is_hopeful = false }
-      @is_settled = @timetable.run_round(tasks, calendar, spare, is_hopeful)
-      rounds += 1
-    } else {
-      // The trades come to an end, since each gives an earlier place to a task with a better claim.
-      traded = trade(tasks, @timetable.slots, calendar) else break
-      @timetable = repack(traded, tasks, calendar)
-      @is_settled = false
-    }
+  if not @is_settled {
+    @timetable.settle(tasks, calendar, spare, edit rounds_left, is_hopeful: has_harmed_child)
+  }
+
+  // Once the children have advanced all they can, their parents needn't be earlier for them.
+  if has_harmed_child {
+    @timetable.settle(tasks, calendar, spare, edit rounds_left, is_hopeful: false)
+  }
+
+  // The trades come to an end, since each gives an earlier place to a task with a better claim.
+  while trade(tasks, @timetable.slots, calendar) is some(traded) {
+    @timetable = Timetable.from_pinned(traded, tasks, calendar)
+    @timetable.settle(tasks, calendar, spare, edit rounds_left, is_hopeful: false)
   }
 
   @timetable.slots

@@ -10,7 +10,7 @@ fn arrange(tasks: [Task], calendar: Calendar, spare: SparePercent) -> List<Int> 
   claim keeps_the_rules(tasks, result, calendar) and hurries(tasks, result, calendar)
 
   others = without_lost_children(tasks, calendar)
-  var slots = choose(others, calendar, spare).settle(others, calendar, spare)
+  var slots = Candidate.least_harmful(others, calendar, spare).finish(others, calendar, spare)
 
   // A parent may have been given a place for a child that was then lost, along with itself. Packing
   // again can save another task with that place, and that mustn't depend on the lost children.
@@ -58,7 +58,7 @@ fn pack_again(
 
   close_up(tasks, edit slots, calendar)
   ranked = following(tasks, slots.map(slot => some(slot)))
-  Candidate.new(ranked, tasks, calendar, spare).settle(tasks, calendar, spare)
+  Candidate.new(ranked, tasks, calendar, spare).finish(tasks, calendar, spare)
 }
 
 // Moves each task to the first room that it can have, as the first pass would, but never to a later

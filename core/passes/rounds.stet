@@ -4,6 +4,24 @@
 
 part of planner
 
+// Runs rounds until one settles the timetable, or none is left.
+fn Timetable.settle(
+  edit self,
+  tasks: [Task],
+  calendar: Calendar,
+  spare: SparePercent,
+  edit rounds_left: Int,
+  is_hopeful: Bool,
+) {
+  proved require is_well_formed(tasks) and @is_usable(tasks, calendar)
+  claim @is_usable(tasks, calendar)
+
+  while rounds_left > 0 {
+    rounds_left -= 1
+    if @run_round(tasks, calendar, spare, is_hopeful) { return }
+  }
+}
+
 // Postpones and then advances, and returns whether that has settled the timetable. It hasn't if a
 // task advanced, since that frees a place for another, and it may no longer have to hurry itself.
 fn Timetable.run_round(
