@@ -85,12 +85,45 @@ pub fn assign_slots(
   proved require is_well_formed(tasks)
   claim keeps_the_rules(tasks, result, calendar) and hurries(tasks, result, calendar)
 
-  slots = arrange(tasks, calendar, spare)
+  slots = plan_lost_children_last(tasks, calendar, spare)
   if not makes_fleeting_promise(tasks, slots, calendar, current) { return slots }
 
-  next = arrange(in_next_slot(tasks, current), calendar, spare)
+  next = plan_lost_children_last(in_next_slot(tasks, current), calendar, spare)
   if saves_the_same(tasks, next, slots) { return slots }
   Candidate.new(pinned(tasks, next), tasks, calendar, spare).finish(tasks, calendar, spare)
+}
+
+// A child that no plan could save still draws its parent forward, which could change who else
+// expires. So the other tasks are planned first, and it only gets the room that they leave.
+fn plan_lost_children_last(tasks: [Task], calendar: Calendar, spare: SparePercent) -> List<Int> {
+  proved require is_well_formed(tasks)
+  claim keeps_the_rules(tasks, result, calendar) and hurries(tasks, result, calendar)
+
+  var slots = soonest_slots(tasks, calendar)
+  others = all_but_lost_children(tasks, slots)
+  if others.size == tasks.size { return share_capacity(tasks, calendar, spare) }
+
+  for position, slot in share_capacity(select(tasks, others), calendar, spare) {
+    slots[others[position]] = slot
+  }
+
+  refit_lost_tasks(tasks, slots, calendar, spare)
+}
+
+// Lets all of these tasks compete for the room that there is, and returns the slot of each.
+fn share_capacity(tasks: [Task], calendar: Calendar, spare: SparePercent) -> List<Int> {
+  proved require is_well_formed(tasks)
+  claim keeps_the_rules(tasks, result, calendar) and hurries(tasks, result, calendar)
+
+  slots = Candidate.least_harmful(tasks, calendar, spare).finish(tasks, calendar, spare)
+
+  // A parent may have been given a place for a child that was then lost, along with itself. That
+  // place could save another task.
+  if has_lost_parent(tasks, slots) {
+    refit_lost_tasks(tasks, slots, calendar, spare)
+  } else {
+    slots
+  }
 }
 
 // Whether these slots save a task that the last plan gave up, when the current slot is done with

@@ -3,39 +3,6 @@
 
 part of planner
 
-// A child that no plan could save still draws its parent forward, which could change who else
-// expires. So the other tasks are planned first, and it only gets the room that they leave.
-fn arrange(tasks: [Task], calendar: Calendar, spare: SparePercent) -> List<Int> {
-  proved require is_well_formed(tasks)
-  claim keeps_the_rules(tasks, result, calendar) and hurries(tasks, result, calendar)
-
-  others = without_lost_children(tasks, calendar)
-  var slots = Candidate.least_harmful(others, calendar, spare).finish(others, calendar, spare)
-
-  // A parent may have been given a place for a child that was then lost, along with itself. Packing
-  // again can save another task with that place, and that mustn't depend on the lost children.
-  is_lost = find_lost(others, slots)
-  if others.any(task => task.parent is some(parent) and is_lost[parent]) {
-    slots = pack_again(others, slots, calendar, spare)
-  }
-
-  if others == tasks { slots } else { pack_again(tasks, slots, calendar, spare) }
-}
-
-// Replaces each child that no plan could save with a running task, which takes no place.
-fn without_lost_children(tasks: [Task], calendar: Calendar) -> List<Task> {
-  proved require is_well_formed(tasks)
-  claim is_well_formed(result)
-
-  soonest = soonest_slots(tasks, calendar)
-  is_lost = find_lost(tasks, soonest)
-  List.filled_by(tasks.size, index => {
-    if tasks[index].parent is none or not is_lost[index] { return tasks[index] }
-    slot = soonest[index]
-    Task { ready: slot, deadline: slot, last_chance: slot, is_running: true }
-  })
-}
-
 // Returns whether each task misses its expiry in these slots, along with all its descendants.
 fn find_lost(tasks: [Task], slots: [Int]) -> List<Bool> {
   var is_lost = List.filled_by(tasks.size, index => slots[index] > tasks[index].last_chance)
@@ -46,8 +13,41 @@ fn find_lost(tasks: [Task], slots: [Int]) -> List<Bool> {
   is_lost
 }
 
+fn has_lost_parent(tasks: [Task], slots: [Int]) -> Bool {
+  is_lost = find_lost(tasks, slots)
+  tasks.any(task => task.parent is some(parent) and is_lost[parent])
+}
+
+// Returns the index of each task, apart from the children that are lost even in their soonest
+// slots.
+fn all_but_lost_children(tasks: [Task], soonest: [Int]) -> List<Int> {
+  var indexes = List<Int>()
+  for index, is_lost in find_lost(tasks, soonest) {
+    if tasks[index].parent is none or not is_lost { indexes.push(index) }
+  }
+
+  indexes
+}
+
+// Returns just the tasks at these indexes, with their parents' indexes changed to match.
+fn select(tasks: [Task], indexes: [Int]) -> List<Task> {
+  claim is_well_formed(result)
+
+  var selected = List<Task>(), new_indexes: List<Int?> = List.filled(tasks.size, none)
+  selected.reserve(indexes.size)
+  for index in indexes {
+    parent = tasks[index].parent.map(
+      parent_index => new_indexes[parent_index] else panic("a parent is selected before its child")
+    )
+    new_indexes[index] = selected.size
+    selected.push(Task { ..tasks[index], parent })
+  }
+
+  selected
+}
+
 // Returns slots that have in time every task that these have, and place the lost ones afresh.
-fn pack_again(
+fn refit_lost_tasks(
   tasks: [Task],
   take slots: List<Int>,
   calendar: Calendar,
