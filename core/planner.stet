@@ -1,19 +1,25 @@
 // Chooses a slot for each renewal.
 //
-// It first packs them as early as it can, most urgent first, which settles who gets scarce
-// capacity. Then it works backward, and moves each one as late as is safe. Last, it gives the
-// room that this has freed to retries, and to those that have lost their margin, and if any of them
-// moves, it repeats those two passes. A move only ever goes to a slot that has room, so it can't
-// spoil what the first pass found.
+// The passes, in passes/, place the tasks and are proved to keep the rules below. Packing puts each
+// as early as it can, most urgent first. A round then postpones each as late as is safe, and
+// advances the retries, and the tasks that lack their margins, into the room that this has freed.
 //
-// If that leaves a task harmed, it does the same for other rankings, and follows the best in each
-// stretch of time. regaining.stet then wins back what margins it can, and trading.stet lets tasks
-// that are too late go before retries that have time in hand.
+// The code in choices/ decides who gets scarce capacity. It does that by handing the passes a
+// ranking (rankings.stet), so no proof depends on what it decides. A plan takes these steps:
+// 1. Set aside the children that no plan could save (lost.stet).
+// 2. Pack the other tasks and run a round. If any is harmed, do the same for other rankings, follow
+//    the best in each stretch of time (candidates.stet), and win margins back (regaining.stet).
+// 3. Finish that timetable, with more rounds and then with trades, which let tasks that are too
+//    late go before retries that have time in hand (trading.stet).
+// 4. Fit the lost tasks into the room that's left: first those that have just been lost, if one is
+//    a parent, and then the children that were set aside (lost.stet). Each time, finish again.
+// 5. If the plan saves a task that the next slot's would give up again, follow that one instead
+//    (next_plan.stet).
 
 part task
 part passes/timetable, passes/packing, passes/rounds, passes/slot_search
 part choices/urgency, choices/rankings, choices/harm, choices/candidates
-part choices/regaining, choices/trading, choices/lost
+part choices/regaining, choices/trading, choices/lost, choices/next_plan
 part proofs/planner
 
 import ./calendar { Calendar, Gap }
@@ -86,11 +92,7 @@ pub fn assign_slots(
   claim keeps_the_rules(tasks, result, calendar) and hurries(tasks, result, calendar)
 
   slots = plan_lost_children_last(tasks, calendar, spare)
-  if not makes_fleeting_promise(tasks, slots, calendar, current) { return slots }
-
-  next = plan_lost_children_last(in_next_slot(tasks, current), calendar, spare)
-  if saves_the_same(tasks, next, slots) { return slots }
-  Candidate.new(pinned(tasks, next), tasks, calendar, spare).finish(tasks, calendar, spare)
+  agree_with_next_plan(tasks, slots, calendar, spare, current)
 }
 
 // A child that no plan could save still draws its parent forward, which could change who else
@@ -123,35 +125,5 @@ fn share_capacity(tasks: [Task], calendar: Calendar, spare: SparePercent) -> Lis
     refit_lost_tasks(tasks, slots, calendar, spare)
   } else {
     slots
-  }
-}
-
-// Whether these slots save a task that the last plan gave up, when the current slot is done with
-// releasing. Nothing will remember them then, so the next slot's plan has to find them for itself.
-fn makes_fleeting_promise(tasks: [Task], slots: [Int], calendar: Calendar, current: Int) -> Bool {
-  calendar.released(current) > 0
-    and (every index, task in tasks { task.is_running or slots[index] > current })
-    and any index, task in tasks {
-      task.previous is some(previous) and slots[index] <= task.last_chance < previous
-    }
-}
-
-// Returns the tasks as the next slot will find them, if the running ones succeed.
-fn in_next_slot(tasks: [Task], current: Int) -> List<Task> {
-  tasks.map(task => {
-    if task.is_running { return task }
-    is_freed = task.parent is some(parent) and tasks[parent].is_running
-    Task {
-      ..task,
-      ready: max(task.ready, current + 1),
-      parent: if is_freed { none } else { task.parent },
-    }
-  })
-}
-
-// Whether `slots` has every task in time that `others` has.
-fn saves_the_same(tasks: [Task], slots: [Int], others: [Int]) -> Bool {
-  every index, task in tasks {
-    slots[index] <= task.last_chance or others[index] > task.last_chance
   }
 }
