@@ -263,9 +263,7 @@ fn Schedule.assign_slots(self, current: Int) -> Map<Text, Int> {
       retries,
       gap: @policy.retry_gap,
       is_running: renewal.stage is :running(_),
-      has_failed: renewal.failures() > 0,
-      last_tried: if renewal.stage is :failed(slot) { slot } else { Int.min_value() },
-      retry_by: if renewal.stage is :failed(_) { @last_safe_slot(renewal) } else { none },
+      retry: @waiting_retry(renewal),
       parent,
       previous: @last_plan.get(renewal.item.id),
     }
@@ -309,7 +307,7 @@ fn Schedule.assign_slots(self, current: Int) -> Map<Text, Int> {
 
   prove every i, renewal in renewals {
     if not tasks[i].is_running and @is_urgent(renewal, chosen[i]) {
-      tasks[i].has_failed or chosen[i] > tasks[i].deadline
+      tasks[i].is_retry() or chosen[i] > tasks[i].deadline
     }
   }
 
@@ -369,8 +367,10 @@ fn Schedule.has_margin(self, renewal: Renewal, slot: Int) -> Bool {
   @last_retry(slot, @retries(renewal)) <= @last_chance(renewal)
 }
 
-fn Schedule.last_safe_slot(self, renewal: Renewal) -> Int {
-  @calendar.latest_start(@last_chance(renewal), @retries(renewal), @policy.retry_gap)
+fn Schedule.waiting_retry(self, renewal: Renewal) -> Retry? {
+  :failed(last_tried) = renewal.stage else return none
+  last_safe = @calendar.latest_start(@last_chance(renewal), @retries(renewal), @policy.retry_gap)
+  Retry { last_tried, last_safe }
 }
 
 fn Schedule.last_retry(self, slot: Int, retries: Size) -> Int {

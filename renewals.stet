@@ -11,7 +11,7 @@ part proofs/waiting, proofs/changing, proofs/planning, proofs/saving
 
 import json { Json }
 import ./core/calendar { Calendar, SavedCalendar }
-import ./core/planner { Task }
+import ./core/planner { Retry, Task }
 import ./core/seal
 
 pub type SlotLength = calendar.SlotLength

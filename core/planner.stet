@@ -56,7 +56,7 @@ pub spec fn keeps_the_rules(tasks: [Task], slots: [Int], calendar: Calendar) -> 
 // wait for its parent's retries.
 pub spec fn hurries(tasks: [Task], slots: [Int], calendar: Calendar) -> Bool {
   slots.size == tasks.size and every index, task in tasks {
-    if not task.is_running and (task.has_failed or slots[index] > task.deadline) {
+    if not task.is_running and (task.is_retry() or slots[index] > task.deadline) {
       every slot in task.ready..slots[index] {
         if is_clear_of_parent(tasks, slots, task, slot, calendar) {
           starts_in(tasks, slots, slot) >= calendar.room(slot)

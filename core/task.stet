@@ -15,15 +15,19 @@ pub data Task {
   gap: Gap = 1,
   // A running task stays in its `ready` slot, where the calendar has already counted it.
   is_running: Bool = false,
-  has_failed: Bool = false,
-  // The slot of its last attempt, if it's waiting to be retried.
-  last_tried: Int = Int.min_value(),
-  // The last open slot that leaves its whole margin, if it's waiting to be retried.
-  retry_by: Int? = none,
+  // This is none unless it has failed, and is waiting to be tried again.
+  retry: Retry? = none,
   // The index of the task that it waits for, which is lower than its own.
   parent: Int? = none,
   // Its slot in the plan that was last acted on.
   previous: Int? = none,
+}
+
+pub data Retry {
+  // The slot of the attempt that failed.
+  last_tried: Int,
+  // The last open slot that leaves the task its whole margin, as if it had never failed.
+  last_safe: Int,
 }
 
 // A parent comes before its children, and a child can't be running.
@@ -32,6 +36,8 @@ pub spec fn is_well_formed(tasks: [Task]) -> Bool {
     if task.parent is some(parent) { 0 <= parent < index and not task.is_running }
   }
 }
+
+pub fn Task.is_retry(self) -> Bool { @retry is not none }
 
 fn Task.last_retry(self, slot: Int, calendar: Calendar) -> Int {
   calendar.last_retry(slot, @retries, @gap)

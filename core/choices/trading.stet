@@ -8,7 +8,7 @@ part of planner
 fn trade(tasks: [Task], slots: [Int], calendar: Calendar) -> List<Task>? {
   claim if result is some(ranked) { is_ranking_of(ranked, tasks) }
 
-  if not tasks.any(task => task.has_failed) { return none }
+  if not tasks.any(task => task.is_retry()) { return none }
   traded = traded_slots(tasks, slots, calendar)
   if traded == slots { return none }
 
@@ -56,7 +56,7 @@ fn traded_slots(tasks: [Task], slots: [Int], calendar: Calendar) -> List<Int> {
   // Some of those retries are such parents themselves, and they take turns. Their descendants come
   // last, and only pass the other retries, or each trade could undo another.
   var parents = retries.filter(index => market.wanted[index] is not none)
-  parents.sort_by(index => (tasks[index].last_tried, market.slots[index]))
+  parents.sort_by(index => (tasks[index].turn(), market.slots[index]))
   market.overtake(tasks, parents, retries, calendar)
   descendants = overdue.filter(index => may_be_put_off[index] and tasks[index].parent is not none)
   others = retries.filter(index => market.wanted[index] is none)
@@ -97,7 +97,7 @@ fn retry_limits(tasks: [Task], slots: [Int], calendar: Calendar) -> List<Int> {
 
   List.filled_by(tasks.size, index => {
     task = tasks[index]
-    limit = task.retry_by else return no_slot
+    limit = task.retry?.last_safe else return no_slot
     if first_children[index] is some(first) {
       min(limit, task.precede(first, calendar))
     } else {
@@ -163,10 +163,7 @@ fn Market.restore_order(edit self, tasks: [Task], retries: [Int], before: [Int])
   var by_limit = retries.sorted_by(index => @limits[index]), able = Heap<(Int, Int, Int, Int)>()
   for slot in reverse retries.map(index => @slots[index]).sorted() {
     while by_limit.last() is some(index) and @limits[index] >= slot {
-      able.push(
-        (before[index], tasks[index].deadline, tasks[index].last_tried, index),
-        (a, b) => a > b,
-      )
+      able.push((before[index], tasks[index].deadline, tasks[index].turn(), index), (a, b) => a > b)
       _ = by_limit.pop()
     }
 

@@ -13,14 +13,18 @@ fn urgency(task: Task, need: Need, slot: Int) -> Int {
   if slot <= task.last_chance { min(task.last_chance, inherited) } else { inherited }
 }
 
-// An entry in a queue.
-type Queued { key: Int, last_chance: Int, last_tried: Int, index: Int }
+// When tasks take turns, the smallest of these goes first. That's one that has never been tried, or
+// else the one that was tried longest ago.
+fn Task.turn(self) -> Int { @retry?.last_tried else Int.min_value() }
+
+// A task that's ready to be packed. `key` is its urgency.
+type Queued { key: Int, last_chance: Int, turn: Int, index: Int }
 
 // The smallest key goes first, and then the earliest expiry that can still be met. After that,
 // tasks take turns, so that one that always fails can't keep a place to itself.
 fn Queued.rank(self) -> (Int, Int, Int, Int, Int) {
   expiry_to_meet = if @key == no_deadline { no_deadline } else { @last_chance }
-  (@key, expiry_to_meet, @last_tried, @last_chance, @index)
+  (@key, expiry_to_meet, @turn, @last_chance, @index)
 }
 
 fn goes_before(a: Queued, b: Queued) -> Bool { a.rank() < b.rank() }

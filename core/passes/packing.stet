@@ -195,7 +195,7 @@ fn Backlog.pop(edit self, tasks: [Task], slot: Int) -> Int? {
     index = next.index
     task = tasks[index]
     key = urgency(task, @needs[index], slot)
-    entry = Queued { key, last_chance: task.last_chance, last_tried: task.last_tried, index }
+    entry = Queued { key, last_chance: task.last_chance, turn: task.turn(), index }
     @ready.push(entry, goes_before)
     @upcoming.pop(comes_sooner)
   }

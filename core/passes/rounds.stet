@@ -49,7 +49,7 @@ fn Timetable.goals(self, tasks: [Task]) -> List<Int> {
 
 // Returns where a task that's in `slot` would go if there were room everywhere.
 fn Task.goal(self, slot: Int) -> Int {
-  if @has_failed or slot > @deadline { @ready } else { @deadline }
+  if @is_retry() or slot > @deadline { @ready } else { @deadline }
 }
 
 // Advances the tasks toward these goals, which leaves the timetable fit to be an answer.
@@ -58,7 +58,7 @@ fn Timetable.hurry(edit self, tasks: [Task], goals: [Int], calendar: Calendar) {
     and @is_valid(tasks, calendar)
     and @knows_last_retries(tasks, calendar)
   proved require goals.size == tasks.size and every index, task in tasks {
-    if task.has_failed or @slots[index] > task.deadline { goals[index] <= task.ready }
+    if task.is_retry() or @slots[index] > task.deadline { goals[index] <= task.ready }
   }
 
   claim @is_usable(tasks, calendar)
