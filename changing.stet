@@ -98,7 +98,7 @@ fn Schedule.apply_change(edit self, ids: [Text], expires: Moment) {
     proof soonest_slots_stay(shorter, settled)
   }
 
-  @drop_overtaken_slots(ids, expires)
+  @trim_last_plan(ids, expires)
   spec unordered = settled
   settled.reorder(@unfinished.keys())
   @unfinished = settled.unfinished
@@ -106,8 +106,10 @@ fn Schedule.apply_change(edit self, ids: [Text], expires: Moment) {
   proof soonest_slots_stay(unordered, self)
 }
 
-// The last plan mustn't seem to have warned about an item that it booked in time.
-fn Schedule.drop_overtaken_slots(edit self, ids: [Text], expires: Moment) {
+// Takes an item out of the last plan if its slot there was in time, but ends after the new expiry.
+// Otherwise the planner would take that slot for a warning that the item will expire, and in a
+// shortage it gives up the items that were warned about first.
+fn Schedule.trim_last_plan(edit self, ids: [Text], expires: Moment) {
   last = @calendar.last_slot_by(expires)
   for id in ids {
     if @last_plan.get(id) is some(slot) and last < slot <= @last_chance(@unfinished[id]) {

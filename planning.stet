@@ -265,7 +265,7 @@ fn Schedule.assign_slots(self, current: Int) -> Map<Text, Int> {
       is_running: renewal.stage is :running(_),
       retry: @waiting_retry(renewal),
       parent,
-      previous: @last_plan.get(renewal.item.id),
+      last_plan_slot: @last_plan.get(renewal.item.id),
     }
   })
 

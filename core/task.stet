@@ -19,8 +19,9 @@ pub data Task {
   retry: Retry? = none,
   // The index of the task that it waits for, which is lower than its own.
   parent: Int? = none,
-  // Its slot in the plan that was last acted on.
-  previous: Int? = none,
+  // Its slot in the last plan, which is the one that the latest release was based on. That's before
+  // `ready` if it has since failed there, or missed it.
+  last_plan_slot: Int? = none,
 }
 
 pub data Retry {
@@ -38,6 +39,9 @@ pub spec fn is_well_formed(tasks: [Task]) -> Bool {
 }
 
 pub fn Task.is_retry(self) -> Bool { @retry is not none }
+
+// Whether the last plan said that it would miss its expiry.
+fn Task.was_warned(self) -> Bool { @last_plan_slot is some(slot) and slot > @last_chance }
 
 fn Task.last_retry(self, slot: Int, calendar: Calendar) -> Int {
   calendar.last_retry(slot, @retries, @gap)

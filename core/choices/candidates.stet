@@ -43,7 +43,7 @@ fn Candidate.least_harmful(tasks: [Task], calendar: Calendar, spare: SparePercen
   by_expiries = tasks.map(task => Task { ..task, deadline: task.last_chance, retries: 0 })
   best.improve(by_expiries, tasks, calendar, spare)
   if any index, task in tasks { task.may_have_escaped(best.harms[index]) } {
-    best.improve(following(tasks, tasks.map(task => task.promised_slot())), tasks, calendar, spare)
+    best.improve(following(tasks, tasks.map(task => task.last_plan_slot)), tasks, calendar, spare)
   }
 
   if best.harms.has(:lacks_margin) { best.regain(by_margins, tasks, calendar, spare) }

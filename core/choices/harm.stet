@@ -2,7 +2,7 @@
 
 part of planner
 
-// A task misses its expiry `unwarned` if the plan that was last acted on didn't say that it would.
+// A task misses its expiry `unwarned` if the last plan didn't say that it would.
 type Harm = unharmed | lacks_margin | misses_expiry | misses_unwarned
 
 fn Harm.is_expiry(self) -> Bool { self is :misses_expiry | :misses_unwarned }
@@ -22,8 +22,7 @@ fn Task.harm(self, slot: Int, is_too_close: Bool) -> Harm {
     return if slot > @deadline or is_too_close { :lacks_margin } else { :unharmed }
   }
 
-  was_warned = @previous is some(previous) and previous > @last_chance
-  if was_warned { :misses_expiry } else { :misses_unwarned }
+  if @was_warned() { :misses_expiry } else { :misses_unwarned }
 }
 
 // Returns the harm that each task comes to.
@@ -41,14 +40,8 @@ fn Timetable.harms(edit self, tasks: [Task], calendar: Calendar) -> List<Harm> {
   harms
 }
 
-// Returns its slot in the plan that was last acted on, unless it has since failed or missed that.
-fn Task.promised_slot(self) -> Int? {
-  slot = try @previous
-  if slot >= @ready { slot } else { none }
-}
-
-// Whether the plan that was last acted on may have spared it this harm.
+// Whether the last plan may have spared it this harm.
 fn Task.may_have_escaped(self, harm: Harm) -> Bool {
-  slot = @promised_slot() else return false
-  harm != :unharmed and slot <= if harm.is_expiry() { @last_chance } else { @deadline }
+  slot = @last_plan_slot else return false
+  harm != :unharmed and @ready <= slot <= if harm.is_expiry() { @last_chance } else { @deadline }
 }

@@ -35,9 +35,7 @@ fn is_done_releasing(tasks: [Task], slots: [Int], calendar: Calendar, current: I
 
 // Whether these slots have a task in time that the last plan didn't.
 fn saves_warned_task(tasks: [Task], slots: [Int]) -> Bool {
-  any index, task in tasks {
-    task.previous is some(previous) and slots[index] <= task.last_chance < previous
-  }
+  any index, task in tasks { task.was_warned() and slots[index] <= task.last_chance }
 }
 
 // Returns the tasks as the next slot will find them, if the running ones succeed.
