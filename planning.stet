@@ -379,8 +379,8 @@ fn Schedule.last_retry(self, slot: Int, retries: Size) -> Int {
 
 // Returns the first slot that a renewal could have if it were the only one.
 fn Schedule.first_slot(self, renewal: Renewal, current: Int) -> Int {
-  first_open = max(current, @calendar.first_kept)
-  first_useful = max(first_open, @calendar.first_slot_from(renewal.item.earliest))
+  first_remaining = max(current, @calendar.first_kept)
+  first_useful = max(first_remaining, @calendar.first_slot_from(renewal.item.earliest))
   match renewal.stage {
     :untried => first_useful
     :running(slot) => slot
