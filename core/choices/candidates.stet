@@ -93,11 +93,10 @@ fn blend(a: Candidate, b: Candidate) -> List<Int> {
 // Cuts time wherever two timetables have placed the same tasks so far, and returns the indexes of
 // those in each stretch. No two stretches share a slot, so each can follow either timetable.
 fn stretches(a: [Int], b: [Int]) -> List<List<Int>> {
-  var indexes = List.filled_by(a.size, index => index)
-  indexes.sort_by_int(index => min(a[index], b[index]))
+  earlier = List.filled_by(a.size, index => min(a[index], b[index]))
   var found = List<List<Int>>(), end = Int.min_value()
-  for index in indexes {
-    if min(a[index], b[index]) > end { found.push([]) }
+  for index in in_slot_order(earlier) {
+    if earlier[index] > end { found.push([]) }
     found[found.size - 1].push(index)
     end = max(end, max(a[index], b[index]))
   }

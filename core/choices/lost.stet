@@ -65,8 +65,7 @@ fn refit_lost_tasks(
 // slot. Lost tasks go last, so their places count as free.
 fn close_up(tasks: [Task], edit slots: [Int], calendar: Calendar) {
   is_lost = find_lost(tasks, slots)
-  var order = List.filled_by(tasks.size, index => index)
-  order.sort_by_int(index => slots[index])
+  order = in_slot_order(slots)
   var load = Map<Int, Int>(), search = SlotSearch { step: 1 }
   for index in order {
     task = tasks[index]

@@ -47,8 +47,7 @@ fn traded_slots(tasks: [Task], slots: [Int], calendar: Calendar) -> List<Int> {
     )
   }
 
-  var indexes = List.filled_by(tasks.size, index => index)
-  indexes.sort_by_int(index => slots[index])
+  indexes = in_slot_order(slots)
   retries = indexes.filter(index => slots[index] <= market.limits[index])
   overdue = indexes.filter(index => market.wanted[index] is not none)
   market.overtake(tasks, overdue.filter(index => not may_be_put_off[index]), retries, calendar)

@@ -89,7 +89,7 @@ fn Timetable.postpone(
   }
 
   var search = SlotSearch { step: -1 }, first_children: List<Int?> = List.filled(tasks.size, none)
-  order = @in_order()
+  order = in_slot_order(@slots)
   for position, index in reverse order {
     invariant @is_valid(tasks, calendar) and @knows_last_retries(tasks, calendar)
     invariant every i in position..order.size {
@@ -150,7 +150,7 @@ fn Timetable.advance(edit self, tasks: [Task], goals: [Int], calendar: Calendar)
   }
 
   var search = SlotSearch { step: 1 }
-  order = @in_order()
+  order = in_slot_order(@slots)
   for position, index in order {
     invariant every i in 0..tasks.size { @slots[i] <= (old @slots)[i] }
     invariant every i in position..order.size { @slots[order[i]] == (old @slots)[order[i]] }

@@ -49,13 +49,13 @@ fn Timetable.move(edit self, index: Int, slot: Int) {
 }
 
 // Returns the tasks' indexes, from the earliest slot to the latest.
-fn Timetable.in_order(self) -> List<Int> {
-  claim lists_each_once(result, @slots.size)
+fn in_slot_order(slots: [Int]) -> List<Int> {
+  claim lists_each_once(result, slots.size)
   claim every j in 0..result.size {
-    every i in 0..j { @slots[result[i]] <= @slots[result[j]] }
+    every i in 0..j { slots[result[i]] <= slots[result[j]] }
   }
 
-  var indexes = List.filled_by(@slots.size, index => index)
-  indexes.sort_by_int(index => @slots[index])
+  var indexes = List.filled_by(slots.size, index => index)
+  indexes.sort_by_int(index => slots[index])
   indexes
 }
