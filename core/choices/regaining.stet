@@ -64,7 +64,8 @@ fn fit_margins(tasks: [Task], slots: [Int], calendar: Calendar) -> List<Task> {
   dues = choose_dues(windows, calendar)
   List.filled_by(tasks.size, index => {
     window = windows[index] else return tasks[index].given_up()
-    tasks[index].confined_to(window.first, dues[index])
+    due = dues[index] else panic("each task with a window is given a due slot")
+    tasks[index].confined_to(window.first, due)
   })
 }
 
@@ -72,62 +73,82 @@ fn fit_margins(tasks: [Task], slots: [Int], calendar: Calendar) -> List<Task> {
 // where it is, so that no window depends on where another task goes.
 fn find_windows(tasks: [Task], slots: [Int], calendar: Calendar) -> List<Window?> {
   is_lost = find_lost(tasks, slots)
-  var last_retries: List<Int?> = List.filled(tasks.size, none)
+  var is_parent = List.filled(tasks.size, false)
   for index, task in tasks {
-    if task.parent is some(parent) and not is_lost[index] and last_retries[parent] is none {
-      last_retries[parent] = tasks[parent].last_retry(slots[parent], calendar)
-    }
+    if task.parent is some(parent) and not is_lost[index] { is_parent[parent] = true }
   }
+
+  // These are worked out once for each parent, however many children it has.
+  last_retries = List.filled_by(tasks.size, index => {
+    if is_parent[index] { tasks[index].last_retry(slots[index], calendar) } else { none }
+  })
 
   List.filled_by(tasks.size, index => {
     task = tasks[index]
     slot = slots[index]
     if task.is_running or is_lost[index] { return none }
-    if last_retries[index] is not none { return Window { first: slot, safe: slot, last: slot } }
+    if is_parent[index] { return Window { first: slot, safe: slot, last: slot } }
     window = Window { first: task.ready, safe: task.deadline, last: task.last_chance }
     parent = task.parent else return window
     if last_retries[parent] is some(last_retry) and last_retry < slot {
       Window { ..window, first: max(task.ready, last_retry + 1) }
     } else {
+      // It's at risk for being among its parent's retries, so it doesn't ask for its own margin.
       Window { ..window, first: max(task.ready, slots[parent] + 1), safe: task.last_chance }
     }
   })
 }
 
-// Returns the slot by which each task should go. Tasks claim their first free places in the order
-// of those slots, and each starts out asking for its margin. If one then finds no place before it
-// expires, another gives up its margin for it. That's the one whose window starts last, of those
-// that could go later, since it's sure to be in the stretch that's full.
-fn choose_dues(windows: [Window?], calendar: Calendar) -> List<Int> {
-  var dues = List.filled(windows.size, no_deadline), asks = List<(Int, Int, Window)>()
+// A task asks for a place in its window, by the slot `due`.
+type Ask { index: Int, window: Window, due: Int }
+
+fn Ask.is_for_margin(self) -> Bool { @due < @window.last }
+
+// Each task asks for its margin, if it could have one, and later for any place before it expires.
+// Returns those asks by their due slots. Within one slot, an expiry comes before a margin.
+fn list_asks(windows: [Window?]) -> List<Ask> {
+  var asks = List<Ask>()
   for index, found in windows {
-    if found is some(window) { asks.push((window.last, index, window)) }
+    if found is some(window) { asks.push(Ask { index, window, due: window.last }) }
   }
 
   for index, found in windows {
     if found is some(window) and window.first <= window.safe < window.last {
-      asks.push((window.safe, index, window))
+      asks.push(Ask { index, window, due: window.safe })
     }
   }
 
-  asks.sort_by_int(((due, _, _)) => due)
-  var load = Map<Int, Int>()
-  var search = SlotSearch { step: 1 }
-  var with_margins = Heap<(Int, Int, Int)>()
-  for (due, index, window) in asks {
-    if dues[index] != no_deadline { continue }
-    slot = search.find(window.first, due + 1, at => (load.get(at) else 0) < calendar.room(at))
-    if slot <= due {
+  asks.sort_by_int(ask => ask.due)
+  asks
+}
+
+// The first margin to be given up is the one whose window starts last, since that's sure to be in
+// the stretch that's full.
+fn gives_up_before(a: Ask, b: Ask) -> Bool {
+  (a.window.first, a.window.last, a.index) > (b.window.first, b.window.last, b.index)
+}
+
+// Returns the slot by which each task with a window should go. Each ask in turn takes its first
+// free place, unless its task has one already. If a task finds no place before it expires, another
+// that could go later gives up its margin for it.
+fn choose_dues(windows: [Window?], calendar: Calendar) -> List<Int?> {
+  var dues: List<Int?> = List.filled(windows.size, none)
+  var load = Map<Int, Int>(), search = SlotSearch { step: 1 }, granted_margins = Heap<Ask>()
+  for ask in list_asks(windows) {
+    if dues[ask.index] is not none { continue }
+    slot =
+      search.find(ask.window.first, ask.due + 1, at => (load.get(at) else 0) < calendar.room(at))
+    if slot <= ask.due {
       load.increment(slot)
-      dues[index] = due
-      if due < window.last {
-        with_margins.push((window.first, window.last, index), (a, b) => a > b)
-      }
-    } else if due == window.last {
-      dues[index] = due
-      while with_margins.pop((a, b) => a > b) is some((_, last, other)) {
-        if last > due {
-          dues[other] = no_deadline
+      dues[ask.index] = ask.due
+      if ask.is_for_margin() { granted_margins.push(ask, gives_up_before) }
+    } else if not ask.is_for_margin() {
+      dues[ask.index] = ask.due
+
+      // It takes over the other's place, so no load changes. The other's second ask is yet to come.
+      while granted_margins.pop(gives_up_before) is some(other) {
+        if other.window.last > ask.due {
+          dues[other.index] = none
           break
         }
       }
