@@ -28,6 +28,36 @@ fn trade(tasks: [Task], slots: [Int], calendar: Calendar) -> List<Task>? {
 // would take in return.
 type Market { slots: List<Int>, wanted: List<Int?>, limits: List<Int> }
 
+// The part that a task plays in the trades.
+type Role =
+  // A retry that has time in hand, and wants no earlier slot.
+  | giver
+  // A retry that has time in hand, but wants an earlier slot for the sake of a descendant.
+  | giver_and_taker
+  // It wants an earlier slot, and is below a task that both gives and takes.
+  | held_taker
+  // Any other task that wants an earlier slot.
+  | taker
+  | bystander
+
+table role(wants_slot: Bool, has_time_in_hand: Bool, is_held: Bool) -> Role {
+  false | true  | _     => :giver
+  false | false | _     => :bystander
+  true  | true  | _     => :giver_and_taker
+  true  | false | true  => :held_taker
+  true  | false | false => :taker
+}
+
+fn Market.roles(self, tasks: [Task]) -> List<Role> {
+  var roles = List<Role>()
+  for index, task in tasks {
+    is_held = task.parent is some(parent) and roles[parent] is :giver_and_taker | :held_taker
+    roles.push(role(@wanted[index] is not none, @slots[index] <= @limits[index], is_held))
+  }
+
+  roles
+}
+
 fn traded_slots(tasks: [Task], slots: [Int], calendar: Calendar) -> List<Int> {
   var market = Market {
     slots: copy slots,
@@ -35,31 +65,22 @@ fn traded_slots(tasks: [Task], slots: [Int], calendar: Calendar) -> List<Int> {
     limits: retry_limits(tasks, slots, calendar),
   }
 
-  // Whether each task is a retry that could trade, or is below one.
-  var may_be_put_off = List<Bool>()
-  for index, task in tasks {
-    may_be_put_off.push(
-      if task.parent is some(parent) {
-        may_be_put_off[parent]
-      } else {
-        slots[index] <= market.limits[index]
-      }
-    )
-  }
+  roles = market.roles(tasks)
+  order = in_slot_order(slots)
+  all_givers = order.filter(index => roles[index] is :giver | :giver_and_taker)
+  if all_givers.is_empty() { return market.slots }
 
-  indexes = in_slot_order(slots)
-  retries = indexes.filter(index => slots[index] <= market.limits[index])
-  overdue = indexes.filter(index => market.wanted[index] is not none)
-  market.overtake(tasks, overdue.filter(index => not may_be_put_off[index]), retries, calendar)
+  // The plain takers go first, and may pass any retry that has time in hand.
+  market.overtake(tasks, order.filter(index => roles[index] == :taker), all_givers, calendar)
 
-  // Some of those retries are such parents themselves, and they take turns. Their descendants come
-  // last, and only pass the other retries, or each trade could undo another.
-  var parents = retries.filter(index => market.wanted[index] is not none)
-  parents.sort_by(index => (tasks[index].turn(), market.slots[index]))
-  market.overtake(tasks, parents, retries, calendar)
-  descendants = overdue.filter(index => may_be_put_off[index] and tasks[index].parent is not none)
-  others = retries.filter(index => market.wanted[index] is none)
-  market.overtake(tasks, descendants, others, calendar)
+  // The retries that also take come next, in turns. One may pass another whose turn is later.
+  plain_givers = all_givers.filter(index => roles[index] == :giver)
+  var in_turns = all_givers.filter(index => roles[index] == :giver_and_taker)
+  in_turns.sort_by(index => (tasks[index].turn(), market.slots[index]))
+  market.overtake(tasks, in_turns, plain_givers, calendar)
+
+  // Their descendants come last, and pass none of them, or each trade could undo another.
+  market.overtake(tasks, order.filter(index => roles[index] == :held_taker), plain_givers, calendar)
   market.slots
 }
 
@@ -67,21 +88,27 @@ fn traded_slots(tasks: [Task], slots: [Int], calendar: Calendar) -> List<Int> {
 // does.
 fn wanted_slots(tasks: [Task], slots: [Int], calendar: Calendar) -> List<Int?> {
   var wanted: List<Int?> = List.filled(tasks.size, none)
+
+  // The first slot that any of each task's children wants.
+  var wanted_by_child: List<Int?> = List.filled(tasks.size, none)
   for index, task in reverse tasks {
-    // Until now, this has held the first slot that any of its children wants.
-    slot = if slots[index] > task.last_chance {
-      task.ready
-    } else {
-      max(task.ready, task.precede(wanted[index] else continue, calendar))
+    if task.is_running { continue }
+    var slot = task.ready
+    if slots[index] <= task.last_chance {
+      child_slot = wanted_by_child[index] else continue
+      slot = max(slot, task.precede(child_slot, calendar))
     }
 
-    wanted[index] = if task.is_running { none } else { slot }
-    if task.parent is some(parent) { wanted[parent] = min(wanted[parent] else slot, slot) }
+    wanted[index] = slot
+    if task.parent is some(parent) {
+      wanted_by_child[parent] = min(wanted_by_child[parent] else slot, slot)
+    }
   }
 
   wanted
 }
 
+// The limit of a task that would take no slot in return. It's also where a MaxTree's numbers start.
 const no_slot = Int.min_value()
 
 // Returns the last slot that leaves each retry its whole margin, and room for its retries before
@@ -105,15 +132,16 @@ fn retry_limits(tasks: [Task], slots: [Int], calendar: Calendar) -> List<Int> {
   })
 }
 
-// Has each of `overdue` in turn trade with these retries, until none before it could take its slot.
-fn Market.overtake(edit self, tasks: [Task], overdue: [Int], retries: [Int], calendar: Calendar) {
-  if overdue.is_empty() or retries.is_empty() { return }
+// Has each of `takers` in turn trade, until no retry before it could take its slot. It trades with
+// `givers`, and with the retries among the takers that are still to come. No task is in both lists.
+fn Market.overtake(edit self, tasks: [Task], takers: [Int], givers: [Int], calendar: Calendar) {
+  if takers.is_empty() { return }
   before = copy @slots
-  is_overdue = Set.of(overdue)
-  others = retries.filter(index => not is_overdue.has(index))
 
-  // These tasks' places stand in a row, from the earliest slot to the latest.
-  var holders = others + copy overdue
+  // These tasks' places stand in a row, from the earliest slot to the latest. `offers` has the last
+  // slot that the holder of each place would take for it.
+  var holders = copy givers
+  holders.extend(takers)
   holders.sort_by_int(index => before[index])
   places = holders.map(index => before[index])
   var positions = List.filled(tasks.size, 0), offers = MaxTree.new(places.size)
@@ -122,7 +150,7 @@ fn Market.overtake(edit self, tasks: [Task], overdue: [Int], retries: [Int], cal
     offers.set(position, @limits[index])
   }
 
-  for index in overdue {
+  for index in takers {
     from = @first_allowed(tasks, index, calendar)
     start = places.partition_point(slot => slot < from)
     var position = positions[index]
@@ -139,7 +167,7 @@ fn Market.overtake(edit self, tasks: [Task], overdue: [Int], retries: [Int], cal
     offers.set(position, no_slot)
   }
 
-  @restore_order(tasks, others, before)
+  @restore_order(tasks, givers, before)
 }
 
 fn Market.first_allowed(self, tasks: [Task], index: Int, calendar: Calendar) -> Int {
@@ -156,18 +184,27 @@ fn Market.first_allowed(self, tasks: [Task], index: Int, calendar: Calendar) -> 
   max(wanted, @slots[parent] + 1)
 }
 
+// Where a retry stood before the trades. These are compared field by field.
+type Standing { slot: Int, deadline: Int, turn: Int, index: Int }
+
+Standing is Ordered
+
+fn stood_later(a: Standing, b: Standing) -> Bool { a > b }
+
 // Trading shuffles the retries. This deals their slots out again, in the order that they had before
-// as far as their limits allow, so that they still take turns.
+// as far as their limits allow, so that they still take turns. From the last slot to the first,
+// each goes to the retry that stood latest, of those that are able to take it.
 fn Market.restore_order(edit self, tasks: [Task], retries: [Int], before: [Int]) {
-  var by_limit = retries.sorted_by(index => @limits[index]), able = Heap<(Int, Int, Int, Int)>()
+  var by_limit = retries.sorted_by(index => @limits[index]), able = Heap<Standing>()
   for slot in reverse retries.map(index => @slots[index]).sorted() {
     while by_limit.last() is some(index) and @limits[index] >= slot {
-      able.push((before[index], tasks[index].deadline, tasks[index].turn(), index), (a, b) => a > b)
+      task = tasks[index]
+      standing = Standing { slot: before[index], deadline: task.deadline, turn: task.turn(), index }
+      able.push(standing, stood_later)
       _ = by_limit.pop()
     }
 
-    (_, _, _, last) =
-      able.pop((a, b) => a > b) else panic("each slot came from a retry that could have it")
-    @slots[last] = slot
+    latest = able.pop(stood_later) else panic("each slot came from a retry that could have it")
+    @slots[latest.index] = slot
   }
 }
