@@ -114,6 +114,7 @@ pub type Schedule {
   claim every id, a in @unfinished {
     every other, b in @unfinished { id == other or a.number != b.number }
   }
+  claim every _, renewal in @unfinished { renewal.stage != :untried or renewal.attempts == 0 }
   // Only a renewal that has never been released can be waiting for its parent.
   claim every _, child in @unfinished {
     if child.item.parent is some(id) and @unfinished.get(id) is some(parent) {
@@ -239,6 +240,7 @@ pub fn Schedule.register(edit self, take item: Item) fails Refusal {
 fn Schedule.add(edit self, take renewal: Renewal) {
   proved require renewal.number >= @next_number and not @unfinished.has(renewal.item.id)
   proved require renewal.stage == :untried or @awaited_parent(renewal) is none
+  proved require renewal.stage != :untried or renewal.attempts == 0
 
   id = copy renewal.item.id
   renewal.shortcut = @find_shortcut(renewal)

@@ -31,11 +31,17 @@ fn all_but_lost_children(tasks: [Task], soonest: [Int]) -> List<Int> {
 
 // Returns just the tasks at these indexes, with their parents' indexes changed to match.
 fn select(tasks: [Task], indexes: [Int]) -> List<Task> {
+  proved require is_well_formed(tasks)
   claim is_well_formed(result)
 
   var selected = List<Task>(), new_indexes: List<Int?> = List.filled(tasks.size, none)
   selected.reserve(indexes.size)
   for index in indexes {
+    invariant is_well_formed(selected)
+    invariant every found in new_indexes {
+      if found is some(new_index) { 0 <= new_index < selected.size }
+    }
+
     parent = tasks[index].parent.map(
       parent_index => new_indexes[parent_index] else panic("a parent is selected before its child")
     )
