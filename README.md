@@ -1,7 +1,8 @@
 # renewals
 Thousands of credentials or subscriptions that were created on one day will all expire on another. This Stet package spreads their renewals backward from the expiry, as late as is safe: within each time slot's capacity, with room for failed attempts, and parents before their children. It releases the renewals that are due, and warns about the items that it can't protect.
 
-Add it to a program with `stet add DIR acme/renewals`, where DIR is this folder and `acme` is any scope.
+## Getting started
+Add the package to a program with `stet add DIR acme/renewals`, where DIR is this folder and `acme` is any scope. Register each item in a `Schedule`. Then call `release` as time passes, make the attempts that it returns, and report how each one ended. A Schedule reads no clock, touches no file and renews nothing itself.
 
 ```stet
 import acme/renewals { Item, Policy, Schedule }
@@ -30,7 +31,23 @@ fn main() {
   for hour in 0..48 { tick(edit schedule, now + 1h * hour) }
 }
 ```
-demo/main.stet plays through the last day of 2,000 certificates, with failures and a maintenance hour.
+
+For a larger example, run `stet run demo/main.stet` in this folder. It plays through the last day of 2,000 certificates, with failures and a maintenance hour.
+
+## How it plans
+**Time is divided into slots,** and each may release as many attempts as its capacity. A slot with a capacity of 0 is *closed*, and any other is *open*, even if it's full. Only slots that lie wholly between an item's `earliest` and its expiry count as in time, so choose slots that are short beside that window, and long enough for an attempt.
+
+**An item's margin is an open slot for each of its retries, before it expires.** The policy's `retries` is 2 by default, and an item can have its own. Each retry takes the first open slot that's at least `retry_gap` slots (1 by default) after the attempt before it, and closed slots count toward that gap. A renewal is booked as late as leaves its margin. So with hourly slots, an item that expires at hour 48 is booked at hour 45, which leaves hours 46 and 47 for retries. A crowd that doesn't fit in one slot spreads into earlier ones.
+
+**A parent goes before its children,** early enough for its remaining retries to fit in between. A child that can't go yet doesn't draw it further forward, even if that child is at risk.
+
+**A failed renewal is retried** in the first slot with room, and counts against that slot's capacity. A crowd leaves `spare_percent` of each slot free for retries (10 by default). Set that above the share of attempts that you expect to fail.
+
+**An item that can't be protected is listed as at risk,** and still gets the first slot with room. Its warning says why (`expired`, `unreported`, `failed`, `too_little_time`, `parent` or `no_capacity`), and `misses_expiry` says whether even that slot is too late.
+
+**In a shortage, an item that's too late goes after those that can be saved.** But it goes before a retry that has *time in hand*, which is one that could trade slots with it and still have its whole margin, with room for its retries before its own children. So do the parents that it waits for. Each release remembers its plan, so that the warnings stay on the same items. An item that it booked in time is only given up if fewer then expire, or if something has changed.
+
+NOTES.md has the finer rules, such as how ties are broken and when a call is refused.
 
 ## Calls
 | Call | What it does |
@@ -48,84 +65,7 @@ demo/main.stet plays through the last day of 2,000 certificates, with failures a
 | `save()` | Returns the whole schedule as one text, for you to store. It changes nothing. |
 | `Schedule.restore(text)`, `Schedule.restore(text, policy)` | Returns the schedule that was saved, with its own policy or a new one. |
 
-A call that's refused fails with a `Refusal`, or for `restore` a `RestoreRefusal`, and changes nothing. A Schedule reads no clock and touches no file.
-
-## Changing an expiry
-`schedule.change_expiry(["web", "mail"], now + 96h)` gives both items that expiry, and they're then booked and warned about by it. It may be earlier or later than theirs, or already past. An id that's given twice counts once, and an empty list changes nothing.
-
-Each is still the same renewal, with its `earliest`, its parent, its own retries, its failures and its place in the order of registration. So a retry still goes in the first slot with room, even after an extension, unless it trades that with an item that's too late. A running attempt stays running, and you report it as before. **A change can make a child start or stop waiting,** as "When a child waits" explains.
-
-The whole change is refused for the first id in your list that isn't registered (`unknown_item`), is already renewed (`already_renewed`), or would have its `earliest` after its expiry (`earliest_after_expiry`).
-
-A change looks at every item, so change many at once where you can. With 100,000 items, even in one chain, it takes up to about 0.1 s, whether it changes one of them or all (test/scale.stet).
-
-## Restarts
-A restored schedule answers every call as the saved one would have. But **it can only know what was saved.** Registrations, changes of expiry, reports and capacities that came after the save are lost, and an attempt that was released after it will be released again. So:
-- **Save after `release`, and store the text before you make any of its attempts.** If it can't be stored, don't make them. A crash then never repeats an attempt.
-- **After restoring, settle each attempt in `running()`.** It may have succeeded, failed or never begun, so find out and report it. One that never began counts as a failure, and is retried. While you can't tell, or it may still be under way, leave it running: it's listed as `unreported`, and isn't repeated.
-- **Restore only the latest text, and in one program at a time.** Two copies of a schedule would each release the same attempts.
-
-This program is demo/restart.stet, whose test crashes it at many points. If your package.stet has `limits`, let it edit schedule.txt and receipt-*.
-
-```stet
-import io
-import acme/renewals { Attempt, Item, Policy, Schedule }
-
-const policy = Policy { slot_length: 1h, capacity: 100 }
-
-fn renew(attempt: Attempt) -> Bool {  // Your own work goes here.
-  Console.print("renewing {attempt.id}, attempt {attempt.number}")
-  io.save("receipt-{attempt.renewal}", attempt.id)
-  true
-}
-
-// Ask whoever does the renewing whether this attempt went through.
-fn has_succeeded(attempt: Attempt) -> Bool { io.exists("receipt-{attempt.renewal}") }
-
-fn report(edit schedule: Schedule, attempt: Attempt, is_success: Bool) {
-  if is_success { schedule.report_success(attempt) } else { schedule.report_failure(attempt) }
-}
-
-fn start() -> Schedule {
-  if not io.exists("schedule.txt") { return Schedule.new(policy) }
-  var schedule = Schedule.restore(io.read_text("schedule.txt"), policy)
-
-  // The last run may have stopped before, during or after any of these.
-  for running in schedule.running() {
-    report(edit schedule, running.attempt, has_succeeded(running.attempt))
-  }
-
-  schedule
-}
-
-fn tick(edit schedule: Schedule, now: Moment) {
-  attempts = schedule.release(now)
-  io.save("schedule.txt", schedule.save())  // This has to succeed before any attempt is made.
-  for attempt in attempts { report(edit schedule, attempt, renew(attempt)) }
-  io.save("schedule.txt", schedule.save())  // This only leaves less to settle.
-}
-
-// The first run renews both items, and later runs find nothing to do.
-fn main() {
-  now = Clock.now()
-  var schedule = start()
-  for id in ["web", "mail"] {
-    if schedule.status(id) is none {
-      schedule.register(Item { id, earliest: now - 24h, expires: now + 3h })
-    }
-  }
-
-  tick(edit schedule, now)
-}
-```
-
-**A new policy** needs the same slot length. It changes no failures, running attempts or waits.
-- Its capacity applies to every slot, past ones too, except those that are forgotten or that you gave their own. What a slot has released stays counted. If that's the new capacity or more, the slot is full, but isn't closed.
-- Its retries apply to each item that has none of its own, its gap counts from an item's last attempt, and its spare share applies from the next plan.
-
-**A bad text** is refused whole, as `damaged`, `unknown_version` or `different_slot_length`. Store the text exactly, since even an added newline is damage. Its checksum is against accidents, and doesn't stop someone who can write to your store from putting another valid schedule there. Ids are readable in it. It names its format's version, and later versions of the package will open it.
-
-With 100,000 items, even in one chain, the text is about 15 MB. Saving takes about 0.03 s, and restoring 0.1 to 0.2 s (test/scale.stet). The text holds nothing for each removed item or forgotten slot.
+A call that's refused fails with a `Refusal`, or for `restore` a `RestoreRefusal`, and changes nothing.
 
 ## When a child waits
 A child waits for the renewal that its parent has unfinished, even if that costs the child its margin or its expiry, with a warning. But that renewal isn't required if both of these are true:
@@ -138,34 +78,60 @@ So a 48-hour certificate doesn't wait for next year's renewal of its issuer. It'
 
 This is settled when the child is registered, and time doesn't alter it. So the child still doesn't wait if it keeps failing until the parent's time has come.
 
-Only `change_expiry` settles it again, by the same rule, for each item whose expiry it alters and all those below it, parents first. So that certificate starts to wait if it's extended past its issuer's renewal, and stops if it's cut back to 48 hours. There are two limits:
-- A child that has already been released never starts to wait, so its retries can go before its parent's renewal.
-- A child can only wait for the renewal that its parent had unfinished when the child was registered.
+## Changing an expiry
+`schedule.change_expiry(["web", "mail"], now + 96h)` gives both items that expiry, and they're then booked and warned about by it. It may be earlier or later than theirs, or already past. An id that's given twice counts once, and an empty list changes nothing.
 
-## How it plans
-- **The margin** is an open slot for each of `retries` (2 by default, and an item can have its own). Each retry takes the first open slot that's at least `retry_gap` slots (1 by default) after the attempt before it. A closed slot counts toward that gap, and a slot that's full of other renewals still counts as open. Only slots that lie wholly between an item's `earliest` and its expiry count as in time, so choose slots that are short beside that window, and long enough for an attempt.
-- **A parent** goes early enough for its remaining retries to fit in the same way before its children. A child that can't go yet doesn't draw it further forward, even if that child is at risk.
-- **Retries** go in the first slot with room, and count against its capacity. A crowd leaves `spare_percent` of each slot free for them (10 by default). Set it above the share of attempts that you expect to fail.
-- **An item that's too late** goes after those that can be saved. But it goes before a retry that could trade slots with it and still have its whole margin, with room for its retries before its own children. So do the parents that it waits for.
-- **In a shortage, the warnings stay put.** Each release remembers its plan, and an item that it booked in time is only given up if fewer then expire, or if something has changed.
-- **An item at risk still gets a slot,** the first with room. Its warning says why (`expired`, `unreported`, `failed`, `too_little_time`, `parent` or `no_capacity`), and `misses_expiry` says whether even that slot is too late.
+Each is still the same renewal, with its `earliest`, its parent, its own retries, its failures and its place in the order of registration. So an item that has failed is still planned as a retry, even after an extension. A running attempt stays running, and you report it as before.
 
-`plan` and `release` each plan afresh, which takes 0.1 to 0.3 s for 100,000 items (test/scale.stet). With thousands of them at risk it takes longer, up to 2.5 s where they're in large families. So call them a few times in a slot, and not once for each item. A year of closed nights and weekends adds little to that. The cost is a step for each closure that an item's retries cross, so margins that span months, such as 1,000 retries, take up to 0.7 s even with none at risk. `register` takes about a microsecond, even under a chain of 100,000 parents.
+**A change can make a child start or stop waiting.** It settles the wait again, by the rule above, for each item whose expiry it alters and all those below it, parents first. So the 48-hour certificate starts to wait if it's extended past its issuer's renewal, and stops if it's cut back. "Limits" gives two cases in which a child doesn't start to wait.
+
+The whole change is refused for the first id in your list that isn't registered (`unknown_item`), is already renewed (`already_renewed`), or would have its `earliest` after its expiry (`earliest_after_expiry`).
+
+## Restarts
+A restored schedule answers every call as the saved one would have. But **it can only know what was saved.** Registrations, changes of expiry, reports and capacities that came after the save are lost, and an attempt that was released after it will be released again. So:
+- **Save after `release`, and store the text before you make any of its attempts.** If it can't be stored, don't make them. A crash then never repeats an attempt.
+- **After restoring, settle each attempt in `running()`.** It may have succeeded, failed or never begun, so find out and report it. One that never began counts as a failure, and is retried. While you can't tell, or it may still be under way, leave it running: it's listed as `unreported`, and isn't repeated.
+- **Restore only the latest text, and in one program at a time.** Two copies of a schedule would each release the same attempts.
+
+demo/restart.stet is a short program that follows these steps, and its test crashes it at many points. To start from a copy of it, change its import to `acme/renewals`. If your package.stet has `limits`, let it edit schedule.txt and receipt-*.
+
+**A new policy** needs the same slot length. It changes no failures, running attempts or waits.
+- Its capacity applies to every slot, past ones too, except those that are forgotten or that you gave their own. What a slot has released stays counted. If that's the new capacity or more, the slot is full, but isn't closed.
+- Its retries apply to each item that has none of its own, its gap counts from an item's last attempt, and its spare share applies from the next plan.
+
+**A bad text** is refused whole, as `damaged`, `unknown_version` or `different_slot_length`. Store the text exactly, since even an added newline is damage. A text names its format's version, and later versions of the package will open it.
 
 ## Limits
+**Capacity and retries**
 - **A margin reserves no places.** If 1,000 items expire together with a capacity of 100, none is at risk, but 690 expire if each fails once. Raise `spare_percent` for that. It's rounded down, so below a capacity of 10 the default keeps no place spare.
 - **A retry is planned by the retries that it has left, but warned about by its whole margin.** So it can be put off and listed as `failed`, for an item that could safely have waited.
 - **An expired item that keeps failing holds up a retry** for as long as that has time in hand, and so also any expired child that waits for that retry. Remove items that can never be renewed.
-- **Part of a slot is never of use.** An item with less than a slot left ranks with those that have expired, so one that expired last week can go before it. Two expiries in one slot count as equal. `earliest: now` loses the rest of the current slot, and an item whose window is inside one slot can expire before it's released. These items are listed.
+- **A plan counts on the places that are left in the current slot.** Once a parent succeeds, its children may be booked there. In a shortage, call `release` again then, or some of them may expire.
+- **Under tight capacity, the plan isn't always the best one.** Once some item has to be at risk, more may be than need be. With parents, finding the best plan is NP-hard, so an item may be at risk, or even miss its expiry, although some other plan would protect it. It's listed either way.
+- **A later shortage can add to the items at risk before it,** if some of those are at risk already. That happens rarely with parents, and more often if a crowd fills the time in between.
+- **A safe renewal can be booked early** if the schedule is nearly full, and many items are at risk or being retried. NOTES.md has an example.
+
+**Parents**
+- **A child can go before its parent, with no warning,** in two cases, even if that parent has expired. A child that has already been released never starts to wait, so its retries can go first. And a child can only wait for the renewal that its parent had unfinished when the child was registered. So when you register renewed items again, do the parents first.
 - **A child is only warned about its own parent's retries.** If a grandparent uses its retries, a child that wasn't listed can expire. Treat everything below a listed item as at risk too.
 - **Whether a child waits ignores the present time.** One that's registered or changed in its last slot can wait for a parent that could have gone earlier, and expire. It's listed.
-- **A child can go before its parent, with no warning,** in the two cases at the end of "When a child waits", even if that parent has expired. So when you register renewed items again, do the parents first.
-- **A plan counts on the places that are left in the current slot.** Once a parent succeeds, its children may be booked there. In a shortage, call `release` again then, or some of them may expire.
+- **A parent still goes early for a waiting child that can't be saved.** Very rarely, a later plan then misses an improvement that it would otherwise have found.
+
+**Time and storage**
+- **Part of a slot is never of use.** An item with less than a slot left ranks with those that have expired, so one that expired last week can go before it. Two expiries in one slot count as equal. `earliest: now` loses the rest of the current slot, and an item whose window is inside one slot can expire before it's released. These items are listed.
 - **A wrong clock has a lasting effect.** If an attempt is released at a time far in the future and fails, its retry is booked after that time, until you remove the item and register it again. `forget_slots_before` with such a time closes every slot until then, and no call undoes that. The items are listed.
-- **Each new expiry needs its own call.** With 100,000 items registered, giving 2,000 of them different dates takes about a minute.
+- **A saved text is neither secret nor tamper-proof.** Ids are readable in it. Its checksum is against accidents, and doesn't stop someone who can write to your store from putting another valid schedule there.
+
+## Speed
+These times are for 100,000 items. To time your own machine, build and run test/scale.stet.
+- **`plan` and `release`** each plan afresh, which takes 0.1 to 0.3 s. With thousands of items at risk it takes longer, up to 2.5 s where they're in large families. So call them a few times in a slot, and not once for each item.
+- **Closed slots** cost a step for each closure that an item's retries cross. A year of closed nights and weekends adds little, but margins that span months, such as 1,000 retries, take up to 0.7 s even with nothing at risk.
+- **`register`** takes about a microsecond, even under a chain of 100,000 parents.
+- **`change_expiry`** looks at every item. It takes up to about 0.1 s, even in one chain, whether it changes one item or all, so change many at once where you can. Each new expiry needs its own call, so giving 2,000 items different dates takes about a minute.
+- **`save`** takes about 0.03 s, and **`restore`** 0.1 to 0.2 s, even in one chain. The text is about 15 MB, and holds nothing for each removed item or forgotten slot.
 
 ## What's proved
-These hold for any run of calls, with times in any order, and with restarts between them. A restart here restores a text that was saved after the last call. Restoring an older one can repeat attempts and reuse a slot's places, as "Restarts" above explains.
+These hold for any run of calls that return, with times in any order, and with restarts between them. A restart here restores a text that was saved after the last call, since an older one can repeat attempts and reuse a slot's places.
 
 **Waiting**
 - A newly registered child waits exactly if its parent then has a renewal that's required, as "When a child waits" defines it. One that isn't waiting never starts to, except by a change of expiry.
@@ -189,7 +155,7 @@ These hold for any run of calls, with times in any order, and with restarts betw
 - Every unfinished renewal is booked exactly once, even if it's at risk, and the bookings fit the capacity that each slot has left.
 - A running attempt has the slot that released it. No other booking is in the past, before its `earliest`, within the retry gap, or in or before the slot of a parent that it waits for.
 - A retry, or a renewal that lacks its margin, passes over no slot with room, except to wait for its parent's retries.
-- Deadlines are worked out exactly, as the last open slot that leaves room for a given number of retries. That the planner asks for no more room than a renewal needs is only tested.
+- Deadlines are worked out exactly, as the last open slot that leaves room for a given number of retries.
 
 **Warnings**
 - Every unfinished renewal either has a slot that leaves an open slot for each of its retries before it expires, or is in the at-risk list.
@@ -206,24 +172,23 @@ These hold for any run of calls, with times in any order, and with restarts betw
 
 It's also proved exactly when each call but `restore` is refused.
 
-**Where the proofs stop.** They're about calls that return. Only `restore` is proved to finish without a panic, and for the other calls that's only tested. An open slot may be full, so an item that isn't at risk isn't promised a place for its retries. Nor do the proofs say who gets scarce capacity, or that a renewal goes as late as its deadline allows.
+## What's only tested
+The proofs don't say who gets scarce capacity, or that a renewal goes as late as is safe. Nor do they cover the spare places, an attempt's `number`, which `Refusal` is given by calls other than `change_expiry`, or whether a warning says `parent` or `no_capacity` when both are true. That calls other than `restore` finish without a panic is also only tested.
 
-**Only tested:** those two choices, the spare places, an attempt's `number`, which `Refusal` is given by calls other than `change_expiry`, and whether a warning says `parent` or `no_capacity` when both are true. The tests use a model whose runs close and forget slots, and change expiries. For small cases they also search every plan, with and without closed slots and spare places, and they check crowds at the default 10%. They find that:
+**For plans,** the tests use a model whose runs close and forget slots, and change expiries. For small cases they also search every plan, with and without closed slots and spare places, and they check crowds at the default 10%. With the exceptions that "Limits" gives, they find that:
 - Without parents or failures, nothing is at risk if any plan protects everything, and no plan renews more items before they expire.
-- A shortage doesn't put items at risk that are over before it. There are exceptions where some of those are at risk already: rare ones with parents, and more if a crowd fills the time in between.
-- With room for all and no failures, an item is renewed in time if it has a slot in time and its parent expires no sooner. A child that's registered or changed at the last moment can still expire while it waits for its parent.
-- A waiting child that no amount of capacity in the open slots could save costs no other item its expiry in any plan. Its parent does go early, so very rarely a later plan misses an improvement that it would otherwise have found.
-- An expired item that's free to go never waits behind a retry that could trade slots with it, as "How it plans" describes.
+- A shortage doesn't put items at risk that are over before it.
+- With room for all and no failures, an item is renewed in time if it has a slot in time and its parent expires no sooner.
+- A waiting child that no amount of capacity in the open slots could save costs no other item its expiry in any plan.
+- An expired item that's free to go never waits behind a retry that has time in hand.
 - If you release all that's booked in every slot, every attempt succeeds in its slot and nothing else changes, an item that a plan books in time isn't later left to expire, unless fewer items then expire in all.
 - Items that keep failing take turns with the others, so all that aren't waiting for them are renewed in the end.
 - In a new plan with nothing at risk, no renewal could move to a later slot and stay safe, except by taking a spare place. Without parents, it only takes one if it has no other room in time.
-- In other plans, the same goes for a safe first attempt, even a parent's, unless the schedule is nearly full and many items are at risk or being retried. NOTES.md has an example.
+- In other plans, the same goes for a safe first attempt, even a parent's.
 - A plan with nothing at risk stays that way, as long as `release` is called in every slot, even one with no bookings, and its attempts succeed.
 
-**Only tested, for restarts:**
+**For restarts,** the tests find that:
 - A text that `save` wrote is always accepted, and saves as the same text again.
 - With the same policy, every later plan, attempt and refusal is exactly the same. The tests compare a schedule that's often restarted with one that never is. With new policies, they use the model.
 - `running` is in order, any other change or addition of one character is refused, each refusal has the right reason, and a text in version 1 still opens.
 - A text with a right checksum is refused if its past breaks a rule, as when a slot hasn't counted an attempt or a child that has never been released has skipped a required wait. `restore` checks that on every call.
-
-Under tight capacity, the plan isn't always the best one. Once some item has to be at risk, more may be than need be. With parents, finding the best plan is NP-hard, so an item may be at risk, or even miss its expiry, although some other plan would protect it. It's listed either way.

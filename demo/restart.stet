@@ -1,5 +1,5 @@
-// Carries on from a file each time that it's run, and may crash at any point. README.md shows this
-// program, so change the two together.
+// Carries on from a file each time that it's run, and may crash at any point. It follows the steps
+// that README.md gives under "Restarts".
 
 import io
 import renewals { Attempt, Item, Policy, Schedule }
