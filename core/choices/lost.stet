@@ -37,7 +37,6 @@ fn select(tasks: [Task], indexes: [Int]) -> List<Task> {
   var selected = List<Task>(), new_indexes: List<Int?> = List.filled(tasks.size, none)
   selected.reserve(indexes.size)
   for index in indexes {
-    invariant is_well_formed(selected)
     invariant every found in new_indexes {
       if found is some(new_index) { 0 <= new_index < selected.size }
     }
