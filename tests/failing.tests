@@ -2,7 +2,7 @@
 // mustn't keep the others from being tried.
 
 import random
-import renewals { Item, Schedule }
+import renewals { Item }
 import ./helpers { booked, hour, hourly, item, release_one, tried, warned }
 import ./worlds { Thing, World, index_of, random_world }
 

@@ -3,7 +3,7 @@
 
 import random
 import renewals { Item, Schedule }
-import ./helpers { booked, child, close, hour, hourly, ids, item, planned, release_one, warned }
+import ./helpers { child, close, hour, hourly, ids, item, planned, release_one, warned }
 import ./worlds { World, random_world }
 
 fn with_leaf_under(ca: Item) -> Schedule {

@@ -1,5 +1,5 @@
-// A task is lost if it misses its expiry, and so do all its descendants. It still needs a slot,
-// but mustn't take one that would save another task.
+// A task is lost if it and all its descendants miss their expiries. It still needs a slot, but
+// mustn't take one that would save another task.
 
 part of planner
 
